@@ -1,0 +1,27 @@
+import keys
+import server/scenarios { anonymous }
+import ./scenes { hire, manager, with_server }
+
+with scenarios
+with Keys, keys.KeyChecks = scenes.test_keys()
+
+test "only a manager sees accounts and hands out tokens" {
+  with_server(() => {
+    worker = hire(:worker)
+    expect anonymous().get("/accounts").status() == 401
+    expect worker.get("/accounts").status() == 403
+    expect worker.post("/accounts/2/token", "").status() == 403
+    expect manager().get("/accounts").json_at("items.1")
+      == `{"id":2,"name":"Eleni","role":"worker"}`
+  })
+}
+
+test "a token stops working once it's replaced or revoked" {
+  with_server(() => {
+    (replaced, revoked) = (hire(:manager), hire(:manager))
+    expect replaced.get("/accounts").status() == 200 and revoked.get("/accounts").status() == 200
+    expect manager().post("/accounts/2/token", "").status() == 201
+    expect manager().delete("/accounts/3/token").status() == 204
+    expect replaced.get("/accounts").status() == 401 and revoked.get("/accounts").status() == 401
+  })
+}
