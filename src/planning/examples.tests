@@ -1,0 +1,19 @@
+// Short ways to write the values that the planning tests need.
+import time { Date }
+import ./bands { Band, ByBand, Fish, Grams }
+import ./cage { Cage, Sample }
+import ./mix { Mix }
+
+pub fn march(day: Int) -> Date { Date.of(2027, 3, day) else panic("March has no such day") }
+
+// The mix of a sample that has this many fish in each band.
+pub fn mix_of(counts: ByBand) -> Mix {
+  var weights = List<Grams>()
+  for band in Band.all { weights.grow_by(counts[Int(band)], band.from_grams + 50) }
+  Mix.of(weights)
+}
+
+// A cage that was sampled on the first of March.
+pub fn stocked(id: Int, fish: Fish, counts: ByBand) -> Cage {
+  Cage { id, name: "C{id}", fish, sample: Sample { taken_on: march(1), mix: mix_of(counts) } }
+}
