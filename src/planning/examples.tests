@@ -2,6 +2,7 @@
 import time { Date }
 import ./bands { Band, ByBand, Fish, Grams }
 import ./cage { Cage, Sample }
+import ./farm { Demand, Farm }
 import ./mix { Mix }
 
 pub fn march(day: Int) -> Date { Date.of(2027, 3, day) else panic("March has no such day") }
@@ -16,4 +17,15 @@ pub fn mix_of(counts: ByBand) -> Mix {
 // A cage that was sampled on the first of March.
 pub fn stocked(id: Int, fish: Fish, counts: ByBand) -> Cage {
   Cage { id, name: "C{id}", fish, sample: Sample { taken_on: march(1), mix: mix_of(counts) } }
+}
+
+// A farm with these orders for 1 March, 2 March and so on.
+pub fn farm_with(cages: List<Cage>, orders: [ByBand]) -> Farm {
+  days = List.filled_by(orders.size, at => Demand { day: march(1 + at), ordered: orders[at] })
+  Farm { cages, days, sample_life: 14 }
+}
+
+// Fish in the bands 300-400, 400-600 and 600-800.
+pub fn sizes(small: Int, medium: Int, large: Int) -> ByBand {
+  [0, 0, small, medium, large, 0, 0, 0]
 }

@@ -1,0 +1,70 @@
+// The best amount to take from each cage on each day, if fish could be cut into fractions. All the
+// days are solved together, so that one doesn't use up a cage that a later one needs more.
+import ./farm { Farm }
+import ./mix { Mix }
+import ./simplex { Variable }
+
+// A cage that may be harvested on a day. Both are positions in the Farm's lists.
+pub data Source { cage: Int, day: Int, mix: Mix }
+
+// There's a limit for each cage, which is its fish, and one for each band that's wanted on a day.
+// A source uses up both. A band's surplus is a variable too, which makes room under its limit.
+pub fn best_amounts(farm: Farm) -> List<(Source, F64)> {
+  var limits = farm.cages.map(cage => F64(cage.fish else 0))
+  var band_limits = Map<(Int, Int), Int>()  // A limit's position, by day and band.
+  for day, demand in farm.days {
+    for band, wanted in demand.ordered {
+      if wanted <= 0 { continue }
+      band_limits[(day, band)] = limits.size
+      limits.push(F64(wanted))
+    }
+  }
+
+  sources = sources_of(farm)
+  var variables = sources.map(source => harvest_variable(farm, source, band_limits))
+  for (day, _), limit in band_limits {
+    variables.push(Variable {
+      usage: [(limit, -1.0)],
+      gains: gains(farm, day, sold: -1.0, unsold: 1.0),
+    })
+  }
+
+  amounts = simplex.maximize(variables, limits, goal_count)
+  List.filled_by(sources.size, at => (sources[at], amounts[at]))
+}
+
+fn sources_of(farm: Farm) -> List<Source> {
+  var sources = List<Source>()
+  for day, demand in farm.days {
+    for at, cage in farm.cages {
+      if cage.sample is some(sample) and cage.obstacles(demand.day, farm.sample_life).is_empty() {
+        sources.push(Source { cage: at, day, mix: sample.mix })
+      }
+    }
+  }
+
+  sources
+}
+
+// One fish from a source. It counts as sold in every band that's wanted, and that band's surplus
+// variable takes back what's beyond the orders.
+fn harvest_variable(farm: Farm, source: Source, band_limits: Map<(Int, Int), Int>) -> Variable {
+  var usage: List<(Int, F64)> = [(source.cage, 1.0)], sold = 0.0
+  for band, count in source.mix.counts {
+    if count > 0 and band_limits.get((source.day, band)) is some(limit) {
+      share = F64(count) / F64(source.mix.sampled)
+      usage.push((limit, share))
+      sold += share
+    }
+  }
+
+  Variable { usage, gains: gains(farm, source.day, sold, unsold: 1.0 - sold) }
+}
+
+const goal_count = 3
+
+// The goals, from the most important: fill the orders, land few fish unsold, and serve earlier days
+// first, since there's more time to mend a later shortage.
+fn gains(farm: Farm, day: Int, sold: F64, unsold: F64) -> List<F64> {
+  [sold, -unsold, sold * F64(farm.days.size - day)]
+}
