@@ -18,6 +18,18 @@ expect Band.all.size == band_count
 // A number of fish for each band, from the lightest.
 pub type ByBand = [Int; band_count]
 
+pub fn add(a: ByBand, b: ByBand) -> ByBand {
+  var total = a
+  for band in 0..band_count { total[band] += b[band] }
+  total
+}
+
+pub fn subtract(a: ByBand, b: ByBand) -> ByBand {
+  var left = a
+  for band in 0..band_count { left[band] -= b[band] }
+  left
+}
+
 // The fish in one cage, order or harvest. The largest cages hold about a million.
 pub type Fish = Int where 0 <= it <= 10_000_000
 

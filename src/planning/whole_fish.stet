@@ -1,0 +1,99 @@
+// Turns the best blend into whole fish. Rounding can leave a band a fish short, or land one that
+// isn't needed, so each quantity is then adjusted, going by the estimates that the plan will show.
+import ./bands { ByBand, Fish, band_count }
+import ./blend { Source }
+import ./farm { Farm }
+import ./mix { max_sample_size }
+import ./schedule { Schedule }
+
+pub fn choose(farm: Farm) -> Schedule {
+  claim result.stocks == farm.cages.map(cage => cage.fish else 0)
+  claim every days in result.by_cage { days.size == farm.days.size }
+
+  var search = Search {
+    schedule: Schedule(farm.cages.map(cage => cage.fish else 0), farm.days.size),
+    unfilled: farm.days.map(demand => demand.ordered),
+  }
+
+  var used = List<Source>(), unused = List<Source>()
+  for (source, amount) in blend.best_amounts(farm) {
+    if amount > 1e-6 { used.push(source) } else { unused.push(source) }
+
+    // Amounts that empty a cage may add up to more than it has once they're rounded.
+    fish = amount.round().to_int() else panic("the blend has an amount that isn't a number")
+    search.set(source, min(fish, search.schedule.available(source.cage, source.day)))
+  }
+
+  // Netting another cage for the last few fish is a last resort.
+  search.improve(used)
+  search.improve(used + unused)
+  search.schedule
+}
+
+// `unfilled` has each day's orders less its estimated harvests, so a surplus is negative.
+type Search { schedule: Schedule, unfilled: List<ByBand> }
+
+fn Search.set(edit self, source: Source, fish: Fish) {
+  proved require fish <= @schedule.available(source.cage, source.day)
+
+  @unfilled[source.day] = bands.subtract(@unfilled_without(source), source.mix.estimate(fish))
+  @schedule.set(source.cage, source.day, fish)
+}
+
+fn Search.unfilled_without(self, source: Source) -> ByBand {
+  bands.add(@unfilled[source.day], source.mix.estimate(@schedule.taken(source.cage, source.day)))
+}
+
+// Small changes come first, so that a missing fish is taken from a cage that has many of its size.
+// The last reach is a whole sample's worth, which is sure to bring one of each size in the sample.
+const reaches = [1, 2, 4, 8, 16, 64, 256, max_sample_size]
+
+fn Search.improve(edit self, sources: [Source]) {
+  for reach in reaches {
+    var has_improved = true
+    while has_improved {
+      has_improved = false
+      for source in sources {
+        if @better_quantity(source, min(reach, source.mix.sampled)) is some(fish) {
+          @set(source, fish)
+          has_improved = true
+        }
+      }
+    }
+  }
+}
+
+// The best quantity within `reach` of the source's current one, or none if that's as good as any.
+fn Search.better_quantity(self, source: Source, reach: Int) -> Fish? {
+  claim if result is some(fish) { fish <= @schedule.available(source.cage, source.day) }
+
+  current = @schedule.taken(source.cage, source.day)
+  if current == 0 and not @has_missing_size(source) { return none }
+
+  wanted = @unfilled_without(source)
+  most = min(current + reach, @schedule.available(source.cage, source.day))
+  var best: Fish? = none, least_cost = cost(wanted, source.mix.estimate(current))
+  for fish in max(current - reach, 0)..=most {
+    fish_cost = cost(wanted, source.mix.estimate(fish))
+    if fish_cost < least_cost {
+      best = fish
+      least_cost = fish_cost
+    }
+  }
+
+  best
+}
+
+fn Search.has_missing_size(self, source: Source) -> Bool {
+  for band, unfilled in @unfilled[source.day] {
+    if unfilled > 0 and source.mix.counts[band] > 0 { return true }
+  }
+
+  false
+}
+
+// The shortage and then the surplus, which is the order of the blend's goals.
+fn cost(wanted: ByBand, landed: ByBand) -> (Int, Int) {
+  gaps = bands.subtract(wanted, landed)
+  (gaps.sum(gap => max(gap, 0)), gaps.sum(gap => max(-gap, 0)))
+}

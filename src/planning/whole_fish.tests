@@ -1,0 +1,35 @@
+import ./examples { farm_with, sizes, stocked }
+
+test "it lands no more than the estimate needs" {
+  // The exact share needs 300, but the 100th small fish is already in an estimate of 298.
+  expect choose(farm_with([stocked(1, 900, sizes(1, 1, 1))], [sizes(100, 0, 0)])).by_cage == [[298]]
+}
+
+test "a fish that's lost to rounding comes from a cage that's netted anyway" {
+  // The first cage has a share of 33 1/3 large fish, and an estimate of 33.
+  cages = [
+    stocked(1, 100, sizes(1, 1, 1)),
+    stocked(2, 100, sizes(1, 1, 1)),
+    stocked(3, 900, sizes(9, 0, 1)),
+    stocked(4, 900, sizes(3, 0, 1)),
+  ]
+  chosen = choose(farm_with(cages, [sizes(0, 0, 100)]))
+  expect chosen.by_cage == [[99], [99], [0], [135]]
+}
+
+test "another cage is netted if rounding leaves an order short" {
+  thirds = sizes(1, 1, 1)
+  cages = [
+    stocked(1, 100, thirds),
+    stocked(2, 100, thirds),
+    stocked(3, 100, thirds),
+    stocked(4, 900, sizes(3, 0, 1)),
+  ]
+  expect choose(farm_with(cages, [sizes(0, 0, 100)])).by_cage == [[99], [99], [99], [3]]
+}
+
+test "days that share a cage don't round up past its last fish" {
+  // The blend takes 1.5 fish on each day.
+  chosen = choose(farm_with([stocked(1, 3, sizes(1, 2, 0))], [sizes(0, 1, 0), sizes(0, 1, 0)]))
+  expect chosen.by_cage == [[1, 1]]
+}
