@@ -27,21 +27,21 @@ spec fn Mix.owed(self, fish: Int, band: Int, in_band: Int) -> Int {
   fish * (@counts.get(band) else 0) - in_band * @sampled
 }
 
+// The bands add up to `fish`, each is less than one fish from its exact share, and moving a fish
+// from one band to another wouldn't bring them nearer to their shares.
+pub spec fn Mix.is_nearest_split(self, fish: Int, split: ByBand) -> Bool {
+  split.sum() == fish and every band, in_band in split {
+    owed = @owed(fish, band, in_band)
+    in_band >= 0
+      and -@sampled < owed < @sampled
+      and every other, in_other in split { owed - @owed(fish, other, in_other) <= @sampled }
+  }
+}
+
 // Splits `fish` among the bands by the largest remainder method. A tie goes to the lighter band.
 // decimal.split_by_weights gives the same answer, but doesn't promise that it's the nearest.
 pub fn Mix.estimate(self, fish: Fish) -> ByBand {
-  claim result.sum() == fish
-  claim every in_band in result { in_band >= 0 }
-
-  // Each band is less than one fish from its exact share.
-  claim every band in 0..band_count { -@sampled < @owed(fish, band, result[band]) < @sampled }
-
-  // Moving a fish from one band to another wouldn't bring them nearer to their shares.
-  claim every to in 0..band_count {
-    every from in 0..band_count {
-      @owed(fish, to, result[to]) - @owed(fish, from, result[from]) <= @sampled
-    }
-  }
+  claim @is_nearest_split(fish, result)
 
   // Nobody is promised a size that wasn't in the sample.
   claim every band in 0..band_count {

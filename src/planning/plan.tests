@@ -1,0 +1,131 @@
+import random
+import ./cage { Hold, Sample }
+import ./examples { farm_with, march, mix_of, sizes, stocked }
+import ./mix
+
+test "it shows the surplus that comes up with an order, and the size that no cage has" {
+  [plan] =
+    make(farm_with([stocked(1, 5000, sizes(1, 3, 0))], [sizes(50, 600, 70)])) else panic("one day")
+  expect plan.cages == [CagePlan { fish: 800, estimate: sizes(200, 600, 0), obstacles: [] }]
+  expect plan.balances.map(balance => balance.surplus) == sizes(150, 0, 0)
+  expect plan.balances.map(balance => balance.shortage) == sizes(0, 0, 70)
+}
+
+test "an order goes short sooner than be filled from a held cage or by an outdated sample" {
+  held = Cage { ..stocked(1, 5000, sizes(0, 1, 0)), holds: [Hold { starts_on: march(1) }] }
+  farm = farm_with([held, stocked(2, 5000, sizes(0, 1, 0))], [sizes(0, 10, 0); 3])
+  plans = make(Farm { ..farm, sample_life: 1 })
+  expect plans.map(plan => (plan.cages[0].fish, plan.cages[1].fish)) == [(0, 10), (0, 10), (0, 0)]
+  expect plans[2].cages[1].obstacles == [:outdated_sample] and totals(plans) == (10, 0)
+}
+
+// The shortage and the surplus, over all the days.
+fn totals(plans: [DayPlan]) -> (Int, Int) {
+  balances = plans.flat_map(plan => plan.balances)
+  (balances.sum(balance => balance.shortage), balances.sum(balance => balance.surplus))
+}
+
+// ## Against trying every plan
+// Three cages and two days, with fish taken in lots. A sample has four fish, so a lot splits
+// exactly.
+
+const lot = 4000
+
+fn small_farm(seed: u32) -> Farm {
+  var rng = random.new(seed)
+  cages = List.filled_by(3, id => {
+    small = rng.below(5)
+    medium = rng.below(5 - small)
+    held_on = march(1 + rng.below(6))
+    Cage {
+      ..stocked(id, rng.below(5) * lot, sizes(small, medium, 4 - small - medium)),
+      holds: [Hold { starts_on: held_on, ends_on: held_on }],
+    }
+  })
+
+  farm_with(
+    cages,
+    List.filled_by(2, _ => sizes(rng.below(6) * 1000, rng.below(6) * 1000, rng.below(3) * 1000)),
+  )
+}
+
+// The totals of taking `lots[cage * 2 + day]`, or none if that isn't allowed.
+fn totals_of_lots(farm: Farm, lots: [Int]) -> (Int, Int)? {
+  var gaps = [farm.days[0].ordered, farm.days[1].ordered]
+  for at, cage in farm.cages {
+    if (lots[at * 2] + lots[at * 2 + 1]) * lot > (try cage.fish) { return none }
+    for day in 0..2 {
+      fish = lots[at * 2 + day] * lot
+      if fish > 0 and cage.holds[0].starts_on == farm.days[day].day { return none }
+      for band, count in (try cage.sample).mix.counts { gaps[day][band] -= fish * count / 4 }
+    }
+  }
+
+  (gaps.sum(day => day.sum(gap => max(gap, 0))), gaps.sum(day => day.sum(gap => max(-gap, 0))))
+}
+
+fn totals_of_every_plan(farm: Farm) -> List<(Int, Int)> {
+  var found = List<(Int, Int)>()
+  for choice in 0..5.pow(6) {
+    lots = List.filled_by(6, digit => choice / 5.pow(digit) % 5)
+    if totals_of_lots(farm, lots) is some(outcome) { found.push(outcome) }
+  }
+
+  found
+}
+
+// Rounding may cost a fish for each cage and day, out of orders for thousands. Making up for one
+// lands up to three more.
+const rounding_shortage = 6
+const rounding_surplus = 3 * rounding_shortage
+
+test "no plan in whole lots fills more orders, or fills as many with less surplus" (seed: u32) {
+  farm = small_farm(seed)
+  (shortage, surplus) = totals(make(farm))
+  for (other_shortage, other_surplus) in totals_of_every_plan(farm) {
+    expect shortage <= other_shortage + rounding_shortage
+    if other_shortage <= shortage { expect surplus <= other_surplus + rounding_surplus }
+  }
+}
+
+// ## Farms like real ones
+
+fn likely_farm(seed: u32) -> Farm {
+  var rng = random.new(seed)
+  cages = List.filled_by(rng.between(1, 15), id => {
+    mean = rng.between(250, 1200)
+    weights = List.filled_by(
+      rng.between(20, 150),
+      _ => bands.Grams(mean * (60 + rng.below(41) + rng.below(41)) / 100),
+    )
+    sample = Sample { taken_on: march(1 + rng.below(10)), mix: mix.Mix.of(weights) }
+    holds: List<Hold> = [
+      Hold { starts_on: march(1 + rng.below(31)), ends_on: march(1 + rng.below(31)) },
+    ]
+    Cage { id, name: "C{id}", fish: rng.below(60_000), sample, holds }
+  })
+
+  days = List.filled_by(rng.between(1, 7), at => {
+    var ordered: ByBand = [0; band_count]
+    for edit fish in ordered { fish = rng.below(2) * rng.below(5000) }
+    Demand { day: march(14 + at), ordered }
+  })
+
+  Farm { cages, days, sample_life: 14 }
+}
+
+test "nobody goes short while a cage that may be harvested has their size to spare" (seed: u32) {
+  farm = likely_farm(seed)
+  plans = make(farm)
+  for at, cage in farm.cages {
+    (some(stock), some(sample)) = (cage.fish, cage.sample) else panic("each cage has both")
+    left = stock - plans.sum(plan => plan.cages[at].fish)
+    expect left >= 0
+    for plan in plans.filter(plan => plan.cages[at].obstacles.is_empty()) {
+      for band, count in sample.mix.counts {
+        // Two fish are more than rounding can hide.
+        if left * count >= 2 * sample.mix.sampled { expect plan.balances[band].shortage == 0 }
+      }
+    }
+  }
+}
