@@ -52,7 +52,7 @@ fn harvest_variable(farm: Farm, source: Source, band_limits: Map<(Int, Int), Int
   var usage: List<(Int, F64)> = [(source.cage, 1.0)], sold = 0.0
   for band, count in source.mix.counts {
     if count > 0 and band_limits.get((source.day, band)) is some(limit) {
-      share = F64(count) / F64(source.mix.sampled)
+      share = source.mix.share(band)
       usage.push((limit, share))
       sold += share
     }

@@ -22,6 +22,8 @@ pub fn Mix.of(weights: Weights) -> Mix {
   Mix { counts, sampled: weights.size }
 }
 
+pub fn Mix.share(self, band: Int) -> F64 { F64(@counts[band]) / F64(@sampled) }
+
 // How far `in_band` falls short of a band's exact share of `fish`. One whole fish is `@sampled`.
 spec fn Mix.owed(self, fish: Int, band: Int, in_band: Int) -> Int {
   fish * (@counts.get(band) else 0) - in_band * @sampled

@@ -114,18 +114,37 @@ fn likely_farm(seed: u32) -> Farm {
   Farm { cages, days, sample_life: 14 }
 }
 
-test "nobody goes short while a cage that may be harvested has their size to spare" (seed: u32) {
-  farm = likely_farm(seed)
+fn expect_no_needless_shortage(farm: Farm) {
   plans = make(farm)
   for at, cage in farm.cages {
     (some(stock), some(sample)) = (cage.fish, cage.sample) else panic("each cage has both")
     left = stock - plans.sum(plan => plan.cages[at].fish)
+    hauls = plans.count(plan => plan.cages[at].fish > 0)
     expect left >= 0
     for plan in plans.filter(plan => plan.cages[at].obstacles.is_empty()) {
       for band, count in sample.mix.counts {
+        (spare, shortage) = (left * count / sample.mix.sampled, plan.balances[band].shortage)
+
+        // Rounding may spare a fish from each haul. Those are only netted to complete an order.
+        is_remnant = plan.cages[at].fish == 0 and spare <= hauls and spare < shortage
+
         // Two fish are more than rounding can hide.
-        if left * count >= 2 * sample.mix.sampled { expect plan.balances[band].shortage == 0 }
+        if spare >= 2 and not is_remnant { expect shortage == 0 }
       }
     }
   }
+}
+
+test "nobody goes short while a cage that may be harvested has their size to spare" (seed: u32) {
+  expect_no_needless_shortage(likely_farm(seed))
+}
+
+test "a shortage of thousands leaves no more than a remnant in a cage" {
+  expect_no_needless_shortage(likely_farm(1_948_320_565))
+}
+
+// An estimate of 3,015 fish has one more small fish than one of 3,016, and one large fish fewer.
+test "an order isn't left a fish short for a lucky rounding in another band" {
+  large = make(likely_farm(1_888_607_386))[0].balances[4]
+  expect large.ordered == 1610 and large.shortage == 0
 }

@@ -10,13 +10,15 @@ pub fn choose(farm: Farm) -> Schedule {
   claim result.stocks == farm.cages.map(cage => cage.fish else 0)
   claim every days in result.by_cage { days.size == farm.days.size }
 
+  amounts = blend.best_amounts(farm)
   var search = Search {
     schedule: Schedule(farm.cages.map(cage => cage.fish else 0), farm.days.size),
     unfilled: farm.days.map(demand => demand.ordered),
+    fillable: filled_bands(farm, amounts),
   }
 
   var used = List<Source>(), unused = List<Source>()
-  for (source, amount) in blend.best_amounts(farm) {
+  for (source, amount) in amounts {
     if amount > 1e-6 { used.push(source) } else { unused.push(source) }
 
     // Amounts that empty a cage may add up to more than it has once they're rounded.
@@ -30,8 +32,23 @@ pub fn choose(farm: Farm) -> Schedule {
   search.schedule
 }
 
-// `unfilled` has each day's orders less its estimated harvests, so a surplus is negative.
-type Search { schedule: Schedule, unfilled: List<ByBand> }
+// For each day, the bands whose orders the blend fills.
+fn filled_bands(farm: Farm, amounts: [(Source, F64)]) -> List<List<Int>> {
+  var missing = farm.days.map(demand => demand.ordered.map(fish => F64(fish)))
+  for (source, amount) in amounts {
+    for band in 0..band_count { missing[source.day][band] -= amount * source.mix.share(band) }
+  }
+
+  missing.map(
+    by_band => List.filled_by(band_count, band => band).filter(band => by_band[band] < 0.5)
+  )
+}
+
+type Search {
+  schedule: Schedule,
+  unfilled: List<ByBand>,     // Each day's orders less its estimates, so a surplus is negative.
+  fillable: List<List<Int>>,  // Each day's bands that only rounding could leave short.
+}
 
 fn Search.set(edit self, source: Source, fish: Fish) {
   proved require fish <= @schedule.available(source.cage, source.day)
@@ -67,14 +84,15 @@ fn Search.improve(edit self, sources: [Source]) {
 fn Search.better_quantity(self, source: Source, reach: Int) -> Fish? {
   claim if result is some(fish) { fish <= @schedule.available(source.cage, source.day) }
 
+  // Without this, a real shortage would draw hauls of a fish or two from nearly empty cages.
   current = @schedule.taken(source.cage, source.day)
-  if current == 0 and not @has_missing_size(source) { return none }
+  if current == 0 and not @could_complete_order(source) { return none }
 
   wanted = @unfilled_without(source)
   most = min(current + reach, @schedule.available(source.cage, source.day))
-  var best: Fish? = none, least_cost = cost(wanted, source.mix.estimate(current))
+  var best: Fish? = none, least_cost = @cost(source, wanted, current)
   for fish in max(current - reach, 0)..=most {
-    fish_cost = cost(wanted, source.mix.estimate(fish))
+    fish_cost = @cost(source, wanted, fish)
     if fish_cost < least_cost {
       best = fish
       least_cost = fish_cost
@@ -84,16 +102,14 @@ fn Search.better_quantity(self, source: Source, reach: Int) -> Fish? {
   best
 }
 
-fn Search.has_missing_size(self, source: Source) -> Bool {
-  for band, unfilled in @unfilled[source.day] {
-    if unfilled > 0 and source.mix.counts[band] > 0 { return true }
-  }
-
-  false
+fn Search.could_complete_order(self, source: Source) -> Bool {
+  @fillable[source.day].any(band => @unfilled[source.day][band] > 0 and source.mix.counts[band] > 0)
 }
 
-// The shortage and then the surplus, which is the order of the blend's goals.
-fn cost(wanted: ByBand, landed: ByBand) -> (Int, Int) {
-  gaps = bands.subtract(wanted, landed)
-  (gaps.sum(gap => max(gap, 0)), gaps.sum(gap => max(-gap, 0)))
+// Less is better. The first part keeps an order that can be filled from losing its last fish to a
+// lucky rounding in a band that goes short anyway. The rest follow the blend's goals.
+fn Search.cost(self, source: Source, wanted: ByBand, fish: Fish) -> (Int, Int, Int) {
+  gaps = bands.subtract(wanted, source.mix.estimate(fish))
+  needless_shortage = @fillable[source.day].sum(band => max(gaps[band], 0))
+  (needless_shortage, gaps.sum(gap => max(gap, 0)), gaps.sum(gap => max(-gap, 0)))
 }

@@ -33,3 +33,8 @@ test "days that share a cage don't round up past its last fish" {
   chosen = choose(farm_with([stocked(1, 3, sizes(1, 2, 0))], [sizes(0, 1, 0), sizes(0, 1, 0)]))
   expect chosen.by_cage == [[1, 1]]
 }
+
+test "no net is cast for a fish or two on a day that goes short anyway" {
+  orders = [sizes(100, 0, 0), sizes(100, 0, 0)]
+  expect choose(farm_with([stocked(1, 300, sizes(1, 1, 1))], orders)).by_cage == [[298, 0]]
+}
