@@ -1,13 +1,15 @@
 // Who is calling, and what they may read and change. A statement takes each table from one of these
 // functions, so a handler can't write to one without a caller who is allowed to.
 
+import error
 import json { Json }
 import keys
 import sql { Row }
 import server/auth
-import server/http { Staff }
+import server/http { SignedIn, Staff }
 import server/row_ids
 import server/tables
+import server/verbs
 
 // ## Callers
 
@@ -17,6 +19,29 @@ pub Role is Json
 pub Role is Row
 
 pub type Manager = Staff<Text>
+
+// Someone who may record what is in the cages.
+pub check Crew { pub account_id: Int }
+
+pub Crew is verbs.Caller<Text> {
+  checks = roles_other_than([:worker, :manager])
+
+  fn admit(take by: SignedIn<Text>, _given: (), edit _tx: verbs.NoDatabase) -> Crew {
+    Crew { account_id: admit_roles(by, [:worker, :manager]) }
+  }
+}
+
+fn admit_roles(caller: SignedIn<Text>, allowed: [Role]) -> Int {
+  if not allowed.any(role => Int(role) == caller.role) {
+    fail error.forbidden("your role may not do that")
+  }
+
+  caller.id.to_int() else panic("sign_in names a caller by their account's id")
+}
+
+fn roles_other_than(allowed: [Role]) -> List<Str> {
+  Role.all.filter(role => not allowed.has(role)).map(role => role.name)
+}
 
 // The first migration adds this account, which is a manager's.
 const admin_id: Str = "1"
@@ -51,3 +76,20 @@ pub Accounts is row_ids.Table {
 }
 
 pub fn accounts(_: Manager) -> sql.Writable<Accounts, sql.Everyone> { Accounts.rows() }
+
+pub type Cages {}
+Cages is tables.Shared { name = "cage" }
+
+pub Cages is row_ids.Table {
+  Key = Int
+  fn column() -> row_ids.Column { Cages.whole().ids_in("id") }
+}
+
+pub fn cages() -> sql.Rows<Cages> { Cages.rows().read_only() }
+pub fn cages_to_change(_: Manager) -> sql.Writable<Cages, sql.Everyone> { Cages.rows() }
+
+pub type Counts {}
+Counts is tables.Shared { name = "fish_count" }
+
+pub fn counts() -> sql.Rows<Counts> { Counts.rows().read_only() }
+pub fn counts_to_change(_: Crew) -> sql.Writable<Counts, sql.Everyone> { Counts.rows() }

@@ -22,5 +22,18 @@ pub Migrations is db.Schema {
         insert into account (name, role) values ('admin', 'manager')
         """,
     ),
+    db.step(
+      "create_cage",
+      """
+        create table cage (id bigserial primary key, name text not null unique);
+        create table fish_count (
+          id bigserial primary key,
+          cage_id bigint not null references cage,
+          counted_on date not null,
+          fish bigint not null check (fish >= 0),
+          recorded_by bigint not null references account);
+        create index fish_count_by_cage on fish_count (cage_id, counted_on, id)
+        """,
+    ),
   ]
 }

@@ -11,10 +11,14 @@ import server/db { Db }
 import server/http
 import ./access { Role }
 import ./accounts
+import ./cages
+import ./counts
 import ./database
 
 fn add_routes(edit router: http.Router<Text>) {
   accounts.add_routes(edit router)
+  cages.add_routes(edit router)
+  counts.add_routes(edit router)
   router.health("/healthz", () => true)
 }
 

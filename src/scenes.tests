@@ -29,3 +29,9 @@ pub fn hire(role: Role, name: Str = "Eleni") -> TestClient {
   id = manager().post("/accounts", body).int_at("id")
   with_token("{name} {id}", manager().post("/accounts/{id}/token", "").text_at("token"))
 }
+
+// Adds a cage, and returns its path.
+pub fn new_cage(name: Str) -> Text {
+  id = manager().post("/cages", json.object().put("name", name).finish()).int_at("id")
+  "/cages/{id}"
+}

@@ -1,0 +1,36 @@
+// Reads the farm's records into the values that planning works on.
+import error
+import sql { Row }
+import time { Date }
+import server/db { Tx }
+import ./access
+import ./planning/bands { Fish }
+import ./planning/cage { Cage }
+
+// Every cage, as it was at the end of `day`, or is now if that's today.
+pub fn all_cages(edit tx: Tx, day: Date) -> List<Cage> { read_cages(edit tx, access.cages(), day) }
+
+// Fails with 404 if there's no such cage.
+pub fn one_cage(edit tx: Tx, id: Int, day: Date) -> Cage {
+  var found = read_cages(edit tx, access.cages().where("id = {id}"), day)
+  error.found(found.pop())
+}
+
+pub fn require_cage(edit tx: Tx, id: Int) {
+  _ = error.found(tx.one<Int>("select id from {access.cages()} where id = {id}"))
+}
+
+data CageRow is Row { id: Int, name: Text, fish: Fish? }
+
+fn read_cages(edit tx: Tx, cages: sql.Rows<access.Cages>, day: Date) -> List<Cage> {
+  rows = tx.all<CageRow>("""
+    select cage.id, cage.name, counted.fish
+    from {cages}
+    left join lateral (
+      select * from {access.counts()} where cage_id = cage.id and counted_on <= {day}
+      order by counted_on desc, id desc limit 1) counted on true
+    order by cage.id
+    """)
+
+  rows.map(row => Cage { id: row.id, name: row.name, fish: row.fish, sample: none })
+}
