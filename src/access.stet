@@ -93,3 +93,9 @@ Counts is tables.Shared { name = "fish_count" }
 
 pub fn counts() -> sql.Rows<Counts> { Counts.rows().read_only() }
 pub fn counts_to_change(_: Crew) -> sql.Writable<Counts, sql.Everyone> { Counts.rows() }
+
+pub type Samples {}
+Samples is tables.Shared { name = "sample" }
+
+pub fn samples() -> sql.Rows<Samples> { Samples.rows().read_only() }
+pub fn samples_to_change(_: Crew) -> sql.Writable<Samples, sql.Everyone> { Samples.rows() }

@@ -2,6 +2,7 @@
 import error
 import json { Json }
 import sql { Row }
+import time { Date }
 import server/db { Tx }
 import server/http { Created, SignedIn }
 import server/row
@@ -10,7 +11,9 @@ import server/verbs { Verbs }
 import ./access { Cages, Manager }
 import ./calendar
 import ./inputs { Name }
-import ./planning/cage { Cage }
+import ./planning/bands { Band }
+import ./planning/cage { Cage, Obstacle }
+import ./policy
 import ./records
 
 pub fn add_routes(edit router: http.Router<Text>) {
@@ -44,19 +47,48 @@ fn rename_cage(manager: Manager, edit tx: Tx, id: Int, new: Naming) -> Named {
   )
 }
 
-data CageView { id: Int, name: Text, fish: Int? }
+data SampleView { taken_on: Date, good_through: Date, bands: Map<Band, Int> }
+
+data CageView {
+  id: Int,
+  name: Text,
+  fish: Int?,
+  sample: SampleView? = none,
+  estimate: Map<Band, Int>? = none,
+  obstacles: List<Obstacle>,
+}
+
 CageView is Json { writes_null = true }
 
 data CageList is Json { items: List<CageView> }
 
 fn list_cages(_: SignedIn<Text>, edit tx: Tx) -> CageList {
   today = calendar.today()
-  CageList { items: records.all_cages(edit tx, today).map(cage => view(cage)) }
+  CageList { items: records.all_cages(edit tx, today).map(cage => view(cage, today)) }
 }
 
 fn show_cage(_: SignedIn<Text>, edit tx: Tx, id: Int) -> CageView {
   today = calendar.today()
-  view(records.one_cage(edit tx, id, today))
+  view(records.one_cage(edit tx, id, today), today)
 }
 
-fn view(cage: Cage) -> CageView { CageView { id: cage.id, name: cage.name, fish: cage.fish } }
+fn view(cage: Cage, today: Date) -> CageView {
+  life = policy.sample_life()
+  var shown = CageView {
+    id: cage.id,
+    name: cage.name,
+    fish: cage.fish,
+    obstacles: cage.obstacles(today, life),
+  }
+
+  if cage.sample is some(sample) {
+    shown.estimate = cage.fish.map(fish => bands.labeled(sample.mix.estimate(fish)))
+    shown.sample = SampleView {
+      taken_on: sample.taken_on,
+      good_through: calendar.days_after(sample.taken_on, life),
+      bands: bands.labeled(sample.mix.counts),
+    }
+  }
+
+  shown
+}

@@ -9,6 +9,11 @@ pub fn today() -> Date { day_at(Clock.now()) }
 
 fn day_at(moment: Moment) -> Date { farm_zone.to_local(moment).date }
 
+// For days near the present, since the calendar ends with the year 9999.
+pub fn days_after(day: Date, days: Int) -> Date {
+  day.plus_days(days) else panic("the calendar has ended")
+}
+
 // The day on which something was done, which is today unless the caller says otherwise.
 pub fn day_of_record(given: Date?) -> Date {
   day = given else today()

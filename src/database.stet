@@ -35,5 +35,17 @@ pub Migrations is db.Schema {
         create index fish_count_by_cage on fish_count (cage_id, counted_on, id)
         """,
     ),
+    db.step(
+      "create_sample",
+      """
+        create table sample (
+          id bigserial primary key,
+          cage_id bigint not null references cage,
+          taken_on date not null,
+          grams integer[] not null check (cardinality(grams) > 0),
+          recorded_by bigint not null references account);
+        create index sample_by_cage on sample (cage_id, taken_on, id)
+        """,
+    ),
   ]
 }

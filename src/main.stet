@@ -14,11 +14,14 @@ import ./accounts
 import ./cages
 import ./counts
 import ./database
+import ./policy
+import ./samples
 
 fn add_routes(edit router: http.Router<Text>) {
   accounts.add_routes(edit router)
   cages.add_routes(edit router)
   counts.add_routes(edit router)
+  samples.add_routes(edit router)
   router.health("/healthz", () => true)
 }
 
@@ -32,6 +35,7 @@ pub fn main() {
     fail config.invalid("ADMIN_TOKEN", "it's under 16 bytes, so it could be guessed")
   }
 
+  farm_policy = policy.from_settings()
   http_config = http.Config { max_body: 65_536, staff_role: Int(Role.manager) }
 
   // Check the settings first, since a migration can't be undone.
@@ -45,7 +49,7 @@ pub fn main() {
   // Up to four cores serve requests. They share what's created above, and the database's
   // connections. Each has its own copy of anything that's created inside this call.
   cores.each(config.core_count(port), _ => {
-    with Db = opened {
+    with Db = opened, settings.Given = settings.give(farm_policy) {
       http.serve(
         host,
         port,

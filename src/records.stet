@@ -5,7 +5,8 @@ import time { Date }
 import server/db { Tx }
 import ./access
 import ./planning/bands { Fish }
-import ./planning/cage { Cage }
+import ./planning/cage { Cage, Sample }
+import ./planning/mix { Mix, Weights }
 
 // Every cage, as it was at the end of `day`, or is now if that's today.
 pub fn all_cages(edit tx: Tx, day: Date) -> List<Cage> { read_cages(edit tx, access.cages(), day) }
@@ -20,17 +21,22 @@ pub fn require_cage(edit tx: Tx, id: Int) {
   _ = error.found(tx.one<Int>("select id from {access.cages()} where id = {id}"))
 }
 
-data CageRow is Row { id: Int, name: Text, fish: Fish? }
+data CageRow is Row { id: Int, name: Text, fish: Fish?, taken_on: Date?, grams: Weights? }
+
+fn CageRow.sample(self) -> Sample? { Sample { taken_on: try @taken_on, mix: Mix.of(try @grams) } }
 
 fn read_cages(edit tx: Tx, cages: sql.Rows<access.Cages>, day: Date) -> List<Cage> {
   rows = tx.all<CageRow>("""
-    select cage.id, cage.name, counted.fish
+    select cage.id, cage.name, counted.fish, sampled.taken_on, sampled.grams
     from {cages}
     left join lateral (
       select * from {access.counts()} where cage_id = cage.id and counted_on <= {day}
       order by counted_on desc, id desc limit 1) counted on true
+    left join lateral (
+      select * from {access.samples()} where cage_id = cage.id and taken_on <= {day}
+      order by taken_on desc, id desc limit 1) sampled on true
     order by cage.id
     """)
 
-  rows.map(row => Cage { id: row.id, name: row.name, fish: row.fish, sample: none })
+  rows.map(row => Cage { id: row.id, name: row.name, fish: row.fish, sample: row.sample() })
 }

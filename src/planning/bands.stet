@@ -12,11 +12,26 @@ pub table Band | label: Str  | from_grams: Int {
   from_1500    | "1500+"     | 1500
 }
 
+// In JSON and in the database, a band goes by its label.
+pub Band is Shown {
+  fn text(self) -> Text { @label }
+}
+
+pub Band is FromText {
+  misfit = "must be a weight band, such as 400-600"
+  fn read(text: Str) -> Band? { Band.all.first_where(band => band.label == text) }
+}
+
 pub const band_count = 8
 expect Band.all.size == band_count
 
 // A number of fish for each band, from the lightest.
 pub type ByBand = [Int; band_count]
+
+// The bands that have any fish, for a reply.
+pub fn labeled(fish: ByBand) -> Map<Band, Int> {
+  Map.of(Band.all.filter(band => fish[Int(band)] != 0), band => (band, fish[Int(band)]))
+}
 
 pub fn add(a: ByBand, b: ByBand) -> ByBand {
   var total = a

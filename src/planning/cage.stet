@@ -10,7 +10,8 @@ pub data Hold { starts_on: Date, ends_on: Date? = none, lifted_on: Date? = none 
 pub data Sample { taken_on: Date, mix: Mix }
 
 // For how many days after it was taken a sample may be used.
-pub type SampleLife = Int where 1 <= it <= 60
+pub type SampleLife = Int where 1 <= it <= max_sample_life
+pub const max_sample_life = 60
 
 pub data Cage { id: Int, name: Text, fish: Fish?, sample: Sample?, holds: List<Hold> = [] }
 
