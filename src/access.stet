@@ -31,6 +31,28 @@ pub Crew is verbs.Caller<Text> {
   }
 }
 
+// Someone who may place a hold.
+pub check VetOrManager { pub account_id: Int }
+
+pub VetOrManager is verbs.Caller<Text> {
+  checks = roles_other_than([:vet, :manager])
+
+  fn admit(take by: SignedIn<Text>, _given: (), edit _tx: verbs.NoDatabase) -> VetOrManager {
+    VetOrManager { account_id: admit_roles(by, [:vet, :manager]) }
+  }
+}
+
+// Someone who may lift a hold. A manager may not, however short the orders are.
+pub check Vet { pub account_id: Int }
+
+pub Vet is verbs.Caller<Text> {
+  checks = roles_other_than([:vet])
+
+  fn admit(take by: SignedIn<Text>, _given: (), edit _tx: verbs.NoDatabase) -> Vet {
+    Vet { account_id: admit_roles(by, [:vet]) }
+  }
+}
+
 fn admit_roles(caller: SignedIn<Text>, allowed: [Role]) -> Int {
   if not allowed.any(role => Int(role) == caller.role) {
     fail error.forbidden("your role may not do that")
@@ -99,3 +121,22 @@ Samples is tables.Shared { name = "sample" }
 
 pub fn samples() -> sql.Rows<Samples> { Samples.rows().read_only() }
 pub fn samples_to_change(_: Crew) -> sql.Writable<Samples, sql.Everyone> { Samples.rows() }
+
+pub type Holds {}
+
+Holds is tables.Shared {
+  name = "hold"
+  fixed = ["cage_id", "starts_on", "ends_on"]
+}
+
+pub Holds is row_ids.Table {
+  Key = Int
+  fn column() -> row_ids.Column { Holds.whole().ids_in("id") }
+}
+
+pub fn holds() -> sql.Rows<Holds> { Holds.rows().read_only() }
+pub fn holds_to_lift(_: Vet) -> sql.Writable<Holds, sql.Everyone> { Holds.rows() }
+
+pub fn holds_to_place(_: VetOrManager) -> sql.Writable<Holds, sql.Everyone> {
+  Holds.rows().restrict_to("lifted_on is null")
+}

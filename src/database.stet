@@ -47,5 +47,21 @@ pub Migrations is db.Schema {
         create index sample_by_cage on sample (cage_id, taken_on, id)
         """,
     ),
+    db.step(
+      "create_hold",
+      """
+        create table hold (
+          id bigserial primary key,
+          cage_id bigint not null references cage,
+          reason text not null,
+          starts_on date not null,
+          ends_on date check (ends_on >= starts_on),
+          placed_by bigint not null references account,
+          lifted_on date,
+          lifted_by bigint references account,
+          check ((lifted_on is null) = (lifted_by is null)));
+        create index hold_by_cage on hold (cage_id, id)
+        """,
+    ),
   ]
 }

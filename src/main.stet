@@ -14,6 +14,7 @@ import ./accounts
 import ./cages
 import ./counts
 import ./database
+import ./holds
 import ./policy
 import ./samples
 
@@ -22,6 +23,7 @@ fn add_routes(edit router: http.Router<Text>) {
   cages.add_routes(edit router)
   counts.add_routes(edit router)
   samples.add_routes(edit router)
+  holds.add_routes(edit router)
   router.health("/healthz", () => true)
 }
 

@@ -5,10 +5,11 @@ import time { Date }
 import server/db { Tx }
 import ./access
 import ./planning/bands { Fish }
-import ./planning/cage { Cage, Sample }
+import ./planning/cage { Cage, Hold, Sample }
 import ./planning/mix { Mix, Weights }
 
-// Every cage, as it was at the end of `day`, or is now if that's today.
+// Every cage, as it was at the end of `day`, or is now if that's today. Each has the holds
+// that cover that day or a later one.
 pub fn all_cages(edit tx: Tx, day: Date) -> List<Cage> { read_cages(edit tx, access.cages(), day) }
 
 // Fails with 404 if there's no such cage.
@@ -22,6 +23,7 @@ pub fn require_cage(edit tx: Tx, id: Int) {
 }
 
 data CageRow is Row { id: Int, name: Text, fish: Fish?, taken_on: Date?, grams: Weights? }
+data HoldRow is Row { cage_id: Int, hold: Hold }
 
 fn CageRow.sample(self) -> Sample? { Sample { taken_on: try @taken_on, mix: Mix.of(try @grams) } }
 
@@ -37,6 +39,14 @@ fn read_cages(edit tx: Tx, cages: sql.Rows<access.Cages>, day: Date) -> List<Cag
       order by taken_on desc, id desc limit 1) sampled on true
     order by cage.id
     """)
+  holds = tx.all<HoldRow>("""
+    select * from {access.holds()}
+    where cage_id = any({rows.map(row => row.id)})
+      and (ends_on is null or ends_on >= {day}) and (lifted_on is null or lifted_on > {day})
+    """)
 
-  rows.map(row => Cage { id: row.id, name: row.name, fish: row.fish, sample: row.sample() })
+  rows.map(row => {
+    own_holds = holds.filter(held => held.cage_id == row.id).map(held => held.hold)
+    Cage { id: row.id, name: row.name, fish: row.fish, sample: row.sample(), holds: own_holds }
+  })
 }

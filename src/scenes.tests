@@ -39,3 +39,10 @@ pub fn new_cage(name: Str) -> Text {
   id = manager().post("/cages", json.object().put("name", name).finish()).int_at("id")
   "/cages/{id}"
 }
+
+// Time passes quickest while the server is off.
+pub fn skip_days(days: Int) {
+  scenarios.kill()
+  scenarios.wait(24h * days)
+  scenarios.start([])
+}
