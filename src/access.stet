@@ -53,6 +53,17 @@ pub Vet is verbs.Caller<Text> {
   }
 }
 
+// Someone who may see who the buyers are, and enter their orders.
+pub check Seller { pub account_id: Int }
+
+pub Seller is verbs.Caller<Text> {
+  checks = roles_other_than([:sales, :manager])
+
+  fn admit(take by: SignedIn<Text>, _given: (), edit _tx: verbs.NoDatabase) -> Seller {
+    Seller { account_id: admit_roles(by, [:sales, :manager]) }
+  }
+}
+
 fn admit_roles(caller: SignedIn<Text>, allowed: [Role]) -> Int {
   if not allowed.any(role => Int(role) == caller.role) {
     fail error.forbidden("your role may not do that")
@@ -140,3 +151,13 @@ pub fn holds_to_lift(_: Vet) -> sql.Writable<Holds, sql.Everyone> { Holds.rows()
 pub fn holds_to_place(_: VetOrManager) -> sql.Writable<Holds, sql.Everyone> {
   Holds.rows().restrict_to("lifted_on is null")
 }
+
+pub type Orders {}
+Orders is tables.Shared { name = "buyer_order" }
+
+pub Orders is row_ids.Table {
+  Key = Int
+  fn column() -> row_ids.Column { Orders.whole().ids_in("id") }
+}
+
+pub fn orders(_: Seller) -> sql.Writable<Orders, sql.Everyone> { Orders.rows() }

@@ -24,6 +24,12 @@ pub fn day_of_record(given: Date?) -> Date {
   day
 }
 
+pub fn refuse_past(day: Date) {
+  if day.is_before(today()) {
+    fail error.bad_request("that day has passed", code: "past_day")
+  }
+}
+
 test "the day turns at midnight in Greece, in winter and in summer" {
   (moment, day) = each(
     ("2027-01-10T21:59:59Z", "2027-01-10"),

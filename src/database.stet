@@ -63,5 +63,17 @@ pub Migrations is db.Schema {
         create index hold_by_cage on hold (cage_id, id)
         """,
     ),
+    db.step(
+      "create_buyer_order",
+      """
+        create table buyer_order (
+          id bigserial primary key,
+          buyer text not null,
+          day date not null,
+          band text not null,
+          fish bigint not null check (fish > 0));
+        create index buyer_order_by_day on buyer_order (day, id)
+        """,
+    ),
   ]
 }

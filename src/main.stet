@@ -15,6 +15,7 @@ import ./cages
 import ./counts
 import ./database
 import ./holds
+import ./orders
 import ./policy
 import ./samples
 
@@ -24,6 +25,7 @@ fn add_routes(edit router: http.Router<Text>) {
   counts.add_routes(edit router)
   samples.add_routes(edit router)
   holds.add_routes(edit router)
+  orders.add_routes(edit router)
   router.health("/healthz", () => true)
 }
 

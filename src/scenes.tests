@@ -3,7 +3,7 @@
 import json
 import keys { FakeKeys }
 import server/db { Schema }
-import server/scenarios { TestClient, as_user }
+import server/scenarios { Reply, TestClient, as_user }
 import server/test_db
 import ./access { Role }
 import ./database
@@ -45,4 +45,9 @@ pub fn skip_days(days: Int) {
   scenarios.kill()
   scenarios.wait(24h * days)
   scenarios.start([])
+}
+
+pub fn order(client: TestClient, day: Str, band: Str, fish: Int) -> Reply {
+  body = json.object().put("buyer", "Thalassa").put("day", day).put("band", band).put("fish", fish)
+  client.post("/orders", body.finish())
 }

@@ -1,0 +1,58 @@
+// The sales office enters buyers' orders, each for one band on one day.
+import error
+import json { Json }
+import sql { Row }
+import time { Date }
+import server/db { Page, Tx }
+import server/http { Created }
+import server/row
+import server/row_ids { Id }
+import server/verbs { Verbs }
+import ./access { Orders, Seller }
+import ./calendar
+import ./inputs { Name, Paging, SomeFish }
+import ./planning/bands { Band }
+
+pub fn add_routes(edit router: http.Router<Text>) {
+  router.change("POST /orders", add_order)
+  router.read("GET /orders", list_orders)
+  router.change("PATCH /orders/:id", change_order)
+  router.change("DELETE /orders/:id", cancel_order)
+}
+
+data Terms is Json, Row { buyer: Name, day: Date, band: Band, fish: SomeFish }
+data Order is Json, Row { id: Id<Orders>, buyer: Text, day: Date, band: Band, fish: Int }
+
+fn add_order(seller: Seller, edit tx: Tx, terms: Terms) -> Created<Order> {
+  calendar.refuse_past(terms.day)
+  Created(row.required(tx.execute_one<Order>("""
+    insert into {access.orders(seller)} (buyer, day, band, fish)
+    values ({terms.buyer}, {terms.day}, {terms.band}, {terms.fish}) returning *
+    """)))
+}
+
+data Filter is http.Query { day: Date? = none }
+
+fn list_orders(seller: Seller, filter: Filter, paging: Paging) -> Page<Order> {
+  orders = access.orders(seller).where(match filter.day {
+    some(day) => "day = {day}"
+    none => "day >= {calendar.today()}"
+  })
+
+  db.page<Order>(orders, "day, id", paging.page())
+}
+
+fn change_order(seller: Seller, edit tx: Tx, id: Int, patch: http.Patch<Terms>) -> Order {
+  orders = access.orders(seller)
+  terms = patch.applied_to(error.found(tx.one<Terms>("select * from {orders} where id = {id}")))
+  calendar.refuse_past(terms.day)
+  row.required(tx.execute_one<Order>("""
+    update {orders}
+    set buyer = {terms.buyer}, day = {terms.day}, band = {terms.band}, fish = {terms.fish}
+    where id = {id} returning *
+    """))
+}
+
+fn cancel_order(seller: Seller, edit tx: Tx, id: Int) {
+  tx.must_change("delete from {access.orders(seller)} where id = {id}")
+}

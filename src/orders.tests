@@ -1,0 +1,43 @@
+import keys
+import server/scenarios
+import ./scenes { hire, manager, order, with_server }
+
+with scenarios
+with Keys, keys.KeyChecks = scenes.test_keys()
+
+test "the sales office enters, changes and cancels orders" {
+  with_server(() => {
+    sales = hire(:sales)
+    later = order(sales, "2027-03-05", "1500+", 40).int_at("id")
+    sooner = order(sales, "2027-03-01", "400-600", 800).int_at("id")
+    expect sales.get("/orders").int_at("items.0.id") == sooner
+
+    expect sales.patch("/orders/{later}", `{"fish":55}`).status() == 200
+    expect sales.get("/orders?day=2027-03-05").json_at("items")
+      == `[{"id":1,"buyer":"Thalassa","day":"2027-03-05","band":"1500+","fish":55}]`
+
+    expect sales.delete("/orders/{sooner}").status() == 204
+    expect sales.delete("/orders/{sooner}").status() == 404
+    expect sales.get("/orders").int_at("items.size") == 1
+  })
+}
+
+test "an order needs a known band, some fish and a day that hasn't passed" {
+  with_server(() => {
+    expect order(manager(), "2027-03-01", "400-500", 10).text_at("field") == "band"
+    expect order(manager(), "2027-03-01", "400-600", 0).text_at("field") == "fish"
+    expect order(manager(), "2027-02-28", "400-600", 10).text_at("code") == "past_day"
+
+    id = order(manager(), "2027-03-01", "400-600", 10).int_at("id")
+    expect manager().patch("/orders/{id}", `{"day":"2027-02-28"}`).text_at("code") == "past_day"
+  })
+}
+
+test "a retry doesn't order twice, even if a reply is lost" {
+  with_server(() => {
+    sales = hire(:sales).with_header("idempotency-key", "k")
+    _ = simulate(only: [:lost_reply], () => order(sales, "2027-03-02", "400-600", 800))
+    expect order(sales, "2027-03-02", "400-600", 800).status() == 201
+    expect sales.get("/orders").int_at("items.size") == 1
+  })
+}
