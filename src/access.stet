@@ -5,11 +5,13 @@ import error
 import json { Json }
 import keys
 import sql { Row }
+import time { Date }
 import server/auth
 import server/http { SignedIn, Staff }
 import server/row_ids
 import server/tables
 import server/verbs
+import ./planning/bands { Band }
 
 // ## Callers
 
@@ -161,3 +163,10 @@ pub Orders is row_ids.Table {
 }
 
 pub fn orders(_: Seller) -> sql.Writable<Orders, sql.Everyone> { Orders.rows() }
+
+pub data OrderTotal is Row { day: Date, band: Band, fish: Int }
+
+// Everyone may see these, since they name no buyer.
+pub fn order_totals() -> sql.Rows<OrderTotal> {
+  "select day, band, sum(fish)::bigint as fish from {Orders.rows()} group by day, band"
+}

@@ -16,6 +16,7 @@ import ./counts
 import ./database
 import ./holds
 import ./orders
+import ./plans
 import ./policy
 import ./samples
 
@@ -26,6 +27,7 @@ fn add_routes(edit router: http.Router<Text>) {
   samples.add_routes(edit router)
   holds.add_routes(edit router)
   orders.add_routes(edit router)
+  plans.add_routes(edit router)
   router.health("/healthz", () => true)
 }
 

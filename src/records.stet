@@ -4,8 +4,9 @@ import sql { Row }
 import time { Date }
 import server/db { Tx }
 import ./access
-import ./planning/bands { Fish }
+import ./planning/bands { ByBand, Fish, band_count }
 import ./planning/cage { Cage, Hold, Sample }
+import ./planning/farm { Demand }
 import ./planning/mix { Mix, Weights }
 
 // Every cage, as it was at the end of `day`, or is now if that's today. Each has the holds
@@ -48,5 +49,18 @@ fn read_cages(edit tx: Tx, cages: sql.Rows<access.Cages>, day: Date) -> List<Cag
   rows.map(row => {
     own_holds = holds.filter(held => held.cage_id == row.id).map(held => held.hold)
     Cage { id: row.id, name: row.name, fish: row.fish, sample: row.sample(), holds: own_holds }
+  })
+}
+
+// Those of `days` that have orders.
+pub fn demand(edit tx: Tx, days: [Date]) -> List<Demand> {
+  totals =
+    tx.all<access.OrderTotal>("select * from {access.order_totals()} where day = any({days})")
+
+  days.filter_map(day => {
+    var ordered: ByBand = [0; band_count]
+    for total in totals.filter(total => total.day == day) { ordered[Int(total.band)] = total.fish }
+
+    if ordered.sum() == 0 { none } else { Demand { day, ordered } }
   })
 }

@@ -51,3 +51,20 @@ pub fn order(client: TestClient, day: Str, band: Str, fish: Int) -> Reply {
   body = json.object().put("buyer", "Thalassa").put("day", day).put("band", band).put("fish", fish)
   client.post("/orders", body.finish())
 }
+
+// Adds a cage that was counted and sampled today, and returns its path.
+pub fn stocked_cage(name: Str, fish: Int, grams: List<Int>) -> Text {
+  cage = new_cage(name)
+  expect manager().post("{cage}/counts", json.object().put("fish", fish).finish()).status() == 201
+  expect manager().post("{cage}/samples", json.object().put("grams", grams).finish()).status()
+    == 201
+  cage
+}
+
+// The name of each cage that's proposed for the day, and the fish to take from it.
+pub fn proposals(day: Str) -> List<(Text, Int)> {
+  plan = manager().get("/plan/{day}")
+  List.filled_by(plan.int_at("proposals.size"), at => {
+    (plan.text_at("proposals.{at}.cage"), plan.int_at("proposals.{at}.fish"))
+  })
+}

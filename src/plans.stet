@@ -1,0 +1,92 @@
+// Shows the plan. It's made afresh for each request, so it follows a new hold or order at once.
+import json { Json }
+import time { Date }
+import server/db
+import server/http { SignedIn }
+import server/verbs { Verbs }
+import ./calendar
+import ./planning/bands { Band }
+import ./planning/cage { Cage, Obstacle }
+import ./planning/farm { Farm }
+import ./planning/plan { Balance, DayPlan }
+import ./policy
+import ./records
+
+pub fn add_routes(edit router: http.Router<Text>) {
+  router.read("GET /plan", show_coming_days)
+  router.read("GET /plan/:day", show_day)
+}
+
+data Outlook is Json { through: Date, days: List<DayView> }
+
+data DayView is Json {
+  day: Date,
+  proposals: List<Proposal> = [],
+  shortages: Map<Band, Int> = Map(),
+  surplus: Map<Band, Int> = Map(),
+  bands: Map<Band, Balance> = Map(),
+  excluded: List<Exclusion> = [],
+}
+
+data Proposal { cage_id: Int, cage: Text, fish: Int, estimate: Map<Band, Int> }
+data Exclusion { cage_id: Int, cage: Text, obstacles: List<Obstacle> }
+
+fn show_coming_days(_: SignedIn<Text>, request: http.Request) -> Outlook {
+  today = calendar.today()
+  Outlook { through: last_day_in_reach(today), days: planned_days(request, today, also: today) }
+}
+
+// The other days are planned too, so that this shows what the whole plan does.
+fn show_day(_: SignedIn<Text>, request: http.Request, day: Date) -> DayView {
+  today = calendar.today()
+  calendar.refuse_past(day)
+  days = planned_days(request, today, also: day)
+  days.first_where(shown => shown.day == day) else DayView { day }
+}
+
+// After this day, even a sample taken today is outdated, so no cage can be proposed.
+fn last_day_in_reach(today: Date) -> Date { calendar.days_after(today, policy.sample_life()) }
+
+fn planned_days(request: http.Request, today: Date, also: Date) -> List<DayView> {
+  var days = today.through(last_day_in_reach(today))
+  days.push_unique(also)
+
+  state = db.snapshot(tx => Farm {
+    cages: records.all_cages(edit tx, today),
+    days: records.demand(edit tx, days),
+    sample_life: policy.sample_life(),
+  })
+
+  request.compute(() => plan.make(state).map(day_plan => view(day_plan, state.cages)))
+}
+
+fn view(day_plan: DayPlan, cages: [Cage]) -> DayView {
+  var shown = DayView { day: day_plan.day }
+  for at, planned in day_plan.cages {
+    cage = cages[at]
+    if planned.fish > 0 {
+      estimate = bands.labeled(planned.estimate)
+      shown.proposals.push(Proposal {
+        cage_id: cage.id,
+        cage: cage.name,
+        fish: planned.fish,
+        estimate,
+      })
+    } else if not planned.obstacles.is_empty() {
+      shown.excluded.push(Exclusion {
+        cage_id: cage.id,
+        cage: cage.name,
+        obstacles: planned.obstacles,
+      })
+    }
+  }
+
+  for band in Band.all {
+    balance = day_plan.balances[Int(band)]
+    if balance.ordered > 0 or balance.surplus > 0 { shown.bands[band] = balance }
+    if balance.shortage > 0 { shown.shortages[band] = balance.shortage }
+    if balance.surplus > 0 { shown.surplus[band] = balance.surplus }
+  }
+
+  shown
+}

@@ -1,0 +1,82 @@
+import keys
+import server/scenarios
+import ./scenes { hire, manager, new_cage, order, proposals, stocked_cage, with_server }
+
+with scenarios
+with Keys, keys.KeyChecks = scenes.test_keys()
+
+test "the manager sees what to harvest, what will be short and what still needs a buyer" {
+  with_server(() => {
+    _ = stocked_cage("A1", 9000, [350, 450])
+    _ = stocked_cage("A2", 9000, [350, 450, 500, 550])
+    _ = new_cage("A3")
+    for (band, fish) in [("400-600", 500), ("400-600", 100), ("300-400", 50), ("1500+", 20)] {
+      _ = order(manager(), "2027-03-02", band, fish)
+    }
+
+    shown = manager().get("/plan/2027-03-02")
+    expect shown.json_at("proposals")
+      == `[{"cage_id":2,"cage":"A2","fish":800,"estimate":{"300-400":200,"400-600":600}}]`
+    expect shown.json_at("shortages") == `{"1500+":20}`
+    expect shown.json_at("surplus") == `{"300-400":150}`
+    expect shown.int_at("bands.300-400.ordered") == 50
+    expect shown.json_at("excluded")
+      == `[{"cage_id":3,"cage":"A3","obstacles":["no_sample","not_counted"]}]`
+
+    outlook = manager().get("/plan")
+    expect outlook.text_at("through") == "2027-03-15"
+      and outlook.json_at("days") == "[{shown.body}]"
+  })
+}
+
+test "the best cage is passed over on just the days of its hold" {
+  with_server(() => {
+    (best, _) = (stocked_cage("Best", 9000, [450]), stocked_cage("Next", 9000, [350, 450]))
+    days = ["2027-03-01", "2027-03-02", "2027-03-03", "2027-03-04"]
+    for day in days { _ = order(manager(), day, "400-600", 100) }
+
+    vet = hire(:vet)
+    hold =
+      vet.post("{best}/holds", `{"reason":"Bath","starts_on":"2027-03-02","ends_on":"2027-03-03"}`)
+    expect days.flat_map(day => proposals(day))
+      == [("Best", 100), ("Next", 200), ("Next", 200), ("Best", 100)]
+
+    scenes.skip_days(2)
+    expect proposals("2027-03-03") == [("Next", 200)]
+    expect vet.post("/holds/{hold.int_at("id")}/lift", "").status() == 200
+    expect proposals("2027-03-03") == [("Best", 100)]
+  })
+}
+
+test "a sample has to be current on the day of the harvest, and not just today" {
+  with_server(() => {
+    cage = stocked_cage("A1", 9000, [450])
+    for day in ["2027-03-15", "2027-03-16"] { _ = order(manager(), day, "400-600", 100) }
+    expect proposals("2027-03-15") == [("A1", 100)] and proposals("2027-03-16") == []
+
+    scenes.skip_days(1)
+    late = manager().get("/plan/2027-03-16")
+    expect late.json_at("shortages") == `{"400-600":100}`
+    expect late.json_at("excluded.0.obstacles") == `["outdated_sample"]`
+
+    expect manager().post("{cage}/samples", `{"grams":[460]}`).status() == 201
+    expect proposals("2027-03-16") == [("A1", 100)]
+  })
+}
+
+test "two days aren't promised the same fish, even if each is asked for alone" {
+  with_server(() => {
+    _ = stocked_cage("A1", 1000, [450])
+    for day in ["2027-03-02", "2027-03-03"] { _ = order(manager(), day, "400-600", 700) }
+    expect proposals("2027-03-03") == [("A1", 300)] and proposals("2027-03-02") == [("A1", 700)]
+  })
+}
+
+test "a day with no orders has an empty plan, and a day that has passed has none" {
+  with_server(() => {
+    _ = order(manager(), "9999-12-31", "400-600", 5)
+    expect manager().get("/plan").json_at("days") == "[]" and proposals("2027-03-01") == []
+    expect manager().get("/plan/9999-12-31").json_at("shortages") == `{"400-600":5}`
+    expect manager().get("/plan/2027-02-28").text_at("code") == "past_day"
+  })
+}
