@@ -170,3 +170,9 @@ pub data OrderTotal is Row { day: Date, band: Band, fish: Int }
 pub fn order_totals() -> sql.Rows<OrderTotal> {
   "select day, band, sum(fish)::bigint as fish from {Orders.rows()} group by day, band"
 }
+
+pub type Harvests {}
+Harvests is tables.Shared { name = "harvest" }
+
+pub fn harvests() -> sql.Rows<Harvests> { Harvests.rows().read_only() }
+pub fn harvests_to_change(_: Crew) -> sql.Writable<Harvests, sql.Everyone> { Harvests.rows() }

@@ -20,15 +20,14 @@ pub fn add_routes(edit router: http.Router<Text>) {
 data NewCount is Json { fish: Fish, counted_on: Date? = none }
 data Count is Json, Row { id: Int, cage_id: Int, counted_on: Date, fish: Int, recorded_by: Int }
 
+// The database refuses a count that is less than what has been harvested since its day.
 fn add_count(crew: Crew, edit tx: Tx, cage_id: Int, new: NewCount) -> Created<Count> {
   records.require_cage(edit tx, cage_id)
   day = calendar.day_of_record(new.counted_on)
-  count = row.required(tx.execute_one<Count>("""
+  Created(row.required(tx.execute_one<Count>("""
     insert into {access.counts_to_change(crew)} (cage_id, counted_on, fish, recorded_by)
     values ({cage_id}, {day}, {new.fish}, {crew.account_id}) returning *
-    """))
-
-  Created(count)
+    """)))
 }
 
 fn list_counts(_: SignedIn<Text>, edit tx: Tx, cage_id: Int, paging: Paging) -> Page<Count> {

@@ -1,5 +1,6 @@
 // The tables.
 import server/db
+import server/db_rules
 import server/idempotency_sql
 
 pub type Migrations {}
@@ -74,6 +75,37 @@ pub Migrations is db.Schema {
           fish bigint not null check (fish > 0));
         create index buyer_order_by_day on buyer_order (day, id)
         """,
+    ),
+    // Harvests and counts share their ids, which put those of one day in order.
+    db.step(
+      "create_harvest",
+      """
+        create table harvest (
+          id bigint primary key default nextval('fish_count_id_seq'),
+          cage_id bigint not null references cage,
+          day date not null,
+          fish bigint not null check (fish > 0),
+          estimate jsonb not null,
+          recorded_by bigint not null references account);
+        create index harvest_by_cage on harvest (cage_id, day, id);
+        create index harvest_by_day on harvest (day)
+        """,
+    ),
+    db_rules.always(
+      "harvests_fit_their_count",
+      "cage",
+      """
+        not exists (
+          select 1 from harvest
+          cross join lateral (
+            select counted.id, counted.fish from fish_count counted
+            where counted.cage_id = cage.id
+              and (counted.counted_on, counted.id) < (harvest.day, harvest.id)
+            order by counted.counted_on desc, counted.id desc limit 1) latest
+          where harvest.cage_id = cage.id
+          group by latest.id, latest.fish having sum(harvest.fish) > latest.fish)
+        """,
+      message: "that would make the harvests since a count more than the fish counted",
     ),
   ]
 }

@@ -14,6 +14,7 @@ import ./accounts
 import ./cages
 import ./counts
 import ./database
+import ./harvests
 import ./holds
 import ./orders
 import ./plans
@@ -28,6 +29,7 @@ fn add_routes(edit router: http.Router<Text>) {
   holds.add_routes(edit router)
   orders.add_routes(edit router)
   plans.add_routes(edit router)
+  harvests.add_routes(edit router)
   router.health("/healthz", () => true)
 }
 

@@ -1,10 +1,11 @@
 // Reads the farm's records into the values that planning works on.
 import error
+import json
 import sql { Row }
 import time { Date }
 import server/db { Tx }
 import ./access
-import ./planning/bands { ByBand, Fish, band_count }
+import ./planning/bands { Band, ByBand, Fish, band_count }
 import ./planning/cage { Cage, Hold, Sample }
 import ./planning/farm { Demand }
 import ./planning/mix { Mix, Weights }
@@ -30,7 +31,10 @@ fn CageRow.sample(self) -> Sample? { Sample { taken_on: try @taken_on, mix: Mix.
 
 fn read_cages(edit tx: Tx, cages: sql.Rows<access.Cages>, day: Date) -> List<Cage> {
   rows = tx.all<CageRow>("""
-    select cage.id, cage.name, counted.fish, sampled.taken_on, sampled.grams
+    select cage.id, cage.name, sampled.taken_on, sampled.grams, counted.fish - (
+      select coalesce(sum(harvest.fish), 0)::bigint from {access.harvests()}
+      where harvest.cage_id = cage.id and harvest.day <= {day}
+        and (harvest.day, harvest.id) > (counted.counted_on, counted.id)) as fish
     from {cages}
     left join lateral (
       select * from {access.counts()} where cage_id = cage.id and counted_on <= {day}
@@ -52,15 +56,23 @@ fn read_cages(edit tx: Tx, cages: sql.Rows<access.Cages>, day: Date) -> List<Cag
   })
 }
 
-// Those of `days` that have orders.
+data Landing is Row { day: Date, estimate: json.AsText<Map<Band, Int>> }
+
+// Those of `days` that have orders or harvests.
 pub fn demand(edit tx: Tx, days: [Date]) -> List<Demand> {
   totals =
     tx.all<access.OrderTotal>("select * from {access.order_totals()} where day = any({days})")
+  landings = tx.all<Landing>("select * from {access.harvests()} where day = any({days})")
 
   days.filter_map(day => {
     var ordered: ByBand = [0; band_count]
     for total in totals.filter(total => total.day == day) { ordered[Int(total.band)] = total.fish }
 
-    if ordered.sum() == 0 { none } else { Demand { day, ordered } }
+    var landed: ByBand = [0; band_count]
+    for landing in landings.filter(landing => landing.day == day) {
+      for band, fish in landing.estimate.value { landed[Int(band)] += fish }
+    }
+
+    if ordered.sum() + landed.sum() == 0 { none } else { Demand { day, ordered, landed } }
   })
 }

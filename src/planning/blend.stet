@@ -13,7 +13,7 @@ pub fn best_amounts(farm: Farm) -> List<(Source, F64)> {
   var limits = farm.cages.map(cage => F64(cage.fish else 0))
   var band_limits = Map<(Int, Int), Int>()  // A limit's position, by day and band.
   for day, demand in farm.days {
-    for band, wanted in demand.ordered {
+    for band, wanted in demand.wanted() {
       if wanted <= 0 { continue }
       band_limits[(day, band)] = limits.size
       limits.push(F64(wanted))

@@ -12,7 +12,7 @@ pub data DayPlan { day: Date, cages: List<CagePlan>, balances: List<Balance> }
 // A cage is proposed if `fish` is above 0.
 pub data CagePlan { fish: Fish, estimate: ByBand, obstacles: List<Obstacle> }
 
-pub data Balance { ordered: Int, proposed: Int, shortage: Int, surplus: Int }
+pub data Balance { ordered: Int, landed: Int, proposed: Int, shortage: Int, surplus: Int }
 
 // Returns a plan for each of the farm's days.
 pub fn make(farm: Farm) -> List<DayPlan> {
@@ -38,7 +38,8 @@ fn plan_day(farm: Farm, schedule: Schedule, day: Int) -> DayPlan {
   })
 
   balances = List.filled_by(band_count, band => {
-    balance(demand.ordered[band], proposed: cages.sum(planned => planned.estimate[band]))
+    proposed = cages.sum(planned => planned.estimate[band])
+    balance(demand.ordered[band], demand.landed[band], proposed)
   })
 
   DayPlan { day: demand.day, cages, balances }
@@ -58,9 +59,9 @@ fn plan_cage(cage: Cage, day: Date, life: SampleLife, fish: Fish) -> CagePlan {
   CagePlan { fish, estimate: sample.mix.estimate(fish), obstacles }
 }
 
-fn balance(ordered: Int, proposed: Int) -> Balance {
-  missing = ordered - proposed
-  Balance { ordered, proposed, shortage: max(missing, 0), surplus: max(-missing, 0) }
+fn balance(ordered: Int, landed: Int, proposed: Int) -> Balance {
+  missing = ordered - landed - proposed
+  Balance { ordered, landed, proposed, shortage: max(missing, 0), surplus: max(-missing, 0) }
 }
 
 // ## What's claimed of every plan
@@ -88,7 +89,8 @@ spec fn suits(planned: CagePlan, cage: Cage, day: Date, life: Int) -> Bool {
 spec fn adds_up(balance: Balance, cages: [CagePlan], demand: Demand, band: Int) -> Bool {
   0 <= band < band_count
     and balance.ordered == demand.ordered[band]
+    and balance.landed == demand.landed[band]
     and balance.proposed == cages.sum(planned => planned.estimate[band])
-    and balance.ordered - balance.shortage == balance.proposed - balance.surplus
+    and balance.ordered - balance.shortage == balance.landed + balance.proposed - balance.surplus
     and min(balance.shortage, balance.surplus) == 0
 }

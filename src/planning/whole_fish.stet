@@ -13,7 +13,7 @@ pub fn choose(farm: Farm) -> Schedule {
   amounts = blend.best_amounts(farm)
   var search = Search {
     schedule: Schedule(farm.cages.map(cage => cage.fish else 0), farm.days.size),
-    unfilled: farm.days.map(demand => demand.ordered),
+    unfilled: farm.days.map(demand => demand.wanted()),
     fillable: filled_bands(farm, amounts),
   }
 
@@ -34,7 +34,7 @@ pub fn choose(farm: Farm) -> Schedule {
 
 // For each day, the bands whose orders the blend fills.
 fn filled_bands(farm: Farm, amounts: [(Source, F64)]) -> List<List<Int>> {
-  var missing = farm.days.map(demand => demand.ordered.map(fish => F64(fish)))
+  var missing = farm.days.map(demand => demand.wanted().map(fish => F64(fish)))
   for (source, amount) in amounts {
     for band in 0..band_count { missing[source.day][band] -= amount * source.mix.share(band) }
   }

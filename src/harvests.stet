@@ -1,0 +1,75 @@
+// Workers record what they landed. Those fish leave the cage's stock and go toward that day's
+// orders, so that the plan doesn't propose them again.
+import error
+import json { Json }
+import sql { Row }
+import time { Date }
+import server/db { Page, Tx }
+import server/http { Created, SignedIn }
+import server/row
+import server/verbs { Verbs }
+import ./access { Crew }
+import ./calendar
+import ./inputs { Paging, SomeFish }
+import ./planning/bands { Band }
+import ./planning/cage { Obstacle }
+import ./policy
+import ./records
+
+pub fn add_routes(edit router: http.Router<Text>) {
+  router.change("POST /cages/:cage_id/harvests", add_harvest)
+  router.query("GET /cages/:cage_id/harvests", list_harvests)
+  router.change("DELETE /harvests/:id", delete_harvest)
+}
+
+data NewHarvest is Json { fish: SomeFish, day: Date? = none }
+
+// The estimate is saved, so that a later sample doesn't change it.
+data Harvest is Json, Row {
+  id: Int,
+  cage_id: Int,
+  day: Date,
+  fish: Int,
+  estimate: json.AsText<Map<Band, Int>>,
+  recorded_by: Int,
+}
+
+// The database refuses a harvest of more fish than the cage had.
+fn add_harvest(crew: Crew, edit tx: Tx, cage_id: Int, new: NewHarvest) -> Created<Harvest> {
+  day = calendar.day_of_record(new.day)
+  netted = records.one_cage(edit tx, cage_id, day)
+  if netted.obstacles(day, policy.sample_life()).first() is some(obstacle) {
+    fail refusal(obstacle)
+  }
+
+  sample = netted.sample else panic("a cage with no obstacles has a sample")
+  estimate = json.AsText(bands.labeled(sample.mix.estimate(new.fish)))
+  Created(row.required(tx.execute_one<Harvest>("""
+    insert into {access.harvests_to_change(crew)} (cage_id, day, fish, estimate, recorded_by)
+    values ({cage_id}, {day}, {new.fish}, {estimate}, {crew.account_id}) returning *
+    """)))
+}
+
+fn refusal(obstacle: Obstacle) -> error.Error {
+  match obstacle {
+    :veterinary_hold => error.conflict("the cage is under a hold", code: "veterinary_hold")
+    :no_sample => error.conflict("the cage has no sample", code: "no_sample")
+    :outdated_sample => error.conflict("the cage's sample is outdated", code: "outdated_sample")
+    :not_counted => error.conflict("the cage hasn't been counted", code: "not_counted")
+    :empty => error.conflict("the cage is empty", code: "empty")
+  }
+}
+
+fn list_harvests(_: SignedIn<Text>, edit tx: Tx, cage_id: Int, paging: Paging) -> Page<Harvest> {
+  records.require_cage(edit tx, cage_id)
+  tx.page<Harvest>(
+    access.harvests().where("cage_id = {cage_id}"),
+    "day desc, id desc",
+    paging.page(),
+  )
+}
+
+// For one that was entered by mistake.
+fn delete_harvest(crew: Crew, edit tx: Tx, id: Int) {
+  tx.must_change("delete from {access.harvests_to_change(crew)} where id = {id}")
+}

@@ -1,0 +1,87 @@
+import keys
+import tasks
+import server/scenarios
+import ./scenes { hire, manager, order, proposals, stocked_cage, with_server }
+
+with scenarios
+with Keys, keys.KeyChecks = scenes.test_keys()
+
+fn stock(cage: Str) -> Int { manager().get(cage).int_at("fish") }
+
+test "fish that have been landed aren't proposed again, and any extra need a buyer" {
+  with_server(() => {
+    (worker, cage) = (hire(:worker), stocked_cage("A1", 1000, [350, 450]))
+    for day in ["2027-03-01", "2027-03-02"] { _ = order(manager(), day, "400-600", 200) }
+
+    first = worker.post("{cage}/harvests", `{"fish":300}`)
+    expect first.json_at("estimate") == `{"300-400":150,"400-600":150}`
+    expect stock(cage) == 700 and proposals("2027-03-01") == [("A1", 100)]
+
+    second = worker.post("{cage}/harvests", `{"fish":400}`).int_at("id")
+    expect proposals("2027-03-01") == [] and proposals("2027-03-02") == [("A1", 300)]
+
+    // A later sample doesn't change what was landed.
+    expect worker.post("{cage}/samples", `{"grams":[450]}`).status() == 201
+    expect worker.get("/plan/2027-03-01").json_at("surplus") == `{"300-400":350,"400-600":150}`
+
+    expect worker.delete("/harvests/{second}").status() == 204
+    expect stock(cage) == 700 and proposals("2027-03-01") == [("A1", 50)]
+    expect worker.get("{cage}/harvests").json_at("items") == "[{first.body}]"
+  })
+}
+
+test "a harvest on a day with no orders is all surplus" {
+  with_server(() => {
+    _ = manager().post("{stocked_cage("A1", 1000, [450])}/harvests", `{"fish":30}`)
+    expect manager().get("/plan").json_at("days.0.surplus") == `{"400-600":30}`
+  })
+}
+
+test "only the harvests after a count are taken from it" {
+  with_server(() => {
+    cage = stocked_cage("A1", 1000, [450])
+    (counts, harvests) = ("{cage}/counts", "{cage}/harvests")
+    scenes.skip_days(3)
+    expect manager().post(harvests, `{"fish":300}`).status() == 201
+
+    // These were counted before that harvest, and entered after it.
+    expect manager().post(counts, `{"fish":299,"counted_on":"2027-03-02"}`).status() == 409
+    expect manager().post(counts, `{"fish":900,"counted_on":"2027-03-02"}`).status() == 201
+    expect stock(cage) == 600
+
+    expect manager().post(counts, `{"fish":500}`).status() == 201
+    expect manager().post(harvests, `{"fish":601,"day":"2027-03-03"}`).status() == 409
+    expect manager().post(harvests, `{"fish":100,"day":"2027-03-03"}`).status() == 201
+    expect stock(cage) == 500
+    expect manager().get("/plan/2027-03-04").int_at("bands.400-600.landed") == 300
+  })
+}
+
+test "no harvest is recorded for a day on which the cage couldn't have been proposed" {
+  with_server(() => {
+    (vet, cage) = (hire(:vet), stocked_cage("A1", 1000, [450]))
+    hold = vet.post("{cage}/holds", `{"reason":"Treated"}`).int_at("id")
+    scenes.skip_days(15)
+    expect vet.post("/holds/{hold}/lift", "").status() == 200
+
+    for (day, code) in [
+      ("2027-02-28", "no_sample"),
+      ("2027-03-15", "veterinary_hold"),
+      ("2027-03-16", "outdated_sample"),
+      ("2027-03-17", "future_day"),
+    ] {
+      body = json.object().put("fish", 1).put("day", day).finish()
+      expect manager().post("{cage}/harvests", body).text_at("code") == code
+    }
+  })
+}
+
+test "workers who record harvests at once can't take more fish than there are" {
+  with_server(() => {
+    cage = stocked_cage("A1", 1000, [450])
+    workers = List.filled_by(3, _ => hire(:worker))
+    statuses =
+      tasks.map_index(3, at => workers[at].post("{cage}/harvests", `{"fish":400}`).status())
+    expect statuses.sorted() == [201, 201, 409] and stock(cage) == 200
+  })
+}
