@@ -7,7 +7,7 @@ import server/verbs { Verbs }
 import ./calendar
 import ./planning/bands { Band }
 import ./planning/cage { Cage, Obstacle }
-import ./planning/farm { Farm }
+import ./planning/farm { Farm, UnsoldLimit }
 import ./planning/plan { Balance, DayPlan }
 import ./policy
 import ./records
@@ -16,6 +16,8 @@ pub fn add_routes(edit router: http.Router<Text>) {
   router.read("GET /plan", show_coming_days)
   router.read("GET /plan/:day", show_day)
 }
+
+data Options is http.Query { unsold_per_sold: UnsoldLimit? = none }
 
 data Outlook is Json { through: Date, days: List<DayView> }
 
@@ -31,30 +33,32 @@ data DayView is Json {
 data Proposal { cage_id: Int, cage: Text, fish: Int, estimate: Map<Band, Int> }
 data Exclusion { cage_id: Int, cage: Text, obstacles: List<Obstacle> }
 
-fn show_coming_days(_: SignedIn<Text>, request: http.Request) -> Outlook {
-  today = calendar.today()
-  Outlook { through: last_day_in_reach(today), days: planned_days(request, today, also: today) }
+fn show_coming_days(_: SignedIn<Text>, request: http.Request, options: Options) -> Outlook {
+  days = coming_days()
+  Outlook { through: days[days.size - 1], days: plan_days(request, days, options) }
 }
 
 // The other days are planned too, so that this shows what the whole plan does.
-fn show_day(_: SignedIn<Text>, request: http.Request, day: Date) -> DayView {
-  today = calendar.today()
+fn show_day(_: SignedIn<Text>, request: http.Request, day: Date, options: Options) -> DayView {
+  var days = coming_days()
   calendar.refuse_past(day)
-  days = planned_days(request, today, also: day)
-  days.first_where(shown => shown.day == day) else DayView { day }
+  days.push_unique(day)
+  plan_days(request, days, options).first_where(shown => shown.day == day) else DayView { day }
 }
 
-// After this day, even a sample taken today is outdated, so no cage can be proposed.
-fn last_day_in_reach(today: Date) -> Date { calendar.days_after(today, policy.sample_life()) }
+// From today until even a sample taken today is outdated, after which no cage can be proposed.
+fn coming_days() -> List<Date> {
+  today = calendar.today()
+  today.through(calendar.days_after(today, policy.sample_life()))
+}
 
-fn planned_days(request: http.Request, today: Date, also: Date) -> List<DayView> {
-  var days = today.through(last_day_in_reach(today))
-  days.push_unique(also)
-
+// `days` is in order, and begins with today.
+fn plan_days(request: http.Request, days: [Date], options: Options) -> List<DayView> {
   state = db.snapshot(tx => Farm {
-    cages: records.all_cages(edit tx, today),
+    cages: records.all_cages(edit tx, days[0]),
     days: records.demand(edit tx, days),
     sample_life: policy.sample_life(),
+    unsold_per_sold: options.unsold_per_sold,
   })
 
   request.compute(() => plan.make(state).map(day_plan => view(day_plan, state.cages)))

@@ -80,3 +80,19 @@ test "a day with no orders has an empty plan, and a day that has passed has none
     expect manager().get("/plan/2027-02-28").text_at("code") == "past_day"
   })
 }
+
+test "the manager can let an order go short sooner than land too many fish unsold" {
+  with_server(() => {
+    _ = stocked_cage("Large", 60, [650])
+    _ = stocked_cage("Small", 9000, [350, 350, 350, 350, 650])
+    _ = order(manager(), "2027-03-01", "600-800", 100)
+
+    for (limit, shortage) in [("", 0), ("4", 0), ("3", 40), ("0", 40)] {
+      shown = manager().get("/plan?unsold_per_sold={limit}")
+      expect shown.int_at("days.0.bands.600-800.shortage") == shortage
+      expect shown.json_at("days.0.surplus") == if shortage == 0 { `{"300-400":158}` } else { `{}` }
+    }
+
+    expect manager().get("/plan/2027-03-01?unsold_per_sold=-1").status() == 400
+  })
+}

@@ -61,10 +61,12 @@ fn harvest_variable(farm: Farm, source: Source, band_limits: Map<(Int, Int), Int
   Variable { usage, gains: gains(farm, source.day, sold, unsold: 1.0 - sold) }
 }
 
-const goal_count = 3
+const goal_count = 4
 
-// The goals, from the most important: fill the orders, land few fish unsold, and serve earlier days
-// first, since there's more time to mend a later shortage.
+// The goals, from the most important: land no more unsold fish than the sales are worth, fill the
+// orders, land few fish unsold, and serve earlier days first, since there's more time to mend a
+// later shortage.
 fn gains(farm: Farm, day: Int, sold: F64, unsold: F64) -> List<F64> {
-  [sold, -unsold, sold * F64(farm.days.size - day)]
+  worth = if farm.unsold_per_sold is some(limit) { F64(limit) * sold - unsold } else { 0.0 }
+  [worth, sold, -unsold, sold * F64(farm.days.size - day)]
 }

@@ -9,5 +9,14 @@ pub data Demand { day: Date, ordered: ByBand, landed: ByBand = [0; band_count] }
 // A band that already has a surplus is negative.
 pub fn Demand.wanted(self) -> ByBand { bands.subtract(@ordered, @landed) }
 
+// The most unsold fish that one more sold fish is worth. Without a limit, an order for a rare size
+// is filled even if that empties a cage.
+pub type UnsoldLimit = Int where 0 <= it <= 1000
+
 // `days` is in order of date.
-pub data Farm { cages: List<Cage>, days: List<Demand>, sample_life: SampleLife }
+pub data Farm {
+  cages: List<Cage>,
+  days: List<Demand>,
+  sample_life: SampleLife,
+  unsold_per_sold: UnsoldLimit? = none,
+}

@@ -88,6 +88,16 @@ test "no plan in whole lots fills more orders, or fills as many with less surplu
   }
 }
 
+test "with a limit, no plan in whole lots trades shortage for surplus better" (seed: u32) {
+  limit = each(0, 1, 3)
+  farm = Farm { ..small_farm(seed), unsold_per_sold: limit }
+  (shortage, surplus) = totals(make(farm))
+  for (other_shortage, other_surplus) in totals_of_every_plan(farm) {
+    expect limit * shortage + surplus
+      <= limit * (other_shortage + rounding_shortage) + other_surplus + rounding_surplus
+  }
+}
+
 // ## Farms like real ones
 
 fn likely_farm(seed: u32) -> Farm {

@@ -2,7 +2,7 @@
 // isn't needed, so each quantity is then adjusted, going by the estimates that the plan will show.
 import ./bands { ByBand, Fish, band_count }
 import ./blend { Source }
-import ./farm { Farm }
+import ./farm { Farm, UnsoldLimit }
 import ./mix { max_sample_size }
 import ./schedule { Schedule }
 
@@ -15,6 +15,7 @@ pub fn choose(farm: Farm) -> Schedule {
     schedule: Schedule(farm.cages.map(cage => cage.fish else 0), farm.days.size),
     unfilled: farm.days.map(demand => demand.wanted()),
     fillable: filled_bands(farm, amounts),
+    unsold_per_sold: farm.unsold_per_sold,
   }
 
   var used = List<Source>(), unused = List<Source>()
@@ -48,6 +49,7 @@ type Search {
   schedule: Schedule,
   unfilled: List<ByBand>,     // Each day's orders less its estimates, so a surplus is negative.
   fillable: List<List<Int>>,  // Each day's bands that only rounding could leave short.
+  unsold_per_sold: UnsoldLimit?,
 }
 
 fn Search.set(edit self, source: Source, fish: Fish) {
@@ -108,8 +110,10 @@ fn Search.could_complete_order(self, source: Source) -> Bool {
 
 // Less is better. The first part keeps an order that can be filled from losing its last fish to a
 // lucky rounding in a band that goes short anyway. The rest follow the blend's goals.
-fn Search.cost(self, source: Source, wanted: ByBand, fish: Fish) -> (Int, Int, Int) {
+fn Search.cost(self, source: Source, wanted: ByBand, fish: Fish) -> (Int, Int, Int, Int) {
   gaps = bands.subtract(wanted, source.mix.estimate(fish))
   needless_shortage = @fillable[source.day].sum(band => max(gaps[band], 0))
-  (needless_shortage, gaps.sum(gap => max(gap, 0)), gaps.sum(gap => max(-gap, 0)))
+  (shortage, surplus) = (gaps.sum(gap => max(gap, 0)), gaps.sum(gap => max(-gap, 0)))
+  lost_worth = if @unsold_per_sold is some(limit) { limit * shortage + surplus } else { 0 }
+  (needless_shortage, lost_worth, shortage, surplus)
 }
