@@ -1,0 +1,91 @@
+import keys
+import server/access_test { Customer }
+import server/request_search
+import server/scenarios { TestClient, anonymous }
+import ./scenes { hire, manager, order, stocked_cage, with_server }
+
+with scenarios
+with Keys, keys.KeyChecks = scenes.test_keys()
+
+// Makes one record of each kind.
+fn stock_farm(name: Str) {
+  cage = stocked_cage(name, 10, [350, 450])
+  expect order(manager(), "2027-03-01", "400-600", 3).status() == 201
+  expect manager().post("{cage}/harvests", `{"fish":2}`).status() == 201
+  expect manager().post("{cage}/holds", `{"reason":"Bath","starts_on":"2027-03-02"}`).status()
+    == 201
+}
+
+fn status_of(client: TestClient, method: Str, path: Str, body: Str) -> Int {
+  reply = match method {
+    "GET" => client.get(path)
+    "POST" => client.post(path, body)
+    "PATCH" => client.patch(path, body)
+    else => client.delete(path)
+  }
+
+  reply.status()
+}
+
+const everyone: List<Role> = [:worker, :sales, :vet, :manager]
+
+const rights: List<(Str, Str, Str, List<Role>)> = [
+  ("GET", "/plan", "", everyone),
+  ("GET", "/plan/2027-03-01", "", everyone),
+  ("GET", "/cages", "", everyone),
+  ("GET", "/cages/1", "", everyone),
+  ("GET", "/cages/1/counts", "", everyone),
+  ("GET", "/cages/1/samples", "", everyone),
+  ("GET", "/cages/1/harvests", "", everyone),
+  ("GET", "/cages/1/holds", "", everyone),
+  ("POST", "/cages", `{"name":"A2"}`, [:manager]),
+  ("PATCH", "/cages/1", `{"name":"A3"}`, [:manager]),
+  ("POST", "/cages/1/counts", `{"fish":9}`, [:worker, :manager]),
+  ("POST", "/cages/1/samples", `{"grams":[450]}`, [:worker, :manager]),
+  ("POST", "/cages/1/harvests", `{"fish":1}`, [:worker, :manager]),
+  ("DELETE", "/samples/1", "", [:worker, :manager]),
+  ("DELETE", "/harvests/2", "", [:worker, :manager]),
+  ("POST", "/cages/1/holds", `{"reason":"Treated"}`, [:vet, :manager]),
+  ("POST", "/holds/1/lift", "", [:vet]),
+  ("GET", "/orders", "", [:sales, :manager]),
+  (
+    "POST",
+    "/orders",
+    `{"buyer":"B","day":"2027-03-01","band":"1500+","fish":1}`,
+    [:sales, :manager],
+  ),
+  ("PATCH", "/orders/1", `{"fish":2}`, [:sales, :manager]),
+  ("DELETE", "/orders/1", "", [:sales, :manager]),
+  ("GET", "/accounts", "", [:manager]),
+  ("POST", "/accounts", `{"name":"Nikos","role":"vet"}`, [:manager]),
+  ("POST", "/accounts/1/token", "", [:manager]),
+  ("DELETE", "/accounts/1/token", "", [:manager]),
+]
+
+test "each route admits just the roles that it's for" {
+  role = each(Role.all)
+  with_server(() => {
+    stock_farm("A1")
+    client = hire(role)
+    for (method, path, body, allowed) in rights {
+      expect status_of(anonymous(), method, path, body) == 401
+      status = status_of(client, method, path, body)
+      if allowed.has(role) { expect 200 <= status <= 204 } else { expect status == 403 }
+    }
+  })
+}
+
+fn set_up_staff(name: Str) -> Customer {
+  stock_farm(name)
+  expect manager().get("/plan/2027-03-01").status() == 200
+
+  vet = hire(:vet, name)
+  hold = vet.post("/cages/1/holds", `{"reason":"Treated"}`).int_at("id")
+  expect vet.post("/holds/{hold}/lift", "").status() == 200
+  Customer { people: [manager(), vet] }
+}
+
+test "no generated request panics or gets a 500" (seed: request_search.Seed) {
+  set_time_limit(5m)
+  request_search.run(with_server, seed, set_up_staff, requests: 400)
+}
