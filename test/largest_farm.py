@@ -1,0 +1,132 @@
+#!/usr/bin/env python3
+"""Runs the built server on the largest farm that it allows, and checks the plan against the rules.
+
+The checks work from what was sent, and share no code with the server.
+"""
+import json
+import os
+import random
+import subprocess
+import time
+import urllib.error
+import urllib.request
+from bisect import bisect_right
+from collections import Counter
+from concurrent.futures import ThreadPoolExecutor
+from datetime import date, timedelta
+from fractions import Fraction
+
+TOKEN = "a-token-for-this-test-only"
+CAGES, SAMPLE_SIZE, SAMPLE_LIFE, FISH = 200, 2000, 60, 10_000_000
+EDGES = [200, 300, 400, 600, 800, 1000, 1500]
+BANDS = ["0-200", "200-300", "300-400", "400-600", "600-800", "800-1000", "1000-1500", "1500+"]
+
+rng = random.Random(1)
+
+
+def call(path, body=None):
+    request = urllib.request.Request(
+        os.environ["URL"] + path,
+        data=None if body is None else json.dumps(body, default=str).encode(),
+        headers={"Authorization": f"Bearer {TOKEN}", "Content-Type": "application/json"},
+    )
+    with urllib.request.urlopen(request, timeout=60) as reply:
+        return json.load(reply)
+
+
+def wait_for_today():
+    for _ in range(600):
+        try:
+            return date.fromisoformat(call("/plan")["through"]) - timedelta(SAMPLE_LIFE)
+        except OSError:
+            time.sleep(0.1)
+    raise SystemExit("the server didn't start")
+
+
+def add_cage(number, today):
+    cage_id = call("/cages", {"name": f"Cage {number}"})["id"]
+    mean = rng.randint(150, 1600)
+    grams = [round(mean * rng.triangular(0.4, 1.6)) for _ in range(SAMPLE_SIZE)]
+    taken_on = today - timedelta(rng.randint(0, 5))
+    held_from = today + timedelta(rng.randint(1, SAMPLE_LIFE))
+    held_to = held_from + timedelta(2)
+
+    call(f"/cages/{cage_id}/counts", {"fish": FISH, "counted_on": taken_on})
+    call(f"/cages/{cage_id}/samples", {"grams": grams, "taken_on": taken_on})
+    call(f"/cages/{cage_id}/holds", {"reason": "Bath", "starts_on": held_from, "ends_on": held_to})
+    call(f"/cages/{cage_id}/harvests", {"fish": 1000, "day": today})
+    return cage_id, {
+        "fish": FISH - 1000,
+        "sample": Counter(BANDS[bisect_right(EDGES, weight)] for weight in grams),
+        "taken_on": taken_on,
+        "held": (held_from, held_to),
+    }
+
+
+def add_orders(today):
+    orders = Counter()
+    # These begin tomorrow, so that the test can run across midnight.
+    for day in (today + timedelta(ahead) for ahead in range(1, SAMPLE_LIFE + 1)):
+        for band in BANDS:
+            orders[day, band] = rng.randint(1, FISH)
+            call("/orders", {"buyer": "Agora", "day": day, "band": band, "fish": orders[day, band]})
+    return orders
+
+
+def check_proposal(proposal, cage, day):
+    assert not cage["held"][0] <= day <= cage["held"][1], proposal
+    assert (day - cage["taken_on"]).days <= SAMPLE_LIFE, proposal
+
+    estimate = Counter(proposal["estimate"])
+    assert sum(estimate.values()) == proposal["fish"], proposal
+    errors = [
+        estimate[band] - Fraction(proposal["fish"] * cage["sample"][band], SAMPLE_SIZE)
+        for band in BANDS
+    ]
+    assert max(errors) - min(errors) <= 1, proposal
+
+
+def check_plan(plan, cages, orders):
+    assert {str(day) for day, _ in orders} <= {shown["day"] for shown in plan["days"]}
+    taken = Counter()
+    for shown in plan["days"]:
+        day, supplied = date.fromisoformat(shown["day"]), Counter()
+        for proposal in shown["proposals"]:
+            check_proposal(proposal, cages[proposal["cage_id"]], day)
+            taken[proposal["cage_id"]] += proposal["fish"]
+            supplied.update(proposal["estimate"])
+
+        supplied.update({band: balance["landed"] for band, balance in shown["bands"].items()})
+        ordered = Counter({band: orders[day, band] for band in BANDS})
+        assert shown["shortages"] == ordered - supplied, day
+        assert shown["surplus"] == supplied - ordered, day
+
+    assert all(fish <= cages[cage_id]["fish"] for cage_id, fish in taken.items())
+    assert sum(taken.values()) > CAGES * FISH // 2, "most of these fish have buyers"
+
+
+def run_checks():
+    today = wait_for_today()
+    cages = dict(add_cage(number, today) for number in range(CAGES))
+    orders = add_orders(today)
+    assert len(call("/cages")["items"]) == CAGES
+    try:
+        call("/cages", {"name": "One too many"})
+        raise SystemExit("a cage was added beyond the limit")
+    except urllib.error.HTTPError as refusal:
+        assert json.load(refusal)["code"] == "too_many_cages"
+
+    started = time.monotonic()
+    with ThreadPoolExecutor() as pool:
+        plans = list(pool.map(call, ["/plan", "/plan?unsold_per_sold=1"]))
+    print(f"two plans at once took {time.monotonic() - started:.1f} s")
+    for plan in plans:
+        check_plan(plan, cages, orders)
+
+
+settings = {"ADMIN_TOKEN": TOKEN, "SAMPLE_LIFE_DAYS": str(SAMPLE_LIFE)}
+with subprocess.Popen([os.environ["PROGRAM"]], env=os.environ | settings) as server:
+    try:
+        run_checks()
+    finally:
+        server.terminate()
