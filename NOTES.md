@@ -1,9 +1,12 @@
 # Notes
 
 ## Open questions
+- **Should an order be filled whatever it leaves over?** An order for a size that is rare in every cage can empty a cage, and leave most of it unsold. We fill it and show the surplus, unless the manager passes `unsold_per_sold`. The farm may want a standing limit.
 - **Are orders in fish or in kilograms?** The spec speaks of whole fish, so they are in fish.
-- **Which weight bands does the farm sell?** We use the usual grades of sea bass, in src/planning/bands.stet.
-- **When is a sample outdated?** We say when it is more than 14 days old on the day of the harvest.
+- **Which weight bands does the farm sell?** We use the usual grades of sea bass, in src/planning/bands.stet. Orders and harvests store their labels, so changing them needs a migration.
+- **When is a sample outdated?** We say when it is more than 14 days old on the day of the harvest, and that is a setting. Only age counts, so a cage that has been graded or restocked needs a new sample at once. A sample of any size is believed, and fish are taken not to grow while it lasts.
+- **Is there a smallest haul worth netting, or a most cages in a day?** The spec gives neither, so a plan may blend several cages, and take only a few fish from one.
+- **What if a hold is placed after that day's harvest was recorded?** We take the fish to have been landed before the treatment, so they still count toward orders and surplus. If they can't be sold, delete the harvest and record a new count.
 
 ## Rules that must always hold
 1. A cage is never proposed for a day on which it is under a veterinary hold.
@@ -12,3 +15,17 @@
 4. A plan never takes more fish from a cage than it holds, however many days it covers.
 5. Every ordered fish is either supplied or shown as a shortage, and every landed fish either has a buyer or is shown as surplus.
 6. Orders are filled when the cages can fill them, with few fish landed unsold.
+
+## Other rules
+- A fish on the edge between two bands is in the heavier one, so 400 g is in 400-600.
+- When two bands have an equal claim to an estimate's last fish, the lighter gets it.
+- An order is filled only from its own band, by fish landed on its own day. Neither a surplus nor a shortage carries over.
+- Of two plans with the same shortage and surplus, the one that serves earlier days wins.
+- Shortages are by band. Which buyer goes short is left to the sales office.
+- An order can't be entered for, changed on or moved to a day that has passed, and such a day has no plan.
+- A count, a sample or a harvest can be dated in the past, but not in the future.
+- A cage goes by its latest count and its latest sample. Records of one day are in the order that they were entered.
+- A cage's stock is its latest count, less the harvests since. To record a harvest of more than that, correct the count first.
+- A harvest can only be recorded for a day on which the cage could have been proposed. Fish removed at other times go in a new count.
+- A recorded harvest keeps its estimate, whatever samples are later added or deleted.
+- A hold covers its first and last days. A lifted hold stops covering on the day that it's lifted.

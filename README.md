@@ -1,3 +1,101 @@
 # Which Cage to Harvest
 
 An HTTP service for a sea bass farm. It matches the spread of fish sizes in each cage to buyers' orders, so that few fish are landed unsold. It keeps its data in Postgres.
+
+Workers record counts and sample weights, vets place holds, and the sales office enters orders. The plan says how many fish to take from which cages on each day, which orders will be short, and which sizes still need a buyer.
+
+## Running it
+Postgres 14 or later has to be installed. This builds the server, and runs it on a development database:
+
+    export ADMIN_TOKEN=$(openssl rand -hex 16)
+    stet run
+
+`stet release` builds one in out/, for a database of your own.
+
+| Setting | Meaning |
+|-|-|
+| `ADMIN_TOKEN` | The first manager's token, of at least 16 bytes |
+| `DATABASE_URL` | The Postgres that a release uses. It creates its own tables |
+| `HOST`, `PORT` | Where it listens, by default 127.0.0.1:8080 |
+| `HOSTS` | The names that it answers to, once it's deployed |
+| `SAMPLE_LIFE_DAYS` | For how many days after it's taken a sample may be used: 1 to 60, by default 14 |
+
+## An example
+In another shell that has the same `ADMIN_TOKEN`:
+
+    api() { route=$1; shift; curl -s "127.0.0.1:8080$route" -H "Authorization: Bearer $ADMIN_TOKEN" "$@"; echo; }
+    today=$(TZ=Europe/Athens date +%F)
+    api /cages --json '{"name": "A1"}'
+    api /cages/1/counts --json '{"fish": 40000}'
+    api /cages/1/samples --json '{"grams": [380, 420, 455, 510]}'
+    api /orders --json '{"buyer": "Agora", "day": "'$today'", "band": "400-600", "fish": 600}'
+    api /orders --json '{"buyer": "Taverna", "day": "'$today'", "band": "800-1000", "fish": 40}'
+    api /plan/$today
+
+The last reply, apart from its `day`, is:
+
+```json
+{
+  "proposals": [{"cage_id": 1, "cage": "A1", "fish": 800, "estimate": {"300-400": 200, "400-600": 600}}],
+  "shortages": {"800-1000": 40},
+  "surplus": {"300-400": 200},
+  "bands": {
+    "300-400": {"ordered": 0, "landed": 0, "proposed": 200, "shortage": 0, "surplus": 200},
+    "400-600": {"ordered": 600, "landed": 0, "proposed": 600, "shortage": 0, "surplus": 0},
+    "800-1000": {"ordered": 40, "landed": 0, "proposed": 0, "shortage": 40, "surplus": 0}
+  },
+  "excluded": []
+}
+```
+
+`landed` is what has already been harvested that day. `excluded` lists the cages that can't be harvested, each with its `obstacles`: `veterinary_hold`, `no_sample`, `outdated_sample`, `not_counted` or `empty`.
+
+## Routes
+Every request needs a bearer token, apart from `GET /healthz`. An account's role is `worker`, `sales`, `vet` or `manager`. A manager may do everything but lift a hold.
+
+| Route | Who | Sends (`?` is optional) |
+|-|-|-|
+| `GET /plan`, `/plan/:day` | all | `unsold_per_sold?`, in the query |
+| `GET /cages`, `/cages/:id` | all | |
+| `GET /cages/:id/counts`, `…/samples`, `…/harvests`, `…/holds` | all | |
+| `POST /cages`, `PATCH /cages/:id` | manager | `name` |
+| `POST /cages/:id/counts` | worker | `fish`, `counted_on?` |
+| `POST /cages/:id/samples` | worker | `grams` (each fish's weight), `taken_on?` |
+| `POST /cages/:id/harvests` | worker | `fish`, `day?` |
+| `DELETE /samples/:id`, `/harvests/:id` | worker | |
+| `POST /cages/:id/holds` | vet | `reason`, `starts_on?`, `ends_on?` |
+| `POST /holds/:id/lift` | vet | |
+| `POST /orders`, `PATCH /orders/:id` | sales | `buyer`, `day`, `band`, `fish`, or for a PATCH any of them |
+| `GET /orders` | sales | `day?`, in the query. Otherwise it lists from today on |
+| `DELETE /orders/:id` | sales | |
+| `POST /accounts` | manager | `name`, `role` |
+| `GET /accounts`, `POST` or `DELETE /accounts/:id/token` | manager | |
+
+- The bands, in grams, are `0-200`, `200-300`, `300-400`, `400-600`, `600-800`, `800-1000`, `1000-1500` and `1500+`.
+- Days are Greek days, written as 2027-03-01. A record's day is today if it's left out, and a hold with no `ends_on` lasts until it's lifted.
+- Lists other than the cages and the plan come 100 at a time. Pass a reply's `next` as `?after=`.
+- A write that's repeated with the same `Idempotency-Key` header is done once.
+- There can be 200 cages, 2,000 fish in a sample, and 10 million in a count, an order or a harvest.
+
+## How cages are chosen
+The coming days are planned together, until even a sample taken today would be outdated. `GET /plan` shows those that have orders or harvests. The plan fills as many ordered fish as it can, and then lands as few unsold as it can. It solves that as a linear program and adjusts the answer to whole fish, so it can miss the very best plan by what rounding costs.
+
+An order for a size that's rare in every cage can bring up a great many other fish. With `?unsold_per_sold=3`, the plan shows a shortage wherever selling one more fish would land more than about three unsold.
+
+A plan reserves nothing. Record each harvest, and the plan takes it into account.
+
+## What's proved, and what's tested
+**Proved,** of the planner, for whatever records it's given:
+- A proposal's estimate adds up exactly to the fish harvested. Each band is less than one fish from its share of the sample, and moving a fish to another band wouldn't bring it nearer.
+- All of a plan's days together take no more fish from a cage than it holds.
+- In each band, the shortage or the surplus is exactly the difference between the fish ordered and those landed or proposed.
+
+**Checked on every call:** no cage is proposed for a day on which it's held, or has no current sample. The search is never offered such a cage, and the plan tests each proposal again. It's proved that no plan which breaks the rule gets past that test.
+
+**Checked by the database:** the harvests after a count never come to more than the count.
+
+**Only tested:**
+- That orders are filled, with little left over. Small farms are compared with every possible plan in whole lots.
+- Reading the right holds, samples, stock and orders from the database, saving a harvest's estimate, and turning a plan into JSON.
+- Who may call what, retries, and workers who write at once.
+- The largest farm, which test/largest_farm.py runs through the built server.
