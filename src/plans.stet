@@ -13,8 +13,11 @@ import ./policy
 import ./records
 
 pub fn add_routes(edit router: http.Router<Text>) {
-  router.read("GET /plan", show_coming_days)
-  router.read("GET /plan/:day", show_day)
+  // The largest farm's plan takes seconds, and a busy server would otherwise cut it short.
+  router.with(http.Options { slow: :finish }, group => {
+    group.read("GET /plan", show_coming_days)
+    group.read("GET /plan/:day", show_day)
+  })
 }
 
 data Options is http.Query { unsold_per_sold: UnsoldLimit? = none }
