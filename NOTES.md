@@ -7,6 +7,7 @@
 - **When is a sample outdated?** We say when it is more than 14 days old on the day of the harvest, and that is a setting. Only age counts, so a cage that has been graded or restocked needs a new sample at once. A sample of any size is believed, and fish are taken not to grow while it lasts.
 - **Is there a smallest haul worth netting, or a most cages in a day?** The spec gives neither, so a plan may blend several cages, and take only a few fish from one.
 - **What if a hold is placed after that day's harvest was recorded?** We take the fish to have been landed before the treatment, so they still count toward orders and surplus. If they can't be sold, delete the harvest and record a new count.
+- **May an order be tidied up once its day has passed?** We say no, not even to cancel it, since it's then the record of what was asked for. What a buyer is still owed goes in a new order.
 
 ## Rules that must always hold
 1. A cage is never proposed for a day on which it is under a veterinary hold.
@@ -22,7 +23,7 @@
 - An order is filled only from its own band, by fish landed on its own day. Neither a surplus nor a shortage carries over.
 - Of two plans with the same shortage and surplus, the one that serves earlier days wins.
 - Shortages are by band. Which buyer goes short is left to the sales office.
-- An order can't be entered for, changed on or moved to a day that has passed, and such a day has no plan.
+- An order can't be entered for or moved to a day that has passed, and such a day has no plan. Once an order's own day has passed, it can't be changed, moved or cancelled.
 - A count, a sample or a harvest can be dated in the past, but not in the future.
 - A cage goes by its latest count and its latest sample. Records of one day are in the order that they were entered.
 - A cage's stock is its latest count, less the harvests since. To record a harvest of more than that, correct the count first.

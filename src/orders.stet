@@ -43,16 +43,23 @@ fn list_orders(seller: Seller, filter: Filter, paging: Paging) -> Page<Order> {
 }
 
 fn change_order(seller: Seller, edit tx: Tx, id: Int, patch: http.Patch<Terms>) -> Order {
-  orders = access.orders(seller)
-  terms = patch.applied_to(error.found(tx.one<Terms>("select * from {orders} where id = {id}")))
+  terms = patch.applied_to(open_terms(seller, edit tx, id))
   calendar.refuse_past(terms.day)
   row.required(tx.execute_one<Order>("""
-    update {orders}
+    update {access.orders(seller)}
     set buyer = {terms.buyer}, day = {terms.day}, band = {terms.band}, fish = {terms.fish}
     where id = {id} returning *
     """))
 }
 
 fn cancel_order(seller: Seller, edit tx: Tx, id: Int) {
+  _ = open_terms(seller, edit tx, id)
   tx.must_change("delete from {access.orders(seller)} where id = {id}")
+}
+
+// The terms of an order that may still be changed. Once its day has passed, it's a record.
+fn open_terms(seller: Seller, edit tx: Tx, id: Int) -> Terms {
+  terms = error.found(tx.one<Terms>("select * from {access.orders(seller)} where id = {id}"))
+  calendar.refuse_past(terms.day)
+  terms
 }

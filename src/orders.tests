@@ -33,6 +33,26 @@ test "an order needs a known band, some fish and a day that hasn't passed" {
   })
 }
 
+test "an order can be changed or cancelled until its day is over, and then it stands" {
+  with_server(() => {
+    passed = order(manager(), "2027-03-01", "400-600", 10)
+    due = "/orders/{order(manager(), "2027-03-02", "400-600", 10).int_at("id")}"
+    scenes.skip_days(1)
+
+    // If it could be moved to a later day, its fish would be landed a second time.
+    path = "/orders/{passed.int_at("id")}"
+    for change in [`{"fish":5}`, `{"day":"2027-03-02"}`, `{"day":"2027-03-09","fish":5}`] {
+      expect manager().patch(path, change).text_at("code") == "past_day"
+    }
+
+    expect manager().delete(path).text_at("code") == "past_day"
+    expect manager().get("/orders?day=2027-03-01").json_at("items") == "[{passed.body}]"
+
+    expect manager().patch(due, `{"fish":5}`).status() == 200
+    expect manager().delete(due).status() == 204
+  })
+}
+
 test "a retry doesn't order twice, even if a reply is lost" {
   with_server(() => {
     sales = hire(:sales).with_header("idempotency-key", "k")
