@@ -76,6 +76,17 @@ test "no harvest is recorded for a day on which the cage couldn't have been prop
   })
 }
 
+test "the farm's setting says for how long after a sample a harvest can be recorded" {
+  life = each(1, 3, 30)
+  scenes.with_settings(["SAMPLE_LIFE_DAYS={life}"], () => {
+    harvests = "{stocked_cage("A1", 1000, [450])}/harvests"
+    scenes.skip_days(life)
+    expect manager().post(harvests, `{"fish":10}`).status() == 201
+    scenes.skip_days(1)
+    expect manager().post(harvests, `{"fish":10}`).text_at("code") == "outdated_sample"
+  })
+}
+
 test "workers who record harvests at once can't take more fish than there are" {
   with_server(() => {
     cage = stocked_cage("A1", 1000, [450])

@@ -64,6 +64,27 @@ test "a sample has to be current on the day of the harvest, and not just today" 
   })
 }
 
+test "the farm's setting says how long a sample serves the plan, and how far ahead it looks" {
+  (life, last_day, next_day) = each(
+    (1, "2027-03-02", "2027-03-03"),
+    (3, "2027-03-04", "2027-03-05"),
+    (30, "2027-03-31", "2027-04-01"),
+  )
+  scenes.with_settings(["SAMPLE_LIFE_DAYS={life}"], () => {
+    cage = stocked_cage("A1", 9000, [450])
+    for day in [last_day, next_day] { _ = order(manager(), day, "400-600", 100) }
+    expect manager().get("/plan").text_at("through") == last_day
+    expect manager().get(cage).text_at("sample.good_through") == last_day
+    expect proposals(last_day) == [("A1", 100)] and proposals(next_day) == []
+
+    scenes.skip_days(1)
+    outlook = manager().get("/plan")
+    expect outlook.int_at("days.0.proposals.0.fish") == 100
+    expect outlook.json_at("days.1.proposals") == "[]"
+    expect outlook.json_at("days.1.excluded.0.obstacles") == `["outdated_sample"]`
+  })
+}
+
 test "two days aren't promised the same fish, even if each is asked for alone" {
   with_server(() => {
     _ = stocked_cage("A1", 1000, [450])
