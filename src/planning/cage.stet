@@ -31,7 +31,7 @@ fn Sample.is_current(self, day: Date, life: SampleLife) -> Bool {
 // Every reason why the cage can't be harvested on `day`.
 pub fn Cage.obstacles(self, day: Date, life: SampleLife) -> List<Obstacle> {
   claim result.is_empty() == @may_harvest(day, life)
-  claim result.has(:veterinary_hold) == @is_held(day)
+  claim @has_obstacles(result, day, life)
 
   var found = List<Obstacle>()
   if @holds.any(hold => hold.covers(day)) { found.push(:veterinary_hold) }
@@ -54,6 +54,21 @@ pub fn Cage.obstacles(self, day: Date, life: SampleLife) -> List<Obstacle> {
 
 pub spec fn Cage.may_harvest(self, day: Date, life: Int) -> Bool {
   not @is_held(day) and @has_current_sample(day, life) and (@fish else 0) > 0
+}
+
+// `listed` has each obstacle that applies, and no other.
+pub spec fn Cage.has_obstacles(self, listed: [Obstacle], day: Date, life: Int) -> Bool {
+  every obstacle: Obstacle { listed.has(obstacle) == @faces(obstacle, day, life) }
+}
+
+pub spec fn Cage.faces(self, obstacle: Obstacle, day: Date, life: Int) -> Bool {
+  match obstacle {
+    :veterinary_hold => @is_held(day)
+    :no_sample => @sample is none
+    :outdated_sample => @sample is not none and not @has_current_sample(day, life)
+    :not_counted => @fish is none
+    :empty => @fish is some(fish) and fish == 0
+  }
 }
 
 pub spec fn Cage.is_held(self, day: Date) -> Bool {

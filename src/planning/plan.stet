@@ -75,12 +75,12 @@ spec fn is_sound(plan: DayPlan, farm: Farm, demand: Demand) -> Bool {
 }
 
 spec fn suits(planned: CagePlan, cage: Cage, day: Date, life: Int) -> Bool {
+  if not cage.has_obstacles(planned.obstacles, day, life) { return false }
   if planned.fish == 0 {
     return every in_band in planned.estimate { in_band == 0 }
   }
 
-  not cage.is_held(day)
-    and cage.has_current_sample(day, life)
+  cage.may_harvest(day, life)
     and cage.sample is some(sample)
     and sample.mix.is_nearest_split(planned.fish, planned.estimate)
 }
