@@ -10,6 +10,8 @@ pub data Source { cage: Int, day: Int, mix: Mix }
 // There's a limit for each cage, which is its fish, and one for each band that's wanted on a day.
 // A source uses up both. A band's surplus is a variable too, which makes room under its limit.
 pub fn best_amounts(farm: Farm) -> List<(Source, F64)> {
+  claim every pair in result { farm.may_harvest(pair.0.cage, pair.0.day) }
+
   var limits = farm.cages.map(cage => F64(cage.fish else 0))
   var band_limits = Map<(Int, Int), Int>()  // A limit's position, by day and band.
   for day, demand in farm.days {
@@ -34,9 +36,19 @@ pub fn best_amounts(farm: Farm) -> List<(Source, F64)> {
 }
 
 fn sources_of(farm: Farm) -> List<Source> {
+  claim every source in result { farm.may_harvest(source.cage, source.day) }
+
+  // No cage that could help is overlooked.
+  claim every day in 0..farm.days.size { covers(result, farm, day, farm.cages.size) }
+
   var sources = List<Source>()
   for day, demand in farm.days {
+    invariant every done in 0..day { covers(sources, farm, done, farm.cages.size) }
+
     for at, cage in farm.cages {
+      invariant every done in 0..day { covers(sources, farm, done, farm.cages.size) }
+      invariant covers(sources, farm, day, at)
+
       if cage.sample is some(sample) and cage.obstacles(demand.day, farm.sample_life).is_empty() {
         sources.push(Source { cage: at, day, mix: sample.mix })
       }
@@ -44,6 +56,15 @@ fn sources_of(farm: Farm) -> List<Source> {
   }
 
   sources
+}
+
+// Of the first `cage_count` cages, each that may be harvested on `day` is a source for it.
+spec fn covers(sources: [Source], farm: Farm, day: Int, cage_count: Int) -> Bool {
+  every cage in 0..cage_count {
+    if farm.may_harvest(cage, day) {
+      any source in sources { source.cage == cage and source.day == day }
+    }
+  }
 }
 
 // One fish from a source. It counts as sold in every band that's wanted, and that band's surplus

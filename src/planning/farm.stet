@@ -20,3 +20,10 @@ pub data Farm {
   sample_life: SampleLife,
   unsold_per_sold: UnsoldLimit? = none,
 }
+
+// The cage and the day go by their positions in the lists.
+pub spec fn Farm.may_harvest(self, cage: Int, day: Int) -> Bool {
+  0 <= cage < @cages.size
+    and 0 <= day < @days.size
+    and @cages[cage].may_harvest(@days[day].day, @sample_life)
+}

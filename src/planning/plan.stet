@@ -29,6 +29,7 @@ pub fn make(farm: Farm) -> List<DayPlan> {
 }
 
 fn plan_day(farm: Farm, schedule: Schedule, day: Int) -> DayPlan {
+  proved require identical(schedule.farm, farm)
   claim is_sound(result, farm, farm.days[day])
   claim every at, planned in result.cages { planned.fish == schedule.by_cage[at][day] }
 
@@ -46,6 +47,8 @@ fn plan_day(farm: Farm, schedule: Schedule, day: Int) -> DayPlan {
 }
 
 fn plan_cage(cage: Cage, day: Date, life: SampleLife, fish: Fish) -> CagePlan {
+  proved require fish == 0 or cage.may_harvest(day, life)
+  claim never panics
   claim suits(result, cage, day, life) and result.fish == fish
 
   obstacles = cage.obstacles(day, life)
@@ -53,6 +56,7 @@ fn plan_cage(cage: Cage, day: Date, life: SampleLife, fish: Fish) -> CagePlan {
     return CagePlan { fish, estimate: [0; band_count], obstacles }
   }
 
+  // The claims above prove that this can't happen. It stays for builds that skip the proofs.
   if not obstacles.is_empty() { panic("the search chose a cage that can't be harvested") }
 
   sample = cage.sample else panic("a cage with no obstacles has a sample")

@@ -9,10 +9,11 @@ import ./schedule { Schedule }
 pub fn choose(farm: Farm) -> Schedule {
   claim result.stocks == farm.cages.map(cage => cage.fish else 0)
   claim every days in result.by_cage { days.size == farm.days.size }
+  claim identical(result.farm, farm)
 
   amounts = blend.best_amounts(farm)
   var search = Search {
-    schedule: Schedule(farm.cages.map(cage => cage.fish else 0), farm.days.size),
+    schedule: Schedule(farm),
     unfilled: farm.days.map(demand => demand.wanted()),
     fillable: filled_bands(farm, amounts),
     unsold_per_sold: farm.unsold_per_sold,
@@ -53,6 +54,7 @@ type Search {
 }
 
 fn Search.set(edit self, source: Source, fish: Fish) {
+  proved require @schedule.farm.may_harvest(source.cage, source.day)
   proved require fish <= @schedule.available(source.cage, source.day)
 
   @unfilled[source.day] = bands.subtract(@unfilled_without(source), source.mix.estimate(fish))
@@ -68,6 +70,8 @@ fn Search.unfilled_without(self, source: Source) -> ByBand {
 const reaches = [1, 2, 4, 8, 16, 64, 256, max_sample_size]
 
 fn Search.improve(edit self, sources: [Source]) {
+  proved require every source in sources { @schedule.farm.may_harvest(source.cage, source.day) }
+
   for reach in reaches {
     var has_improved = true
     while has_improved {
