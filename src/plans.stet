@@ -5,9 +5,9 @@ import server/db
 import server/http { SignedIn }
 import server/verbs { Verbs }
 import ./calendar
-import ./planning/bands { Band }
+import ./planning/bands { Band, band_count }
 import ./planning/cage { Cage, Obstacle }
-import ./planning/farm { Farm, UnsoldLimit }
+import ./planning/farm { Demand, Farm, UnsoldLimit }
 import ./planning/plan { Balance, DayPlan }
 import ./policy
 import ./records
@@ -38,7 +38,8 @@ data Exclusion { cage_id: Int, cage: Text, obstacles: List<Obstacle> }
 
 fn show_coming_days(_: SignedIn<Text>, request: http.Request, options: Options) -> Outlook {
   days = coming_days()
-  Outlook { through: days[days.size - 1], days: plan_days(request, days, options) }
+  state = read_farm(days, options)
+  Outlook { through: days[days.size - 1], days: request.compute(() => plan_days(state)) }
 }
 
 // The other days are planned too, so that this shows what the whole plan does.
@@ -46,7 +47,15 @@ fn show_day(_: SignedIn<Text>, request: http.Request, day: Date, options: Option
   var days = coming_days()
   calendar.refuse_past(day)
   days.push_unique(day)
-  plan_days(request, days, options).first_where(shown => shown.day == day) else DayView { day }
+  var state = read_farm(days, options)
+
+  // A day with no orders or harvests has no part in the plan, but still shows its excluded cages.
+  if not state.days.any(demand => demand.day == day) {
+    state.days = [Demand { day, ordered: [0; band_count] }]
+  }
+
+  shown = request.compute(() => plan_days(state))
+  shown.first_where(planned => planned.day == day) else panic("each of the farm's days has a plan")
 }
 
 // From today until even a sample taken today is outdated, after which no cage can be proposed.
@@ -56,15 +65,17 @@ fn coming_days() -> List<Date> {
 }
 
 // `days` is in order, and begins with today.
-fn plan_days(request: http.Request, days: [Date], options: Options) -> List<DayView> {
-  state = db.snapshot(tx => Farm {
+fn read_farm(days: [Date], options: Options) -> Farm {
+  db.snapshot(tx => Farm {
     cages: records.all_cages(edit tx, days[0]),
     days: records.demand(edit tx, days),
     sample_life: policy.sample_life(),
     unsold_per_sold: options.unsold_per_sold,
   })
+}
 
-  request.compute(() => plan.make(state).map(day_plan => view(day_plan, state.cages)))
+fn plan_days(farm: Farm) -> List<DayView> {
+  plan.make(farm).map(day_plan => view(day_plan, farm.cages))
 }
 
 fn view(day_plan: DayPlan, cages: [Cage]) -> DayView {

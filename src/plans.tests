@@ -102,6 +102,15 @@ test "a day with no orders has an empty plan, and a day that has passed has none
   })
 }
 
+test "a held cage is listed as excluded, even on a day with no orders" {
+  with_server(() => {
+    cage = stocked_cage("A1", 1000, [450])
+    expect manager().post("{cage}/holds", `{"reason":"Treated"}`).status() == 201
+    expect manager().get("/plan/2027-03-02").json_at("excluded")
+      == `[{"cage_id":1,"cage":"A1","obstacles":["veterinary_hold"]}]`
+  })
+}
+
 test "the manager can let an order go short sooner than land too many fish unsold" {
   with_server(() => {
     _ = stocked_cage("Large", 60, [650])
