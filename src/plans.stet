@@ -5,10 +5,9 @@ import server/db
 import server/http { SignedIn }
 import server/verbs { Verbs }
 import ./calendar
-import ./planning/bands { Band, band_count }
-import ./planning/cage { Cage, Obstacle }
+import ./plan_view { DayView }
+import ./planning/bands { band_count }
 import ./planning/farm { Demand, Farm, UnsoldLimit }
-import ./planning/plan { Balance, DayPlan }
 import ./policy
 import ./records
 
@@ -24,22 +23,10 @@ data Options is http.Query { unsold_per_sold: UnsoldLimit? = none }
 
 data Outlook is Json { through: Date, days: List<DayView> }
 
-data DayView is Json {
-  day: Date,
-  proposals: List<Proposal> = [],
-  shortages: Map<Band, Int> = Map(),
-  surplus: Map<Band, Int> = Map(),
-  bands: Map<Band, Balance> = Map(),
-  excluded: List<Exclusion> = [],
-}
-
-data Proposal { cage_id: Int, cage: Text, fish: Int, estimate: Map<Band, Int> }
-data Exclusion { cage_id: Int, cage: Text, obstacles: List<Obstacle> }
-
 fn show_coming_days(_: SignedIn<Text>, request: http.Request, options: Options) -> Outlook {
   days = coming_days()
   state = read_farm(days, options)
-  Outlook { through: days[days.size - 1], days: request.compute(() => plan_days(state)) }
+  Outlook { through: days[days.size - 1], days: request.compute(() => plan_view.show(state)) }
 }
 
 // The other days are planned too, so that this shows what the whole plan does.
@@ -54,7 +41,7 @@ fn show_day(_: SignedIn<Text>, request: http.Request, day: Date, options: Option
     state.days = [Demand { day, ordered: [0; band_count] }]
   }
 
-  shown = request.compute(() => plan_days(state))
+  shown = request.compute(() => plan_view.show(state))
   shown.first_where(planned => planned.day == day) else panic("each of the farm's days has a plan")
 }
 
@@ -72,39 +59,4 @@ fn read_farm(days: [Date], options: Options) -> Farm {
     sample_life: policy.sample_life(),
     unsold_per_sold: options.unsold_per_sold,
   })
-}
-
-fn plan_days(farm: Farm) -> List<DayView> {
-  plan.make(farm).map(day_plan => view(day_plan, farm.cages))
-}
-
-fn view(day_plan: DayPlan, cages: [Cage]) -> DayView {
-  var shown = DayView { day: day_plan.day }
-  for at, planned in day_plan.cages {
-    cage = cages[at]
-    if planned.fish > 0 {
-      estimate = bands.labeled(planned.estimate)
-      shown.proposals.push(Proposal {
-        cage_id: cage.id,
-        cage: cage.name,
-        fish: planned.fish,
-        estimate,
-      })
-    } else if not planned.obstacles.is_empty() {
-      shown.excluded.push(Exclusion {
-        cage_id: cage.id,
-        cage: cage.name,
-        obstacles: planned.obstacles,
-      })
-    }
-  }
-
-  for band in Band.all {
-    balance = day_plan.balances[Int(band)]
-    if balance.ordered > 0 or balance.surplus > 0 { shown.bands[band] = balance }
-    if balance.shortage > 0 { shown.shortages[band] = balance.shortage }
-    if balance.surplus > 0 { shown.surplus[band] = balance.surplus }
-  }
-
-  shown
 }

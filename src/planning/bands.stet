@@ -30,7 +30,25 @@ pub type ByBand = [Int; band_count]
 
 // The bands that have any fish, for a reply.
 pub fn labeled(fish: ByBand) -> Map<Band, Int> {
+  claim every band: Band { fish_in(result, band) == fish[Int(band)] }
+
   Map.of(Band.all.filter(band => fish[Int(band)] != 0), band => (band, fish[Int(band)]))
+}
+
+pub spec fn fish_in(by_label: Map<Band, Int>, band: Band) -> Int { by_label.get(band) else 0 }
+
+// What a reader of a reply would take it to mean.
+pub spec fn unlabeled(by_label: Map<Band, Int>) -> ByBand {
+  [
+    fish_in(by_label, :from_0),
+    fish_in(by_label, :from_200),
+    fish_in(by_label, :from_300),
+    fish_in(by_label, :from_400),
+    fish_in(by_label, :from_600),
+    fish_in(by_label, :from_800),
+    fish_in(by_label, :from_1000),
+    fish_in(by_label, :from_1500),
+  ]
 }
 
 pub fn add(a: ByBand, b: ByBand) -> ByBand {

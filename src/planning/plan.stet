@@ -70,12 +70,16 @@ fn balance(ordered: Int, landed: Int, proposed: Int) -> Balance {
 
 // ## What's claimed of every plan
 
-spec fn is_sound(plan: DayPlan, farm: Farm, demand: Demand) -> Bool {
+pub spec fn is_sound(plan: DayPlan, farm: Farm, demand: Demand) -> Bool {
   plan.day == demand.day
-    and plan.cages.size == farm.cages.size
+    and suits_cages(plan, farm)
     and plan.balances.size == band_count
-    and (every at, cage in farm.cages { suits(plan.cages[at], cage, plan.day, farm.sample_life) })
     and every band in 0..band_count { adds_up(plan.balances[band], plan.cages, demand, band) }
+}
+
+pub spec fn suits_cages(plan: DayPlan, farm: Farm) -> Bool {
+  plan.cages.size == farm.cages.size
+    and every at, cage in farm.cages { suits(plan.cages[at], cage, plan.day, farm.sample_life) }
 }
 
 spec fn suits(planned: CagePlan, cage: Cage, day: Date, life: Int) -> Bool {
