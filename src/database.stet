@@ -107,5 +107,15 @@ pub Migrations is db.Schema {
         """,
       message: "that would make the harvests since a count more than the fish counted",
     ),
+    // A day's shortages and surplus are worked out from its harvests' estimates.
+    db_rules.always(
+      "estimate_adds_up",
+      "harvest",
+      """
+        (select sum(part.value::bigint) = harvest.fish and min(part.value::bigint) >= 0
+          from jsonb_each_text(harvest.estimate) part)
+        """,
+    ),
+    db_rules.on_update("harvest_is_final", "harvest", "false"),
   ]
 }

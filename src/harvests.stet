@@ -12,7 +12,7 @@ import ./access { Crew }
 import ./calendar
 import ./inputs { Paging, SomeFish }
 import ./planning/bands { Band }
-import ./planning/cage { Obstacle }
+import ./planning/cage { Cage, Obstacle, SampleLife }
 import ./policy
 import ./records
 
@@ -38,16 +38,24 @@ data Harvest is Json, Row {
 fn add_harvest(crew: Crew, edit tx: Tx, cage_id: Int, new: NewHarvest) -> Created<Harvest> {
   day = calendar.day_of_record(new.day)
   netted = records.one_cage(edit tx, cage_id, day)
-  if netted.obstacles(day, policy.sample_life()).first() is some(obstacle) {
-    fail refusal(obstacle)
-  }
-
-  sample = netted.sample else panic("a cage with no obstacles has a sample")
-  estimate = json.AsText(bands.labeled(sample.mix.estimate(new.fish)))
+  estimate = json.AsText(estimate_landing(netted, day, policy.sample_life(), new.fish))
   Created(row.required(tx.execute_one<Harvest>("""
     insert into {access.harvests_to_change(crew)} (cage_id, day, fish, estimate, recorded_by)
     values ({cage_id}, {day}, {new.fish}, {estimate}, {crew.account_id}) returning *
     """)))
+}
+
+// Refuses a day on which the cage couldn't have been proposed.
+fn estimate_landing(netted: Cage, day: Date, life: SampleLife, fish: SomeFish) -> Map<Band, Int> {
+  claim succeeds == netted.may_harvest(day, life)
+  claim if succeeds {
+    netted.sample is some(sample) and sample.mix.is_nearest_split(fish, bands.unlabeled(result))
+  }
+
+  if netted.obstacles(day, life).first() is some(obstacle) { fail refusal(obstacle) }
+
+  sample = netted.sample else panic("a cage with no obstacles has a sample")
+  bands.labeled(sample.mix.estimate(fish))
 }
 
 fn refusal(obstacle: Obstacle) -> error.Error {

@@ -1,0 +1,53 @@
+// No route can break these rules, so the tests write to the tables themselves.
+import keys
+import sql
+import server/db { Db }
+import server/scenarios
+import server/test_db
+import ./scenes { manager, stocked_cage, with_server }
+
+with scenarios
+with Keys, keys.KeyChecks = scenes.test_keys()
+
+fn is_saved(statement: sql.Statement) -> Bool {
+  with db.Pool = db.new_pool(), Db = test_db.of_scene() {
+    _ = db.transaction(tx => tx.execute(statement)) catch _ { return false }
+  }
+
+  true
+}
+
+fn saves_ten_fish_as(estimate: Str) -> Bool {
+  is_saved("""
+    insert into harvest (cage_id, day, fish, estimate, recorded_by)
+    values (1, '2027-03-01', 10, {estimate}::text::jsonb, 1)
+    """)
+}
+
+test "a harvest can't be saved unless its estimate adds up to its fish" {
+  with_server(() => {
+    cage = stocked_cage("A1", 1000, [450])
+    for wrong in [
+      `{}`,
+      `{"400-600":9}`,
+      `{"300-400":5,"400-600":6}`,
+      `{"300-400":-1,"400-600":11}`,
+      `{"300-400":4.5,"400-600":5.5}`,
+      `[10]`,
+    ] {
+      expect not saves_ten_fish_as(wrong)
+    }
+
+    expect saves_ten_fish_as(`{"300-400":4,"400-600":6}`)
+    expect manager().get(cage).int_at("fish") == 990
+  })
+}
+
+test "a saved harvest can't be changed" {
+  with_server(() => {
+    harvests = "{stocked_cage("A1", 1000, [450])}/harvests"
+    saved = manager().post(harvests, `{"fish":10}`)
+    expect not is_saved("update harvest set estimate = jsonb_build_object('0-200', 10)")
+    expect manager().get(harvests).json_at("items") == "[{saved.body}]"
+  })
+}
