@@ -1,0 +1,79 @@
+// A plain model of the farm's records, written from NOTES.md. It keeps lists in the order that
+// things were entered, and shares no code with the server. A day is a number, and a band a label.
+
+pub type Sizes = Map<Text, Int>
+
+// The bands that the model uses, from the lightest, each with a weight on its edge.
+pub const grades: List<(Text, Int)> = [("300-400", 399), ("400-600", 400), ("600-800", 600)]
+
+// A harvest has an estimate, and a count has none.
+pub data Tally { id: Int, cage: Int, day: Int, fish: Int, estimate: Sizes? = none }
+pub data Weighing { id: Int, cage: Int, day: Int, grams: List<Int> }
+pub data Hold { id: Int, cage: Int, first: Int, last: Int?, lifted: Int? = none }
+
+pub data Ledger {
+  sample_life: Int,
+  today: Int = 0,
+  tallies: List<Tally> = [],
+  samples: List<Weighing> = [],
+  holds: List<Hold> = [],
+}
+
+// Replays the cage's counts and harvests up to the end of `day`. The sort is stable, so those of
+// one day stay in the order that they were entered.
+fn Ledger.stock_levels(self, cage: Int, day: Int) -> List<Int> {
+  var levels = List<Int>()
+  for tally in @tallies
+      .filter(tally => tally.cage == cage and tally.day <= day)
+      .sorted_by(tally => tally.day) {
+    before = levels.last() else 0
+    levels.push(if tally.estimate is none { tally.fish } else { before - tally.fish })
+  }
+
+  levels
+}
+
+pub fn Ledger.stock(self, cage: Int, day: Int) -> Int? { @stock_levels(cage, day).last() }
+
+// Whether the cage would ever have held fewer than no fish, if this were added.
+pub fn Ledger.is_overdrawn_by(self, tally: Tally) -> Bool {
+  after = Ledger { ..self, tallies: @tallies + [tally] }
+  after.stock_levels(tally.cage, @today).any(fish => fish < 0)
+}
+
+pub fn Ledger.sample(self, cage: Int, day: Int) -> Weighing? {
+  @samples
+    .filter(sample => sample.cage == cage and sample.day <= day)
+    .sorted_by(sample => sample.day)
+    .pop()
+}
+
+pub fn Ledger.obstacles(self, cage: Int, day: Int) -> List<Text> {
+  is_held = @holds.any(hold => {
+    hold.cage == cage
+      and hold.first <= day <= (hold.last else day)
+      and day < (hold.lifted else day + 1)
+  })
+
+  (sample, stock) = (@sample(cage, day), @stock(cage, day))
+  var found = List<Text>()
+  if is_held { found.push("veterinary_hold") }
+  if sample is none { found.push("no_sample") }
+  if sample is some(taken) and day - taken.day > @sample_life { found.push("outdated_sample") }
+  if stock is none { found.push("not_counted") }
+  if stock == 0 { found.push("empty") }
+  found
+}
+
+// Each band gets the whole fish in its share. The rest go to the largest fractions, lightest first.
+pub fn Weighing.split(self, fish: Int) -> Sizes {
+  shares = grades.map(((band, weight)) => (band, fish * @grams.count(grams => grams == weight)))
+  var split = Map.of(shares, ((band, share)) => (band, share / @grams.size))
+  left_over = fish - split.values().sum()
+  for (band, _) in shares.sorted_by(((_, share)) => -(share % @grams.size)).first_items(left_over) {
+    split.increment(band)
+  }
+
+  split.retain((_, in_band) => in_band > 0)
+  split
+}

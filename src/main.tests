@@ -1,0 +1,175 @@
+// Draws a few weeks of the farm's history, with late entries, several records on one day, deletions
+// and lifted holds. Each step is taken on the server and in a Ledger, and their answers must agree.
+import json { Json }
+import keys
+import random { Rng }
+import time { Date }
+import server/scenarios { Reply, TestClient }
+import ./ledger { Hold, Ledger, Sizes, Tally, Weighing, grades }
+import ./scenes { hire, manager, new_cage }
+
+with scenarios
+with Keys, keys.KeyChecks = scenes.test_keys()
+
+const cage_ids: List<Int> = [1, 2]
+
+table Step       | weight: F64 {
+  count          | 3.0
+  sample         | 4.0
+  delete_sample  | 1.0
+  harvest        | 6.0
+  delete_harvest | 1.0
+  place_hold     | 1.0
+  lift_hold      | 1.5
+  next_day       | 2.0
+}
+
+type History { ledger: Ledger, rng: Rng, vet: TestClient }
+
+test "the server agrees with a plain ledger after each step of a history" (seed: u32) {
+  set_time_limit(5m)
+  var rng = random.new(seed)
+  sample_life = rng.between(1, 5)
+  scenes.with_settings(["SAMPLE_LIFE_DAYS={sample_life}"], () => {
+    for id in cage_ids { expect new_cage("C{id}") == "/cages/{id}" }
+    var history = History { ledger: Ledger { sample_life }, rng, vet: hire(:vet) }
+    for _ in 0..60 {
+      history.take_step()
+      expect_cages(history.ledger)
+    }
+  })
+}
+
+// Day 0 is the one on which a scene begins.
+fn date(day: Int) -> Text {
+  "{Date { year: 2027, month: 3, day: 1 }.plus_days(day) else panic("the calendar has ended")}"
+}
+
+// ## Steps
+
+fn History.take_step(edit self) {
+  step = Step.all[@rng.weighted(Step.all.map(step => step.weight)) else panic("steps have weights")]
+  cage = @rng.choice(cage_ids) else panic("there are cages")
+  day = @ledger.today - max(@rng.between(-3, 3), 0)
+  match step {
+    :count => @count(cage, day)
+    :sample => @sample(cage, day)
+    :delete_sample => @delete_sample()
+    :harvest => @harvest(cage, day)
+    :delete_harvest => @delete_harvest()
+    :place_hold => @place_hold(cage)
+    :lift_hold => @lift_hold()
+    :next_day => {
+      scenes.skip_days(1)
+      @ledger.today += 1
+    }
+  }
+}
+
+// A record for today may leave out its day.
+fn History.post_record(edit self, path: Str, body: json.Writer, field: Str, day: Int) -> Reply {
+  is_left_out = day == @ledger.today and @rng.chance(0.5)
+  manager()
+    .post(path, if is_left_out { body.finish() } else { body.put(field, date(day)).finish() })
+}
+
+fn History.count(edit self, cage: Int, day: Int) {
+  fish = 50 * @rng.below(9)
+  reply = @post_record("/cages/{cage}/counts", json.object().put("fish", fish), "counted_on", day)
+  tally = Tally { id: 0, cage, day, fish }
+  if @ledger.is_overdrawn_by(tally) {
+    expect reply.status() == 409
+  } else {
+    @ledger.tallies.push(Tally { ..tally, id: reply.int_at("id") })
+  }
+}
+
+fn History.sample(edit self, cage: Int, day: Int) {
+  grams = List.filled_by(@rng.between(1, 7), _ => grades[@rng.below(grades.size)].1)
+  reply = @post_record("/cages/{cage}/samples", json.object().put("grams", grams), "taken_on", day)
+  @ledger.samples.push(Weighing { id: reply.int_at("id"), cage, day, grams })
+}
+
+fn History.delete_sample(edit self) {
+  doomed = @rng.choice(@ledger.samples.last_items(3)) else return
+  expect manager().delete("/samples/{doomed.id}").status() == 204
+  @ledger.samples.retain(sample => sample.id != doomed.id)
+}
+
+// Some take all that the cage holds, or one fish more.
+fn History.harvest(edit self, cage: Int, day: Int) {
+  stock = @ledger.stock(cage, day) else 0
+  fish = if @rng.chance(0.3) { max(stock + @rng.below(2), 1) } else { @rng.between(1, 120) }
+  reply = @post_record("/cages/{cage}/harvests", json.object().put("fish", fish), "day", day)
+  if @ledger.obstacles(cage, day).first() is some(obstacle) {
+    expect reply.status() == 409 and reply.text_at("code") == obstacle
+    return
+  }
+
+  estimate = (@ledger.sample(cage, day) else panic("that would be an obstacle")).split(fish)
+  tally = Tally { id: 0, cage, day, fish, estimate }
+  if @ledger.is_overdrawn_by(tally) {
+    expect reply.status() == 409
+  } else {
+    expect json.decode<Sizes>(reply.json_at("estimate")) == estimate
+    @ledger.tallies.push(Tally { ..tally, id: reply.int_at("id") })
+  }
+}
+
+fn History.delete_harvest(edit self) {
+  doomed = @rng.choice(@ledger.tallies.filter(tally => tally.estimate is not none)) else return
+  expect manager().delete("/harvests/{doomed.id}").status() == 204
+  @ledger.tallies.retain(tally => tally.id != doomed.id)
+}
+
+fn History.place_hold(edit self, cage: Int) {
+  first = @ledger.today + @rng.between(-3, 3)
+  last = if @rng.chance(0.7) { some(first + @rng.below(3)) } else { none }
+  var body = json.object().put("reason", "Bath").put("starts_on", date(first))
+  if last is some(day) { body = body.put("ends_on", date(day)) }
+  id = @vet.post("/cages/{cage}/holds", body.finish()).int_at("id")
+  @ledger.holds.push(Hold { id, cage, first, last })
+}
+
+// It may have been lifted already, have ended, or not have begun.
+fn History.lift_hold(edit self) {
+  if @ledger.holds.is_empty() { return }
+  at = @rng.below(@ledger.holds.size)
+  expect @vet.post("/holds/{@ledger.holds[at].id}/lift", "").status() == 200
+  if @ledger.holds[at].lifted is none { @ledger.holds[at].lifted = @ledger.today }
+}
+
+// ## What the server should show
+
+data ShownSample { taken_on: Text, good_through: Text, bands: Sizes }
+
+data ShownCage is Json {
+  id: Int,
+  fish: Int?,
+  sample: ShownSample?,
+  estimate: Sizes?,
+  obstacles: List<Text>,
+}
+
+fn expect_cages(books: Ledger) {
+  expected = cage_ids.map(id => {
+    (fish, sample) = (books.stock(id, books.today), books.sample(id, books.today))
+    ShownCage {
+      id,
+      fish,
+      sample: sample.map(taken => ShownSample {
+        taken_on: date(taken.day),
+        good_through: date(taken.day + books.sample_life),
+        bands: taken.split(taken.grams.size),
+      }),
+      estimate: if (fish, sample) is (some(stock), some(taken)) {
+        some(taken.split(stock))
+      } else {
+        none
+      },
+      obstacles: books.obstacles(id, books.today),
+    }
+  })
+
+  expect json.decode<List<ShownCage>>(manager().get("/cages").json_at("items")) == expected
+}
