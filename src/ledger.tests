@@ -10,6 +10,7 @@ pub const grades: List<(Text, Int)> = [("300-400", 399), ("400-600", 400), ("600
 pub data Tally { id: Int, cage: Int, day: Int, fish: Int, estimate: Sizes? = none }
 pub data Weighing { id: Int, cage: Int, day: Int, grams: List<Int> }
 pub data Hold { id: Int, cage: Int, first: Int, last: Int?, lifted: Int? = none }
+pub data Order { id: Int, day: Int, band: Text, fish: Int }
 
 pub data Ledger {
   sample_life: Int,
@@ -17,6 +18,7 @@ pub data Ledger {
   tallies: List<Tally> = [],
   samples: List<Weighing> = [],
   holds: List<Hold> = [],
+  orders: List<Order> = [],
 }
 
 // Replays the cage's counts and harvests up to the end of `day`. The sort is stable, so those of
@@ -63,6 +65,14 @@ pub fn Ledger.obstacles(self, cage: Int, day: Int) -> List<Text> {
   if stock is none { found.push("not_counted") }
   if stock == 0 { found.push("empty") }
   found
+}
+
+pub fn Ledger.ordered(self, day: Int, band: Str) -> Int {
+  @orders.filter(order => order.day == day and order.band == band).sum(order => order.fish)
+}
+
+pub fn Ledger.landed(self, day: Int, band: Str) -> Int {
+  @tallies.filter(tally => tally.day == day).sum(tally => tally.estimate?.get(band) else 0)
 }
 
 // Each band gets the whole fish in its share. The rest go to the largest fractions, lightest first.

@@ -1,11 +1,12 @@
-// Draws a few weeks of the farm's history, with late entries, several records on one day, deletions
-// and lifted holds. Each step is taken on the server and in a Ledger, and their answers must agree.
+// Draws a few weeks of the farm's history, with late entries, several records on one day, changed
+// orders, deletions and lifted holds. Each step is taken on the server and in a Ledger, and their
+// answers must agree.
 import json { Json }
 import keys
 import random { Rng }
 import time { Date }
 import server/scenarios { Reply, TestClient }
-import ./ledger { Hold, Ledger, Sizes, Tally, Weighing, grades }
+import ./ledger { Hold, Ledger, Order, Sizes, Tally, Weighing, grades }
 import ./scenes { hire, manager, new_cage }
 
 with scenarios
@@ -21,6 +22,9 @@ table Step       | weight: F64 {
   delete_harvest | 1.0
   place_hold     | 1.0
   lift_hold      | 1.5
+  order          | 5.0
+  move_order     | 1.5
+  cancel_order   | 1.0
   next_day       | 2.0
 }
 
@@ -33,9 +37,11 @@ test "the server agrees with a plain ledger after each step of a history" (seed:
   scenes.with_settings(["SAMPLE_LIFE_DAYS={sample_life}"], () => {
     for id in cage_ids { expect new_cage("C{id}") == "/cages/{id}" }
     var history = History { ledger: Ledger { sample_life }, rng, vet: hire(:vet) }
-    for _ in 0..60 {
+    for _ in 0..80 {
       history.take_step()
       expect_cages(history.ledger)
+      single_day = history.some_day()
+      expect_plan(history.ledger, single_day)
     }
   })
 }
@@ -59,6 +65,9 @@ fn History.take_step(edit self) {
     :delete_harvest => @delete_harvest()
     :place_hold => @place_hold(cage)
     :lift_hold => @lift_hold()
+    :order => @order()
+    :move_order => @move_order()
+    :cancel_order => @cancel_order()
     :next_day => {
       scenes.skip_days(1)
       @ledger.today += 1
@@ -139,6 +148,43 @@ fn History.lift_hold(edit self) {
   if @ledger.holds[at].lifted is none { @ledger.holds[at].lifted = @ledger.today }
 }
 
+// From yesterday to the first day beyond the plan.
+fn History.some_day(edit self) -> Int { @ledger.today + @rng.between(-1, @ledger.sample_life + 1) }
+
+fn History.order(edit self) {
+  (day, band, fish) = (@some_day(), grades[@rng.below(grades.size)].0, @rng.between(1, 90))
+  reply = scenes.order(manager(), date(day), band, fish)
+  if day < @ledger.today {
+    expect reply.text_at("code") == "past_day"
+  } else {
+    @ledger.orders.push(Order { id: reply.int_at("id"), day, band, fish })
+  }
+}
+
+fn History.move_order(edit self) {
+  if @ledger.orders.is_empty() { return }
+  (at, day) = (@rng.below(@ledger.orders.size), @some_day())
+  edit moved = @ledger.orders[at]
+  reply = manager().patch("/orders/{moved.id}", json.object().put("day", date(day)).finish())
+  if min(moved.day, day) < @ledger.today {
+    expect reply.text_at("code") == "past_day"
+  } else {
+    expect reply.status() == 200
+    moved.day = day
+  }
+}
+
+fn History.cancel_order(edit self) {
+  doomed = @rng.choice(@ledger.orders) else return
+  reply = manager().delete("/orders/{doomed.id}")
+  if doomed.day < @ledger.today {
+    expect reply.text_at("code") == "past_day"
+  } else {
+    expect reply.status() == 204
+    @ledger.orders.retain(order => order.id != doomed.id)
+  }
+}
+
 // ## What the server should show
 
 data ShownSample { taken_on: Text, good_through: Text, bands: Sizes }
@@ -172,4 +218,100 @@ fn expect_cages(books: Ledger) {
   })
 
   expect json.decode<List<ShownCage>>(manager().get("/cages").json_at("items")) == expected
+}
+
+data ShownPlan is Json { through: Text, days: List<ShownDay> }
+
+data ShownDay is Json {
+  day: Text,
+  proposals: List<ShownProposal>,
+  shortages: Sizes,
+  surplus: Sizes,
+  bands: Map<Text, ShownBalance>,
+  excluded: List<ShownExclusion>,
+}
+
+data ShownProposal { cage_id: Int, cage: Text, fish: Int, estimate: Sizes }
+data ShownExclusion { cage_id: Int, cage: Text, obstacles: List<Text> }
+data ShownBalance { ordered: Int, landed: Int, proposed: Int, shortage: Int, surplus: Int }
+
+fn ShownDay.taken_from(self, cage: Int) -> Int {
+  @proposals.filter(proposal => proposal.cage_id == cage).sum(proposal => proposal.fish)
+}
+
+// Checks the whole plan, and the reply for one day by itself.
+fn expect_plan(books: Ledger, single_day: Int) {
+  plan = json.decode<ShownPlan>(manager().get("/plan").body)
+  expect plan.through == date(books.today + books.sample_life)
+
+  busy_days = List.filled_by(books.sample_life + 1, ahead => books.today + ahead).filter(day => {
+    grades.any(((band, _)) => books.ordered(day, band) + books.landed(day, band) > 0)
+  })
+
+  expect plan.days.size == busy_days.size
+  for at, day in busy_days {
+    expect plan.days[at] == expected_day(books, day, plan.days[at])
+  }
+
+  for cage in cage_ids { expect_stock_is_used(books, cage, busy_days, plan.days) }
+
+  reply = manager().get("/plan/{date(single_day)}")
+  if single_day < books.today {
+    expect reply.text_at("code") == "past_day"
+    return
+  }
+
+  alone = json.decode<ShownDay>(reply.body)
+  expect alone == expected_day(books, single_day, alone)
+  expect alone.proposals
+    == (plan.days.first_where(shown => shown.day == alone.day)?.proposals else [])
+}
+
+// The server chooses how many fish to take from each cage that may be harvested. All the rest of
+// the reply follows from that and the ledger.
+fn expected_day(books: Ledger, day: Int, shown: ShownDay) -> ShownDay {
+  var proposals = List<ShownProposal>(), excluded = List<ShownExclusion>()
+  for id in cage_ids {
+    (obstacles, fish) = (books.obstacles(id, day), shown.taken_from(id))
+    if not obstacles.is_empty() {
+      excluded.push(ShownExclusion { cage_id: id, cage: "C{id}", obstacles })
+    } else if fish > 0 and books.sample(id, day) is some(sample) {
+      proposals.push(ShownProposal {
+        cage_id: id,
+        cage: "C{id}",
+        fish,
+        estimate: sample.split(fish),
+      })
+    }
+  }
+
+  var shortages: Sizes = Map(), surplus: Sizes = Map(), bands = Map<Text, ShownBalance>()
+  for (band, _) in grades {
+    (ordered, landed) = (books.ordered(day, band), books.landed(day, band))
+    proposed = proposals.sum(proposal => proposal.estimate.get(band) else 0)
+    (short, extra) = (max(ordered - landed - proposed, 0), max(landed + proposed - ordered, 0))
+    if short > 0 { shortages[band] = short }
+    if extra > 0 { surplus[band] = extra }
+    if ordered + landed + proposed > 0 {
+      bands[band] = ShownBalance { ordered, landed, proposed, shortage: short, surplus: extra }
+    }
+  }
+
+  ShownDay { day: date(day), proposals, shortages, surplus, bands, excluded }
+}
+
+// The plan takes no more than the cage holds, and nobody goes short of a size that it has to spare.
+fn expect_stock_is_used(books: Ledger, cage: Int, days: [Int], shown: [ShownDay]) {
+  left = (books.stock(cage, books.today) else 0) - shown.sum(day => day.taken_from(cage))
+  expect left >= 0
+
+  // Rounding may spare a fish from each haul, and hide one more.
+  remnant = shown.count(day => day.taken_from(cage) > 0) + 1
+  sample = books.sample(cage, books.today) else return
+  for at, day in days {
+    if not books.obstacles(cage, day).is_empty() { continue }
+    for band, spare in sample.split(left) {
+      expect spare <= remnant or not shown[at].shortages.has(band)
+    }
+  }
 }
