@@ -1,6 +1,7 @@
 import random
 import ./cage { Hold, Sample }
 import ./examples { farm_with, march, mix_of, sizes, stocked }
+import ./ideal
 import ./mix
 
 test "it shows the surplus that comes up with an order, and the size that no cage has" {
@@ -124,6 +125,17 @@ fn likely_farm(seed: u32) -> Farm {
   Farm { cages, days, sample_life: 14 }
 }
 
+// On about half of the days, some fish have been landed. They may be more than was ordered.
+fn farm_with_landings(seed: u32) -> Farm {
+  var farm = likely_farm(seed), rng = random.stream(seed, 1)
+  for edit demand in farm.days {
+    if rng.chance(0.5) { continue }
+    for edit fish in demand.landed { fish = rng.below(2) * rng.below(4000) }
+  }
+
+  farm
+}
+
 fn expect_no_needless_shortage(farm: Farm) {
   plans = make(farm)
   for at, cage in farm.cages {
@@ -147,6 +159,7 @@ fn expect_no_needless_shortage(farm: Farm) {
 
 test "nobody goes short while a cage that may be harvested has their size to spare" (seed: u32) {
   expect_no_needless_shortage(likely_farm(seed))
+  expect_no_needless_shortage(farm_with_landings(seed))
 }
 
 test "a shortage of thousands leaves no more than a remnant in a cage" {
@@ -157,4 +170,30 @@ test "a shortage of thousands leaves no more than a remnant in a cage" {
 test "an order isn't left a fish short for a lucky rounding in another band" {
   large = make(likely_farm(1_888_607_386))[0].balances[4]
   expect large.ordered == 1610 and large.shortage == 0
+}
+
+// ## Against the best plan in fractions of fish
+// These farms' shortages and surpluses run to tens of thousands. Rounding may cost a fish for each
+// haul, and making up for one may land a whole sample's worth.
+
+const largest_sample = 150.0
+
+fn expect_nearly_ideal(farm: Farm) {
+  (plans, best) = (make(farm), ideal.totals(farm))
+  (shortage, surplus) = totals(plans)
+  (extra_shortage, extra_surplus) = (F64(shortage) - best.shortage, F64(surplus) - best.surplus)
+  hauls = F64(plans.sum(plan => plan.cages.count(planned => planned.fish > 0)))
+  if farm.unsold_per_sold is some(limit) {
+    expect F64(limit) * extra_shortage + extra_surplus <= F64(limit) * hauls + largest_sample
+  } else {
+    expect extra_shortage < hauls + 1.0 and extra_surplus <= largest_sample
+  }
+}
+
+test "a plan is within rounding of the least shortage, and then the least surplus" (seed: u32) {
+  expect_nearly_ideal(farm_with_landings(seed))
+}
+
+test "with a limit, a plan is within rounding of the best trade between them" (seed: u32) {
+  expect_nearly_ideal(Farm { ..farm_with_landings(seed), unsold_per_sold: each(0, 1, 3) })
 }
