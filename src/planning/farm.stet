@@ -11,7 +11,8 @@ pub fn Demand.wanted(self) -> ByBand { bands.subtract(@ordered, @landed) }
 
 // The most unsold fish that one more sold fish is worth. Without a limit, an order for a rare size
 // is filled even if that empties a cage.
-pub type UnsoldLimit = Int where 0 <= it <= 1000
+pub type UnsoldLimit = Int where 0 <= it <= max_unsold_limit
+pub const max_unsold_limit = 1000
 
 // `days` is in order of date.
 pub data Farm {

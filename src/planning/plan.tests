@@ -197,3 +197,19 @@ test "a plan is within rounding of the least shortage, and then the least surplu
 test "with a limit, a plan is within rounding of the best trade between them" (seed: u32) {
   expect_nearly_ideal(Farm { ..farm_with_landings(seed), unsold_per_sold: each(0, 1, 3) })
 }
+
+// A plan with a limit is one that the farm could have had, so it mustn't be better on both counts.
+fn expect_no_wasted_surplus(farm: Farm) {
+  (shortage, surplus) = totals(make(farm))
+  (other_shortage, other_surplus) = totals(make(Farm { ..farm, unsold_per_sold: 1000 }))
+  expect shortage < other_shortage or F64(surplus - other_surplus) <= largest_sample
+}
+
+test "no surplus is landed that doesn't bring a buyer one more fish" (seed: u32) {
+  expect_no_wasted_surplus(farm_with_landings(seed))
+}
+
+// In fractions of fish, each of these sells a little more by landing over 10,000 more unsold.
+test "thousands of fish aren't landed for a sale that's lost in rounding" {
+  expect_no_wasted_surplus(farm_with_landings(each(15_215, 19_184, 45_838)))
+}

@@ -1,7 +1,7 @@
 // Turns the best blend into whole fish. Rounding can leave a band a fish short, or land one that
 // isn't needed, so each quantity is then adjusted, going by the estimates that the plan will show.
 import ./bands { ByBand, Fish, band_count }
-import ./blend { Source }
+import ./blend { Blend, Source }
 import ./farm { Farm, UnsoldLimit }
 import ./mix { max_sample_size }
 import ./schedule { Schedule }
@@ -11,7 +11,16 @@ pub fn choose(farm: Farm) -> Schedule {
   claim every days in result.by_cage { days.size == farm.days.size }
   claim identical(result.farm, farm)
 
-  amounts = blend.best_amounts(farm)
+  searches = blend.candidates(farm).map(amounts => round(farm, amounts))
+  (searches.min_by(search => search.totals()) else panic("there's always a blend")).schedule
+}
+
+fn round(farm: Farm, amounts: Blend) -> Search {
+  proved require every pair in amounts { farm.may_harvest(pair.0.cage, pair.0.day) }
+  claim result.schedule.stocks == farm.cages.map(cage => cage.fish else 0)
+  claim every days in result.schedule.by_cage { days.size == farm.days.size }
+  claim identical(result.schedule.farm, farm)
+
   var search = Search {
     schedule: Schedule(farm),
     unfilled: farm.days.map(demand => demand.wanted()),
@@ -31,7 +40,7 @@ pub fn choose(farm: Farm) -> Schedule {
   // Netting another cage for the last few fish is a last resort.
   search.improve(used)
   search.improve(used + unused)
-  search.schedule
+  search
 }
 
 // For each day, the bands whose orders the blend fills.
@@ -59,6 +68,12 @@ fn Search.set(edit self, source: Source, fish: Fish) {
 
   @unfilled[source.day] = bands.subtract(@unfilled_without(source), source.mix.estimate(fish))
   @schedule.set(source.cage, source.day, fish)
+}
+
+// The shortage and the surplus, over all the days.
+fn Search.totals(self) -> (Int, Int) {
+  gaps = @unfilled.flat_map(by_band => by_band)
+  (gaps.sum(gap => max(gap, 0)), gaps.sum(gap => max(-gap, 0)))
 }
 
 fn Search.unfilled_without(self, source: Source) -> ByBand {
