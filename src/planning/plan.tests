@@ -151,10 +151,28 @@ fn expect_no_needless_shortage(farm: Farm) {
         is_remnant = plan.cages[at].fish == 0 and spare <= hauls and spare < shortage
 
         // Two fish are more than rounding can hide.
-        if spare >= 2 and not is_remnant { expect shortage == 0 }
+        if spare >= 2 and not is_remnant and shortage > 0 {
+          expect shortage == 1 and would_only_move_shortage(plan, at, sample.mix, left)
+        }
       }
     }
   }
+}
+
+// A slightly larger haul's estimate can have one fish fewer in a rare band. So a cage's last few
+// fish may only complete one order by leaving another short.
+fn would_only_move_shortage(plan: DayPlan, cage: Int, sampled: mix.Mix, left: Int) -> Bool {
+  (planned, shortage) = (plan.cages[cage], plan.balances.sum(balance => balance.shortage))
+  for more in 1..=left {
+    extra = bands.subtract(sampled.estimate(planned.fish + more), planned.estimate)
+    gaps = List.filled_by(
+      band_count,
+      band => plan.balances[band].shortage - plan.balances[band].surplus - extra[band],
+    )
+    if gaps.sum(gap => max(gap, 0)) < shortage { return false }
+  }
+
+  true
 }
 
 test "nobody goes short while a cage that may be harvested has their size to spare" (seed: u32) {
@@ -164,6 +182,10 @@ test "nobody goes short while a cage that may be harvested has their size to spa
 
 test "a shortage of thousands leaves no more than a remnant in a cage" {
   expect_no_needless_shortage(likely_farm(1_948_320_565))
+}
+
+test "a cage's last few fish are left if they would only move a shortage to another band" {
+  expect_no_needless_shortage(farm_with_landings(4858))
 }
 
 // An estimate of 3,015 fish has one more small fish than one of 3,016, and one large fish fewer.
