@@ -1,24 +1,25 @@
 // The best amount to take from each cage on each day, if fish could be cut into fractions. All the
 // days are solved together, so that one doesn't use up a cage that a later one needs more.
-import ./farm { Farm, max_unsold_limit }
+import ./farm { Farm, UnsoldLimit, max_unsold_limit }
 import ./mix { Mix }
 import ./simplex { Solver, Variable }
 
 // A cage that may be harvested on a day. Both are positions in the Farm's lists.
 pub data Source { cage: Int, day: Int, mix: Mix }
 
-pub type Blend = List<(Source, F64)>
+// The best amounts under one limit on unsold fish, or under none.
+pub data Blend { amounts: List<(Source, F64)>, unsold_per_sold: UnsoldLimit? }
 
 // Returns the blends that are worth rounding to whole fish, from the best. If the manager has set
 // no limit, the best may land thousands of fish to sell a fraction of one, which rounding then
-// loses. So the best under the highest limit comes after it, where that's another.
+// loses. So the best under the highest limit comes after it.
 //
 // There's a limit for each cage, which is its fish, and one for each band that's wanted on a day.
 // A source uses up both. A band's surplus is a variable too, which makes room under its limit.
 pub fn candidates(farm: Farm) -> List<Blend> {
   claim not result.is_empty()
-  claim every amounts in result {
-    every pair in amounts { farm.may_harvest(pair.0.cage, pair.0.day) }
+  claim every found in result {
+    every pair in found.amounts { farm.may_harvest(pair.0.cage, pair.0.day) }
   }
 
   var limits = farm.cages.map(cage => F64(cage.fish else 0))
@@ -41,20 +42,16 @@ pub fn candidates(farm: Farm) -> List<Blend> {
   }
 
   var solver = Solver(variables, limits, goal_count)
-  if farm.unsold_per_sold is not none { return [blend_of(sources, solver.maximize(all_goals))] }
+  if farm.unsold_per_sold is some(limit) {
+    return [Blend(sources, solver.maximize(all_goals), limit)]
+  }
 
   (fullest, thrifty) = (solver.maximize(goals_without_limit), solver.maximize(all_goals))
-  if is_same_answer(fullest, thrifty) { return [blend_of(sources, fullest)] }
-
-  [blend_of(sources, fullest), blend_of(sources, thrifty)]
+  [Blend(sources, fullest, none), Blend(sources, thrifty, max_unsold_limit)]
 }
 
-fn is_same_answer(a: [F64], b: [F64]) -> Bool {
-  List.filled_by(a.size, at => a[at] - b[at]).all(difference => difference.abs() < 1e-6)
-}
-
-fn blend_of(sources: [Source], amounts: [F64]) -> Blend {
-  List.filled_by(sources.size, at => (sources[at], amounts[at]))
+fn Blend.new(sources: [Source], amounts: [F64], unsold_per_sold: UnsoldLimit?) -> Blend {
+  Blend { amounts: List.filled_by(sources.size, at => (sources[at], amounts[at])), unsold_per_sold }
 }
 
 fn sources_of(farm: Farm) -> List<Source> {

@@ -235,3 +235,51 @@ test "no surplus is landed that doesn't bring a buyer one more fish" (seed: u32)
 test "thousands of fish aren't landed for a sale that's lost in rounding" {
   expect_no_wasted_surplus(farm_with_landings(each(15_215, 19_184, 45_838)))
 }
+
+// ## Farms that strain the solver's arithmetic
+
+// Shares run from one in 2,000 to all, and amounts from one fish to ten million. Some cages have
+// the same mix, so that they tie.
+fn odd_farm(seed: u32) -> Farm {
+  var rng = random.new(seed)
+  mixes = List.filled_by(rng.between(1, 12), _ => {
+    var counts: ByBand = [0; band_count]
+    for edit count in counts { count = [0, 0, 0, 1, 2, 30][rng.below(6)] }
+    counts[rng.below(band_count)] = [1, 100, 1790][rng.below(3)]
+    mix_of(counts)
+  })
+
+  cages = List.filled_by(rng.between(1, 15), id => {
+    sample = Sample { taken_on: march(1 + rng.below(3)), mix: mixes[rng.below(mixes.size)] }
+    Cage { id, name: "C{id}", fish: rng.below(10.pow(rng.below(8)) + 1), sample }
+  })
+
+  days = List.filled_by(rng.between(1, 7), at => {
+    var demand = Demand { day: march(12 + at), ordered: [0; band_count] }
+    for edit fish in demand.ordered { fish = rng.below(10.pow(rng.below(8)) + 1) * rng.below(2) }
+    demand.landed[rng.below(band_count)] = rng.below(10.pow(rng.below(6)))
+    demand
+  })
+
+  Farm { cages, days, sample_life: 14 }
+}
+
+// Here one fish of a rare size can take 2,000 others to catch, so that's what rounding may cost.
+fn expect_sound_arithmetic(farm: Farm) {
+  allowance = F64(mix.max_sample_size)
+  expect F64(totals(make(farm)).0) <= ideal.totals(farm).shortage + allowance
+
+  limited = Farm { ..farm, unsold_per_sold: 1 }
+  ((shortage, surplus), best) = (totals(make(limited)), ideal.totals(limited))
+  expect F64(shortage + surplus) <= best.shortage + best.surplus + allowance
+}
+
+test "an odd farm's plan is within rounding of the best" (seed: u32) {
+  expect_sound_arithmetic(odd_farm(seed))
+}
+
+// These once took seconds each in an optimized build, to move millions of fish one at a time.
+test "a second blend that's far from the first is rounded quickly" {
+  set_time_limit(10s)
+  for seed in [846, 917, 1179, 2733] { expect_sound_arithmetic(odd_farm(u32(seed))) }
+}

@@ -11,12 +11,12 @@ pub fn choose(farm: Farm) -> Schedule {
   claim every days in result.by_cage { days.size == farm.days.size }
   claim identical(result.farm, farm)
 
-  searches = blend.candidates(farm).map(amounts => round(farm, amounts))
+  searches = blend.candidates(farm).map(found => round(farm, found))
   (searches.min_by(search => search.totals()) else panic("there's always a blend")).schedule
 }
 
-fn round(farm: Farm, amounts: Blend) -> Search {
-  proved require every pair in amounts { farm.may_harvest(pair.0.cage, pair.0.day) }
+fn round(farm: Farm, found: Blend) -> Search {
+  proved require every pair in found.amounts { farm.may_harvest(pair.0.cage, pair.0.day) }
   claim result.schedule.stocks == farm.cages.map(cage => cage.fish else 0)
   claim every days in result.schedule.by_cage { days.size == farm.days.size }
   claim identical(result.schedule.farm, farm)
@@ -24,12 +24,12 @@ fn round(farm: Farm, amounts: Blend) -> Search {
   var search = Search {
     schedule: Schedule(farm),
     unfilled: farm.days.map(demand => demand.wanted()),
-    fillable: filled_bands(farm, amounts),
-    unsold_per_sold: farm.unsold_per_sold,
+    fillable: filled_bands(farm, found.amounts),
+    unsold_per_sold: found.unsold_per_sold,
   }
 
   var used = List<Source>(), unused = List<Source>()
-  for (source, amount) in amounts {
+  for (source, amount) in found.amounts {
     if amount > 1e-6 { used.push(source) } else { unused.push(source) }
 
     // Amounts that empty a cage may add up to more than it has once they're rounded.
