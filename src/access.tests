@@ -1,7 +1,9 @@
+import json
 import keys
 import server/access_test { Customer }
 import server/request_search
-import server/scenarios { TestClient, anonymous }
+import server/scenarios { Reply, TestClient, anonymous }
+import server/two_worlds
 import ./scenes { hire, manager, order, stocked_cage, with_server }
 
 with scenarios
@@ -72,6 +74,25 @@ test "each route admits just the roles that it's for" {
       status = status_of(client, method, path, body)
       if allowed.has(role) { expect 200 <= status <= 204 } else { expect status == 403 }
     }
+  })
+}
+
+fn order_for(buyer: Str) -> Reply {
+  body = json.object().put("buyer", buyer).put("day", "2027-03-01").put("band", "400-600")
+  manager().post("/orders", body.put("fish", 20).finish())
+}
+
+// The plan shows everyone how many fish are ordered, but not for whom.
+test "nothing that a worker or a vet is sent depends on who a buyer is" {
+  two_worlds.run(with_server, worlds => {
+    stock_farm("A1")
+    _ = worlds.secretly_either(
+      owner: manager(),
+      outsiders: [hire(:worker), hire(:vet), anonymous()],
+      () => order_for("Agora"),
+      () => order_for("Thalassa"),
+    )
+    worlds.also_get(["/plan/2027-03-01", "/orders?day=2027-03-01"])
   })
 }
 
