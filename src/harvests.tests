@@ -96,3 +96,21 @@ test "workers who record harvests at once can't take more fish than there are" {
     expect statuses.sorted() == [201, 201, 409] and stock(cage) == 200
   })
 }
+
+test "a harvest and a late count that each fit alone can't both be saved at once" {
+  with_server(() => {
+    cage = stocked_cage("A1", 1000, [450])
+    (netting, counting) = (hire(:worker), hire(:worker))
+    scenes.skip_days(1)
+    statuses = simulate(only: [], () => tasks.map_index(2, at => {
+      if at == 0 {
+        return netting.post("{cage}/harvests", `{"fish":400}`).status()
+      }
+
+      counting.post("{cage}/counts", `{"fish":300,"counted_on":"2027-03-01"}`).status()
+    }))
+
+    outcome = (statuses[0], statuses[1], stock(cage))
+    expect outcome == (201, 409, 600) or outcome == (409, 201, 300)
+  })
+}

@@ -126,3 +126,32 @@ test "the manager can let an order go short sooner than land too many fish unsol
     expect manager().get("/plan/2027-03-01?unsold_per_sold=-1").status() == 400
   })
 }
+
+test "records at the ends of the calendar are read back as they were entered" {
+  first = "0001-01-01"
+  with_server(() => {
+    cage = new_cage("A1")
+
+    // The database has no year 0.
+    expect manager().post("{cage}/counts", `{"fish":1,"counted_on":"0000-12-31"}`).status() == 400
+
+    for (kind, body) in [
+      ("counts", json.object().put("fish", 100).put("counted_on", first)),
+      ("samples", json.object().put("grams", [450]).put("taken_on", first)),
+      ("harvests", json.object().put("fish", 10).put("day", first)),
+      (
+        "holds",
+        json.object().put("reason", "Bath").put("starts_on", first).put("ends_on", "9999-12-31"),
+      ),
+    ] {
+      expect manager().post("{cage}/{kind}", body.finish()).status() == 201
+    }
+
+    expect manager().get(cage).text_at("sample.taken_on") == first
+    expect manager().get(cage).int_at("fish") == 90
+    for day in ["2027-03-01", "9999-12-31"] {
+      expect manager().get("/plan/{day}").json_at("excluded.0.obstacles")
+        == `["veterinary_hold","outdated_sample"]`
+    }
+  })
+}
