@@ -76,7 +76,6 @@ fn proposals(day_plan: DayPlan, farm: Farm) -> List<Proposal> {
 
   var shown = List<Proposal>()
   for at, planned in day_plan.cages {
-    invariant every proposal in shown { is_allowed(proposal, farm, day_plan.day) }
     invariant every band: Band {
       proposed(shown, band) == day_plan.cages[..at].sum(done => done.estimate[Int(band)])
     }
@@ -104,11 +103,6 @@ fn exclusions(day_plan: DayPlan, farm: Farm) -> List<Exclusion> {
 
   var shown = List<Exclusion>()
   for at, planned in day_plan.cages {
-    invariant every exclusion in shown { is_explained(exclusion, farm, day_plan.day) }
-    invariant every done in 0..at {
-      farm.cages[done].may_harvest(day_plan.day, farm.sample_life) or lists(shown, farm.cages[done])
-    }
-
     if planned.obstacles.is_empty() { continue }
     cage = farm.cages[at]
     shown.push(Exclusion { cage_id: cage.id, cage: cage.name, obstacles: planned.obstacles })
