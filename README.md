@@ -85,17 +85,25 @@ An order for a size that's rare in every cage can bring up a great many other fi
 A plan reserves nothing. Record each harvest, and the plan takes it into account.
 
 ## What's proved, and what's tested
-**Proved,** of the planner, for whatever records it's given:
+**Proved,** of the plan that's sent, for whatever records it's made from:
+- No cage is proposed for a day on which it's held, has no current sample, is uncounted or is empty. The search never picks such a cage, and is offered every other.
+- `excluded` has every such cage and no other, each with exactly the obstacles that apply.
 - A proposal's estimate adds up exactly to the fish harvested. Each band is less than one fish from its share of the sample, and moving a fish to another band wouldn't bring it nearer.
 - All of a plan's days together take no more fish from a cage than it holds.
-- In each band, the shortage or the surplus is exactly the difference between the fish ordered and those landed or proposed.
+- In each band, `shortages` or `surplus` is exactly the difference between the fish ordered and those landed or in the proposals shown.
 
-**Checked on every call:** no cage is proposed for a day on which it's held, or has no current sample. The search is never offered such a cage, and the plan tests each proposal again. It's proved that no plan which breaks the rule gets past that test.
+**Proved,** of a harvest that's being recorded: it's given an estimate just when its cage could have been proposed that day, and that estimate keeps the same rule as a proposal's.
 
-**Checked by the database:** the harvests after a count never come to more than the count.
+**Where the proofs stop.** They begin once the records have been read, and take it that no two cages have the same id. They end before the reply is written as JSON, or the harvest is saved. A plan that proposed nothing would meet them, and they don't show that the solver finishes or never panics.
+
+**Checked by the database,** at each commit:
+- The harvests after a count never come to more than the count.
+- A saved harvest's estimate adds up to its fish, and the harvest can be deleted but not changed.
 
 **Only tested:**
-- That orders are filled, with little left over. Small farms are compared with every possible plan in whole lots.
-- Reading the right holds, samples, stock and orders from the database, saving a harvest's estimate, and turning a plan into JSON.
-- Who may call what, retries, and workers who write at once.
-- The largest farm, which test/largest_farm.py runs through the built server.
+- That orders are filled, with little left over. Small farms are compared with every possible plan in whole lots. Drawn farms of up to 15 cages and 7 days, some with fish already landed, are compared with the best plan in fractions of fish, which a second solver finds. So are farms with very rare sizes and millions of fish.
+- Reading the right holds, samples, stock, orders and harvests from the database, for the right day and `SAMPLE_LIFE_DAYS`, and writing the reply, including its `bands`. Drawn histories of 80 steps, with late entries, deletions, lifts and days passing, are compared with a plain ledger after each step.
+- That an order can't be changed once its day has passed.
+- Who may call what, and that nothing a worker or a vet is sent depends on who a buyer is.
+- Retries, and workers who write at once.
+- The largest farm, which test/largest_farm.py runs through the built server. That checks the plan against the rules, but not against the best plan.
