@@ -22,7 +22,7 @@
 - A fish on the edge between two bands is in the heavier one, so 400 g is in 400-600.
 - When two bands have an equal claim to an estimate's last fish, the lighter gets it.
 - An order is filled only from its own band, by fish landed on its own day. Neither a surplus nor a shortage carries over.
-- With no `unsold_per_sold`, a plan is also made as if it were 1,000. That one is shown if it leaves fewer fish short, or as many short and fewer unsold.
+- With no `unsold_per_sold`, where a limit of 1,000 would change the blend of cages, that plan is made too. It's shown if it leaves fewer fish short, or as many short and fewer unsold.
 - Of two plans with the same shortage and surplus, the one that serves earlier days wins.
 - Shortages are by band. Which buyer goes short is left to the sales office.
 - An order can't be entered for or moved to a day that has passed, and such a day has no plan. Once an order's own day has passed, it can't be changed, moved or cancelled.

@@ -12,7 +12,7 @@ pub data Blend { amounts: List<(Source, F64)>, unsold_per_sold: UnsoldLimit? }
 
 // Returns the blends that are worth rounding to whole fish, from the best. If the manager has set
 // no limit, the best may land thousands of fish to sell a fraction of one, which rounding then
-// loses. So the best under the highest limit comes after it.
+// loses. So the best under the highest limit comes after it, if that's another.
 //
 // There's a limit for each cage, which is its fish, and one for each band that's wanted on a day.
 // A source uses up both. A band's surplus is a variable too, which makes room under its limit.
@@ -47,7 +47,13 @@ pub fn candidates(farm: Farm) -> List<Blend> {
   }
 
   (fullest, thrifty) = (solver.maximize(goals_without_limit), solver.maximize(all_goals))
+  if is_same_answer(fullest, thrifty) { return [Blend(sources, fullest, none)] }
+
   [Blend(sources, fullest, none), Blend(sources, thrifty, max_unsold_limit)]
+}
+
+fn is_same_answer(a: [F64], b: [F64]) -> Bool {
+  List.filled_by(a.size, at => a[at] - b[at]).all(difference => difference.abs() < 1e-6)
 }
 
 fn Blend.new(sources: [Source], amounts: [F64], unsold_per_sold: UnsoldLimit?) -> Blend {
