@@ -25,3 +25,9 @@ test "a token stops working once it's replaced or revoked" {
     expect replaced.get("/accounts").status() == 401 and revoked.get("/accounts").status() == 401
   })
 }
+
+test "a dismissed manager can't keep a way in as the admin" {
+  with_server(() => {
+    expect hire(:manager).post("/accounts/1/token", "").status() == 409
+  })
+}
