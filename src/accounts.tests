@@ -31,3 +31,13 @@ test "a dismissed manager can't keep a way in as the admin" {
     expect hire(:manager).post("/accounts/1/token", "").status() == 409
   })
 }
+
+test "a token stops working just when a manager is told that it has, whoever's it is" {
+  with_server(() => {
+    (staff, boss) = (Role.all.map(role => hire(role)), hire(:manager))
+    at = each(0..=Role.all.size)
+    holder = if at == 0 { manager() } else { copy staff[at - 1] }
+    status = boss.call(each("POST", "DELETE"), "/accounts/{at + 1}/token", "").status()
+    expect holder.get("/cages").status() == if status < 300 { 401 } else { 200 }
+  })
+}
