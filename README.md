@@ -14,7 +14,7 @@ Postgres 14 or later has to be installed. This builds the server, and runs it on
 
 | Setting | Meaning |
 |-|-|
-| `ADMIN_TOKEN` | The first manager's token, of at least 16 bytes |
+| `ADMIN_TOKEN` | The first manager's token, of at least 16 bytes. It's account 1's only token, and no route can replace or revoke it |
 | `DATABASE_URL` | The Postgres that a release uses. It creates its own tables |
 | `HOST`, `PORT` | Where it listens, by default 127.0.0.1:8080 |
 | `HOSTS` | The names that it answers to, once it's deployed |
@@ -74,7 +74,7 @@ Every request needs a bearer token, apart from `GET /healthz`. An account's role
 - The bands, in grams, are `0-200`, `200-300`, `300-400`, `400-600`, `600-800`, `800-1000`, `1000-1500` and `1500+`.
 - Days are Greek days, written as 2027-03-01. A record's day is today if it's left out, and a hold with no `ends_on` lasts until it's lifted.
 - Lists other than the cages and the plan come 100 at a time. Pass a reply's `next` as `?after=`.
-- A write that's repeated with the same `Idempotency-Key` header is done once.
+- A write that's repeated with the same `Idempotency-Key` header is done once. The exception is asking for a token, which makes a new one each time.
 - There can be 200 cages, 2,000 fish in a sample, and 10 million in a count, an order or a harvest.
 
 ## How cages are chosen

@@ -60,8 +60,8 @@ const rights: List<(Str, Str, Str, List<Role>)> = [
   ("DELETE", "/orders/1", "", [:sales, :manager]),
   ("GET", "/accounts", "", [:manager]),
   ("POST", "/accounts", `{"name":"Nikos","role":"vet"}`, [:manager]),
-  ("POST", "/accounts/1/token", "", [:manager]),
-  ("DELETE", "/accounts/1/token", "", [:manager]),
+  ("POST", "/accounts/3/token", "", [:manager]),
+  ("DELETE", "/accounts/3/token", "", [:manager]),
 ]
 
 test "each route admits just the roles that it's for" {

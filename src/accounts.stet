@@ -1,4 +1,5 @@
 // Managers add accounts, and hand out and revoke their tokens.
+import error
 import json { Json }
 import sql { Row }
 import server/auth
@@ -35,11 +36,19 @@ fn add_account(manager: Manager, edit tx: Tx, new: NewAccount) -> Created<Accoun
 
 // The account's last token stops working.
 fn replace_token(manager: Manager, edit tx: Tx, id: Int) -> http.Response {
+  refuse_admin(id)
   token = auth.new_token()
   tx.must_change("update {access.accounts(manager)} set token_hash = {token.hash} where id = {id}")
   http.json_with_token(201, "token", token)
 }
 
 fn revoke_token(manager: Manager, edit tx: Tx, id: Int) {
+  refuse_admin(id)
   tx.must_change("update {access.accounts(manager)} set token_hash = null where id = {id}")
+}
+
+fn refuse_admin(id: Int) {
+  if id == access.admin_id {
+    fail error.conflict("the admin's token is the setting ADMIN_TOKEN", code: "admin_token")
+  }
 }

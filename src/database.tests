@@ -4,6 +4,7 @@ import sql
 import server/db { Db }
 import server/scenarios
 import server/test_db
+import ./main as server
 import ./scenes { manager, stocked_cage, with_server }
 
 with scenarios
@@ -50,4 +51,18 @@ test "a saved harvest can't be changed" {
     expect not is_saved("update harvest set estimate = jsonb_build_object('0-200', 10)")
     expect manager().get(harvests).json_at("items") == "[{saved.body}]"
   })
+}
+
+test "an upgrade ends any token that was stored for the admin, and no other" {
+  test_db.run(
+    server.main,
+    Migrations.steps[..11],
+    inserts: [
+      "insert into account (name, role) values ('Eleni', 'vet')",
+      "update account set token_hash = sha256(name::bytea)",
+    ],
+    () => {
+      expect test_db.rows("select name from account where token_hash is not null") == [["Eleni"]]
+    },
+  )
 }
