@@ -1,4 +1,5 @@
 import keys
+import tasks
 import server/scenarios { anonymous }
 import ./scenes { hire, manager, with_server }
 
@@ -39,5 +40,19 @@ test "a token stops working just when a manager is told that it has, whoever's i
     holder = if at == 0 { manager() } else { copy staff[at - 1] }
     status = boss.call(each("POST", "DELETE"), "/accounts/{at + 1}/token", "").status()
     expect holder.get("/cages").status() == if status < 300 { 401 } else { 200 }
+  })
+}
+
+test "a dismissed manager can't get a new token by a request that was already under way" {
+  with_server(() => {
+    dismissed = hire(:manager).with_slow_body(2s)
+    statuses = tasks.map_index(2, at => {
+      if at == 0 { return dismissed.post("/accounts/2/token", `{ }`).status() }
+
+      scenarios.wait(1s)
+      manager().delete("/accounts/2/token").status()
+    })
+
+    expect statuses == [401, 204]
   })
 }
