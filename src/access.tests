@@ -1,5 +1,6 @@
 import json
 import keys
+import tasks
 import server/access_test { Customer }
 import server/request_search
 import server/scenarios { Reply, TestClient, anonymous }
@@ -73,6 +74,24 @@ test "each route admits just the roles that it's for" {
       expect status_of(anonymous(), method, path, body) == 401
       status = status_of(client, method, path, body)
       if allowed.has(role) { expect 200 <= status <= 204 } else { expect status == 403 }
+    }
+  })
+}
+
+test "no write is saved once its token has ended, however early it began" {
+  ending = each("DELETE", "POST")
+  with_server(() => {
+    stock_farm("A1")
+    for earlier, (method, path, body, allowed) in rights.filter(right => right.0 != "GET") {
+      slow = hire(allowed[0]).with_slow_body(2s)
+      statuses = tasks.map_index(2, at => {
+        if at == 0 { return slow.call(method, path, body.pad_end(4)).status() }
+
+        scenarios.wait(1s)
+        manager().call(ending, "/accounts/{earlier + 2}/token", "").status()
+      })
+
+      expect statuses[0] == 401 and statuses[1] < 300
     }
   })
 }
