@@ -17,6 +17,7 @@
 5. Every ordered fish is either supplied or shown as a shortage, and every landed fish either has a buyer or is shown as surplus.
 6. Orders are filled when the cages can fill them, with few fish landed unsold.
 7. Only the sales office and managers can learn who a buyer is.
+8. A token that has been replaced or revoked can save nothing more, even by a request that it had begun to send.
 
 ## Other rules
 - A fish on the edge between two bands is in the heavier one, so 400 g is in 400-600.

@@ -7,6 +7,7 @@ import keys
 import sql { Row }
 import time { Date }
 import server/auth
+import server/db { Tx }
 import server/http { SignedIn, Staff }
 import server/row_ids
 import server/tables
@@ -20,58 +21,80 @@ pub type Role = worker | sales | vet | manager
 pub Role is Json
 pub Role is Row
 
-pub type Manager = Staff<Text>
+// Who signed in, and with which stored token. The admin has none.
+pub type User { account_id: Int, token_hash: [u8; 32]? }
+
+// Someone who may manage the accounts and the cages.
+pub check Manager {}
+
+pub Manager is verbs.Caller<User> {
+  checks = roles_other_than([:manager])
+
+  fn admit(take by: Staff<User>, _given: (), edit tx: Tx) -> Manager {
+    refuse_ended_token(by.id, edit tx)
+    Manager {}
+  }
+}
 
 // Someone who may record what is in the cages.
 pub check Crew { pub account_id: Int }
 
-pub Crew is verbs.Caller<Text> {
+pub Crew is verbs.Caller<User> {
   checks = roles_other_than([:worker, :manager])
 
-  fn admit(take by: SignedIn<Text>, _given: (), edit _tx: verbs.NoDatabase) -> Crew {
-    Crew { account_id: admit_roles(by, [:worker, :manager]) }
+  fn admit(take by: SignedIn<User>, _given: (), edit tx: Tx) -> Crew {
+    Crew { account_id: admit_roles(by, edit tx, [:worker, :manager]) }
   }
 }
 
 // Someone who may place a hold.
 pub check VetOrManager { pub account_id: Int }
 
-pub VetOrManager is verbs.Caller<Text> {
+pub VetOrManager is verbs.Caller<User> {
   checks = roles_other_than([:vet, :manager])
 
-  fn admit(take by: SignedIn<Text>, _given: (), edit _tx: verbs.NoDatabase) -> VetOrManager {
-    VetOrManager { account_id: admit_roles(by, [:vet, :manager]) }
+  fn admit(take by: SignedIn<User>, _given: (), edit tx: Tx) -> VetOrManager {
+    VetOrManager { account_id: admit_roles(by, edit tx, [:vet, :manager]) }
   }
 }
 
 // Someone who may lift a hold. A manager may not, however short the orders are.
 pub check Vet { pub account_id: Int }
 
-pub Vet is verbs.Caller<Text> {
+pub Vet is verbs.Caller<User> {
   checks = roles_other_than([:vet])
 
-  fn admit(take by: SignedIn<Text>, _given: (), edit _tx: verbs.NoDatabase) -> Vet {
-    Vet { account_id: admit_roles(by, [:vet]) }
+  fn admit(take by: SignedIn<User>, _given: (), edit tx: Tx) -> Vet {
+    Vet { account_id: admit_roles(by, edit tx, [:vet]) }
   }
 }
 
 // Someone who may see who the buyers are, and enter their orders.
 pub check Seller { pub account_id: Int }
 
-pub Seller is verbs.Caller<Text> {
+pub Seller is verbs.Caller<User> {
   checks = roles_other_than([:sales, :manager])
 
-  fn admit(take by: SignedIn<Text>, _given: (), edit _tx: verbs.NoDatabase) -> Seller {
-    Seller { account_id: admit_roles(by, [:sales, :manager]) }
+  fn admit(take by: SignedIn<User>, _given: (), edit tx: Tx) -> Seller {
+    Seller { account_id: admit_roles(by, edit tx, [:sales, :manager]) }
   }
 }
 
-fn admit_roles(caller: SignedIn<Text>, allowed: [Role]) -> Int {
+fn admit_roles(caller: SignedIn<User>, edit tx: Tx, allowed: [Role]) -> Int {
   if not allowed.any(role => Int(role) == caller.role) {
     fail error.forbidden("your role may not do that")
   }
 
-  caller.id.to_int() else panic("sign_in names a caller by their account's id")
+  refuse_ended_token(caller.id, edit tx)
+  caller.id.account_id
+}
+
+// A token can be replaced or revoked after sign_in, while the request's body is still on its way.
+fn refuse_ended_token(user: User, edit tx: Tx) {
+  hash = user.token_hash else return
+  if tx.one<Int>("select id from {Accounts.rows()} where token_hash = {hash}") is none {
+    fail error.new(401, "your token has been replaced or revoked")
+  }
 }
 
 fn roles_other_than(allowed: [Role]) -> List<Str> {
@@ -84,20 +107,26 @@ pub const admin_id = 1
 data TokenOwner is Row { id: Int, role: Role }
 
 // The admin's token is a setting. Every other is stored, as its hash.
-pub fn sign_in(request: http.SignInRequest, admin_token: keys.Key) -> auth.SignIn<Text> {
+pub fn sign_in(request: http.SignInRequest, admin_token: keys.Key) -> auth.SignIn<User> {
   proof = auth.verify_key("ADMIN_TOKEN", request.bearer(), admin_token) catch e {
     return auth.key_unavailable(e)
   }
 
   if proof is not none {
-    return auth.by_proof_lookup(proof, _ => :found("{admin_id}", Int(Role.manager)))
+    admin = User { account_id: admin_id, token_hash: none }
+    return auth.by_proof_lookup_with_id(proof, _ => :found(admin, Int(Role.manager)), account_name)
   }
 
-  auth.by_hash(request.bearer(), hash => {
-    owner = Accounts.whole().find_by_token<TokenOwner>("token_hash", hash) else return :unknown
-    :found("{owner.id}", Int(owner.role))
-  })
+  auth.by_hash_with_id(request.bearer(), hash => find_user(hash), account_name)
 }
+
+fn find_user(hash: [u8; 32]) -> auth.LookupResult<User> {
+  owner = Accounts.whole().find_by_token<TokenOwner>("token_hash", hash) else return :unknown
+  :found(User { account_id: owner.id, token_hash: hash }, Int(owner.role))
+}
+
+// The library keeps idempotency keys under this, so they outlast a change of token.
+fn account_name(user: User) -> Text { "{user.account_id}" }
 
 // ## Tables
 // There is one farm, so rows have no owners, and only the caller's role matters.

@@ -8,7 +8,7 @@ import server/http { Created, SignedIn }
 import server/row
 import server/row_ids { Id }
 import server/verbs { Verbs }
-import ./access { Cages, Manager }
+import ./access { Cages, Manager, User }
 import ./calendar
 import ./inputs { Name }
 import ./planning/bands { Band }
@@ -16,7 +16,7 @@ import ./planning/cage { Cage, Obstacle }
 import ./policy
 import ./records
 
-pub fn add_routes(edit router: http.Router<Text>) {
+pub fn add_routes(edit router: http.Router<User>) {
   router.change("POST /cages", add_cage)
   router.change("PATCH /cages/:id", rename_cage)
   router.query("GET /cages", list_cages)
@@ -62,12 +62,12 @@ CageView is Json { writes_null = true }
 
 data CageList is Json { items: List<CageView> }
 
-fn list_cages(_: SignedIn<Text>, edit tx: Tx) -> CageList {
+fn list_cages(_: SignedIn<User>, edit tx: Tx) -> CageList {
   today = calendar.today()
   CageList { items: records.all_cages(edit tx, today).map(cage => view(cage, today)) }
 }
 
-fn show_cage(_: SignedIn<Text>, edit tx: Tx, id: Int) -> CageView {
+fn show_cage(_: SignedIn<User>, edit tx: Tx, id: Int) -> CageView {
   today = calendar.today()
   view(records.one_cage(edit tx, id, today), today)
 }

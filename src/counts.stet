@@ -6,13 +6,13 @@ import server/db { Page, Tx }
 import server/http { Created, SignedIn }
 import server/row
 import server/verbs { Verbs }
-import ./access { Crew }
+import ./access { Crew, User }
 import ./calendar
 import ./inputs { Paging }
 import ./planning/bands { Fish }
 import ./records
 
-pub fn add_routes(edit router: http.Router<Text>) {
+pub fn add_routes(edit router: http.Router<User>) {
   router.change("POST /cages/:cage_id/counts", add_count)
   router.query("GET /cages/:cage_id/counts", list_counts)
 }
@@ -30,7 +30,7 @@ fn add_count(crew: Crew, edit tx: Tx, cage_id: Int, new: NewCount) -> Created<Co
     """)))
 }
 
-fn list_counts(_: SignedIn<Text>, edit tx: Tx, cage_id: Int, paging: Paging) -> Page<Count> {
+fn list_counts(_: SignedIn<User>, edit tx: Tx, cage_id: Int, paging: Paging) -> Page<Count> {
   records.require_cage(edit tx, cage_id)
   counts = access.counts().where("cage_id = {cage_id}")
   tx.page<Count>(counts, "counted_on desc, id desc", paging.page())

@@ -8,7 +8,7 @@ import server/db { Page, Tx }
 import server/http { Created, SignedIn }
 import server/row
 import server/verbs { Verbs }
-import ./access { Crew }
+import ./access { Crew, User }
 import ./calendar
 import ./inputs { Paging, SomeFish }
 import ./planning/bands { Band }
@@ -16,7 +16,7 @@ import ./planning/cage { Cage, Obstacle, SampleLife }
 import ./policy
 import ./records
 
-pub fn add_routes(edit router: http.Router<Text>) {
+pub fn add_routes(edit router: http.Router<User>) {
   router.change("POST /cages/:cage_id/harvests", add_harvest)
   router.query("GET /cages/:cage_id/harvests", list_harvests)
   router.change("DELETE /harvests/:id", delete_harvest)
@@ -68,7 +68,7 @@ fn refusal(obstacle: Obstacle) -> error.Error {
   }
 }
 
-fn list_harvests(_: SignedIn<Text>, edit tx: Tx, cage_id: Int, paging: Paging) -> Page<Harvest> {
+fn list_harvests(_: SignedIn<User>, edit tx: Tx, cage_id: Int, paging: Paging) -> Page<Harvest> {
   records.require_cage(edit tx, cage_id)
   tx.page<Harvest>(
     access.harvests().where("cage_id = {cage_id}"),

@@ -8,12 +8,12 @@ import server/http { Created, SignedIn }
 import server/row
 import server/row_ids { Id }
 import server/verbs { Verbs }
-import ./access { Holds, Vet, VetOrManager }
+import ./access { Holds, User, Vet, VetOrManager }
 import ./calendar
 import ./inputs { Paging }
 import ./records
 
-pub fn add_routes(edit router: http.Router<Text>) {
+pub fn add_routes(edit router: http.Router<User>) {
   router.change("POST /cages/:cage_id/holds", place_hold)
   router.query("GET /cages/:cage_id/holds", list_holds)
   router.change("POST /holds/:id/lift", lift_hold)
@@ -55,7 +55,7 @@ fn place_hold(
     """)))
 }
 
-fn list_holds(_: SignedIn<Text>, edit tx: Tx, cage_id: Int, paging: Paging) -> Page<PlacedHold> {
+fn list_holds(_: SignedIn<User>, edit tx: Tx, cage_id: Int, paging: Paging) -> Page<PlacedHold> {
   records.require_cage(edit tx, cage_id)
   tx.page<PlacedHold>(access.holds().where("cage_id = {cage_id}"), "id desc", paging.page())
 }

@@ -9,7 +9,7 @@ import system
 import server/config
 import server/db { Db }
 import server/http
-import ./access { Role }
+import ./access { Role, User }
 import ./accounts
 import ./cages
 import ./counts
@@ -21,7 +21,7 @@ import ./plans
 import ./policy
 import ./samples
 
-fn add_routes(edit router: http.Router<Text>) {
+fn add_routes(edit router: http.Router<User>) {
   accounts.add_routes(edit router)
   cages.add_routes(edit router)
   counts.add_routes(edit router)

@@ -8,12 +8,12 @@ import server/http { Created }
 import server/row
 import server/row_ids { Id }
 import server/verbs { Verbs }
-import ./access { Orders, Seller }
+import ./access { Orders, Seller, User }
 import ./calendar
 import ./inputs { Name, Paging, SomeFish }
 import ./planning/bands { Band }
 
-pub fn add_routes(edit router: http.Router<Text>) {
+pub fn add_routes(edit router: http.Router<User>) {
   router.change("POST /orders", add_order)
   router.read("GET /orders", list_orders)
   router.change("PATCH /orders/:id", change_order)

@@ -4,6 +4,7 @@ import time { Date }
 import server/db
 import server/http { SignedIn }
 import server/verbs { Verbs }
+import ./access { User }
 import ./calendar
 import ./plan_view { DayView }
 import ./planning/bands { band_count }
@@ -11,7 +12,7 @@ import ./planning/farm { Demand, Farm, UnsoldLimit }
 import ./policy
 import ./records
 
-pub fn add_routes(edit router: http.Router<Text>) {
+pub fn add_routes(edit router: http.Router<User>) {
   // The largest farm's plan takes seconds, and a busy server would otherwise cut it short.
   router.with(http.Options { slow: :finish }, group => {
     group.read("GET /plan", show_coming_days)
@@ -23,14 +24,14 @@ data Options is http.Query { unsold_per_sold: UnsoldLimit? = none }
 
 data Outlook is Json { through: Date, days: List<DayView> }
 
-fn show_coming_days(_: SignedIn<Text>, request: http.Request, options: Options) -> Outlook {
+fn show_coming_days(_: SignedIn<User>, request: http.Request, options: Options) -> Outlook {
   days = coming_days()
   state = read_farm(days, options)
   Outlook { through: days[days.size - 1], days: request.compute(() => plan_view.show(state)) }
 }
 
 // The other days are planned too, so that this shows what the whole plan does.
-fn show_day(_: SignedIn<Text>, request: http.Request, day: Date, options: Options) -> DayView {
+fn show_day(_: SignedIn<User>, request: http.Request, day: Date, options: Options) -> DayView {
   var days = coming_days()
   calendar.refuse_past(day)
   days.push_unique(day)

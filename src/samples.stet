@@ -6,13 +6,13 @@ import server/db { Page, Tx }
 import server/http { Created, SignedIn }
 import server/row
 import server/verbs { Verbs }
-import ./access { Crew }
+import ./access { Crew, User }
 import ./calendar
 import ./inputs { Paging }
 import ./planning/mix { Weights }
 import ./records
 
-pub fn add_routes(edit router: http.Router<Text>) {
+pub fn add_routes(edit router: http.Router<User>) {
   router.change("POST /cages/:cage_id/samples", add_sample)
   router.query("GET /cages/:cage_id/samples", list_samples)
   router.change("DELETE /samples/:id", delete_sample)
@@ -37,7 +37,7 @@ fn add_sample(crew: Crew, edit tx: Tx, cage_id: Int, new: NewWeighing) -> Create
     """)))
 }
 
-fn list_samples(_: SignedIn<Text>, edit tx: Tx, cage_id: Int, paging: Paging) -> Page<Weighing> {
+fn list_samples(_: SignedIn<User>, edit tx: Tx, cage_id: Int, paging: Paging) -> Page<Weighing> {
   records.require_cage(edit tx, cage_id)
   samples = access.samples().where("cage_id = {cage_id}")
   tx.page<Weighing>(samples, "taken_on desc, id desc", paging.page())
