@@ -155,3 +155,22 @@ test "records at the ends of the calendar are read back as they were entered" {
     }
   })
 }
+
+test "a cage that was emptied and restocked isn't proposed until the new fish are sampled" {
+  with_server(() => {
+    cage = stocked_cage("A1", 1000, [450])
+    expect manager().post("{cage}/harvests", `{"fish":1000}`).status() == 201
+    scenes.skip_days(3)
+    expect manager().post("{cage}/counts", `{"fish":90000}`).status() == 201
+    _ = order(manager(), "2027-03-04", "400-600", 500)
+
+    expect proposals("2027-03-04") == []
+    expect manager().get(cage).json_at("obstacles") == `["outdated_sample"]`
+    expect manager().get(cage).text_at("sample.good_through") == "2027-03-01"
+
+    // They may have been sampled before they were counted.
+    sample = `{"grams":[350,450],"taken_on":"2027-03-03"}`
+    expect manager().post("{cage}/samples", sample).status() == 201
+    expect proposals("2027-03-04") == [("A1", 1000)]
+  })
+}
