@@ -50,6 +50,18 @@ pub fn Ledger.sample(self, cage: Int, day: Int) -> Weighing? {
     .pop()
 }
 
+// A sample tells of the fish that were weighed. So it ends early if a day's records leave the cage
+// empty, and fish are counted in it on a later day, up to `day`.
+pub fn Ledger.good_through(self, sample: Weighing, day: Int) -> Int {
+  tallies = @tallies.filter(tally => tally.cage == sample.cage and tally.day <= day)
+  for last in sample.day..sample.day + @sample_life {
+    is_emptied = tallies.any(tally => tally.day == last) and @stock(sample.cage, last) == 0
+    if is_emptied and tallies.any(tally => tally.day > last and tally.fish > 0) { return last }
+  }
+
+  sample.day + @sample_life
+}
+
 pub fn Ledger.obstacles(self, cage: Int, day: Int) -> List<Text> {
   is_held = @holds.any(hold => {
     hold.cage == cage
@@ -61,7 +73,7 @@ pub fn Ledger.obstacles(self, cage: Int, day: Int) -> List<Text> {
   var found = List<Text>()
   if is_held { found.push("veterinary_hold") }
   if sample is none { found.push("no_sample") }
-  if sample is some(taken) and day - taken.day > @sample_life { found.push("outdated_sample") }
+  if sample is some(taken) and day > @good_through(taken, day) { found.push("outdated_sample") }
   if stock is none { found.push("not_counted") }
   if stock == 0 { found.push("empty") }
   found

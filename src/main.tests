@@ -205,7 +205,7 @@ fn expect_cages(books: Ledger) {
       fish,
       sample: sample.map(taken => ShownSample {
         taken_on: date(taken.day),
-        good_through: date(taken.day + books.sample_life),
+        good_through: date(books.good_through(taken, books.today)),
         bands: taken.split(taken.grams.size),
       }),
       estimate: if (fish, sample) is (some(stock), some(taken)) {

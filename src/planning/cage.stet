@@ -7,7 +7,8 @@ import ./mix { Mix }
 // A hold covers `starts_on` and `ends_on`, but not `lifted_on`. With no end, it lasts until lifted.
 pub data Hold { starts_on: Date, ends_on: Date? = none, lifted_on: Date? = none }
 
-pub data Sample { taken_on: Date, mix: Mix }
+// If the cage has been restocked since, `emptied_on` is when the last of the sampled stock left it.
+pub data Sample { taken_on: Date, mix: Mix, emptied_on: Date? = none }
 
 // For how many days after it was taken a sample may be used.
 pub type SampleLife = Int where 1 <= it <= max_sample_life
@@ -82,4 +83,5 @@ pub spec fn Cage.is_held(self, day: Date) -> Bool {
 pub spec fn Cage.has_current_sample(self, day: Date, life: Int) -> Bool {
   @sample is some(sample)
     and sample.taken_on.day_number() <= day.day_number() <= sample.taken_on.day_number() + life
+    and not (sample.emptied_on is some(emptied) and emptied.day_number() < day.day_number())
 }
