@@ -4,7 +4,7 @@
 - **Should an order be filled whatever it leaves over?** An order for a size that is rare in every cage can empty a cage, and leave most of it unsold. We fill it and show the surplus, unless the manager passes `unsold_per_sold`. The farm may want a standing limit.
 - **Are orders in fish or in kilograms?** The spec speaks of whole fish, so they are in fish.
 - **Which weight bands does the farm sell?** We use the usual grades of sea bass, in src/planning/bands.stet. Orders and harvests store their labels, so changing them needs a migration.
-- **When is a sample outdated?** We say when it is more than 14 days old on the day of the harvest, and that is a setting. Only age counts, so a cage that has been graded or restocked needs a new sample at once. A sample of any size is believed, and fish are taken not to grow while it lasts.
+- **When is a sample outdated?** We say when it is more than 14 days old on the day of the harvest, and that is a setting. It's also outdated once the cage has been emptied and restocked. The records don't show a cage that was graded, topped up, or emptied and refilled in one day, so that needs a new sample at once. A sample of any size is believed, and fish are taken not to grow while it lasts.
 - **Is there a smallest haul worth netting, or a most cages in a day?** The spec gives neither, so a plan may blend several cages, and take only a few fish from one.
 - **What if a hold is placed after that day's harvest was recorded?** We take the fish to have been landed before the treatment, so they still count toward orders and surplus. If they can't be sold, delete the harvest and record a new count.
 - **May an order be tidied up once its day has passed?** We say no, not even to cancel it, since it's then the record of what was asked for. What a buyer is still owed goes in a new order.
@@ -29,6 +29,7 @@
 - An order can't be entered for or moved to a day that has passed, and such a day has no plan. Once an order's own day has passed, it can't be changed, moved or cancelled.
 - A count, a sample or a harvest can be dated in the past, but not in the future.
 - A cage goes by its latest count and its latest sample. Records of one day are in the order that they were entered.
+- If a day's records leave a cage empty, and fish are counted in it on a later day, they are new fish. They need a sample from after the day that it was emptied.
 - A cage's stock is its latest count, less the harvests since. To record a harvest of more than that, correct the count first.
 - A harvest can only be recorded for a day on which the cage could have been proposed. Fish removed at other times go in a new count.
 - A recorded harvest keeps its estimate, whatever samples are later added or deleted.

@@ -85,7 +85,7 @@ fn view(cage: Cage, today: Date) -> CageView {
     shown.estimate = cage.fish.map(fish => bands.labeled(sample.mix.estimate(fish)))
     shown.sample = SampleView {
       taken_on: sample.taken_on,
-      good_through: calendar.days_after(sample.taken_on, life),
+      good_through: calendar.days_after(sample.taken_on, sample.lasts(life)),
       bands: bands.labeled(sample.mix.counts),
     }
   }

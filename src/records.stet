@@ -24,14 +24,25 @@ pub fn require_cage(edit tx: Tx, id: Int) {
   _ = error.found(tx.one<Int>("select id from {access.cages()} where id = {id}"))
 }
 
-data CageRow is Row { id: Int, name: Text, fish: Fish?, taken_on: Date?, grams: Weights? }
+data CageRow is Row {
+  id: Int,
+  name: Text,
+  fish: Fish?,
+  taken_on: Date?,
+  grams: Weights?,
+  emptied_on: Date?,
+}
+
 data HoldRow is Row { cage_id: Int, hold: Hold }
 
-fn CageRow.sample(self) -> Sample? { Sample { taken_on: try @taken_on, mix: Mix.of(try @grams) } }
+fn CageRow.sample(self) -> Sample? {
+  Sample { taken_on: try @taken_on, mix: Mix.of(try @grams), emptied_on: @emptied_on }
+}
 
+// A count is a restocking if the records before its day leave the cage empty.
 fn read_cages(edit tx: Tx, cages: sql.Rows<access.Cages>, day: Date) -> List<Cage> {
   rows = tx.all<CageRow>("""
-    select cage.id, cage.name, sampled.taken_on, sampled.grams, counted.fish - (
+    select cage.id, cage.name, sampled.taken_on, sampled.grams, emptied_on, counted.fish - (
       select coalesce(sum(harvest.fish), 0)::bigint from {access.harvests()}
       where harvest.cage_id = cage.id and harvest.day <= {day}
         and (harvest.day, harvest.id) > (counted.counted_on, counted.id)) as fish
@@ -42,6 +53,22 @@ fn read_cages(edit tx: Tx, cages: sql.Rows<access.Cages>, day: Date) -> List<Cag
     left join lateral (
       select * from {access.samples()} where cage_id = cage.id and taken_on <= {day}
       order by taken_on desc, id desc limit 1) sampled on true
+    cross join lateral (
+      select max(netted.last_day) as emptied_on
+      from (
+        select distinct counted_on as day from {access.counts()}
+        where cage_id = cage.id and fish > 0
+          and counted_on > sampled.taken_on and counted_on <= {day}) restocking
+      cross join lateral (
+        select * from {access.counts()} where cage_id = cage.id and counted_on < restocking.day
+        order by counted_on desc, id desc limit 1) earlier
+      cross join lateral (
+        select coalesce(sum(harvest.fish), 0) as fish,
+          coalesce(max(harvest.day), earlier.counted_on) as last_day
+        from {access.harvests()}
+        where harvest.cage_id = cage.id and harvest.day < restocking.day
+          and (harvest.day, harvest.id) > (earlier.counted_on, earlier.id)) netted
+      where netted.fish = earlier.fish and netted.last_day >= sampled.taken_on) emptied
     order by cage.id
     """)
   holds = tx.all<HoldRow>("""

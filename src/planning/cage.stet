@@ -26,7 +26,12 @@ fn Hold.covers(self, day: Date) -> Bool {
 }
 
 fn Sample.is_current(self, day: Date, life: SampleLife) -> Bool {
-  0 <= time.days_between(@taken_on, day) <= life
+  0 <= time.days_between(@taken_on, day) <= @lasts(life)
+}
+
+// For how many days after it was taken this sample may be used.
+pub fn Sample.lasts(self, life: SampleLife) -> Int {
+  if @emptied_on is some(emptied) { min(time.days_between(@taken_on, emptied), life) } else { life }
 }
 
 // Every reason why the cage can't be harvested on `day`.
