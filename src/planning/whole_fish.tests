@@ -28,6 +28,18 @@ test "another cage is netted if rounding leaves an order short" {
   expect choose(farm_with(cages, [sizes(0, 0, 100)])).by_cage == [[99], [99], [99], [3]]
 }
 
+test "the manager's limit holds for an order's last fish too" {
+  thirds = sizes(1, 1, 1)
+  cages = [
+    stocked(1, 100, thirds),
+    stocked(2, 100, thirds),
+    stocked(3, 100, thirds),
+    stocked(4, 9000, sizes(1999, 0, 1)),
+  ]
+  limited = Farm { ..farm_with(cages, [sizes(0, 0, 100)]), unsold_per_sold: 3 }
+  expect choose(limited).by_cage == [[99], [99], [99], [0]]
+}
+
 test "days that share a cage don't round up past its last fish" {
   // The blend takes 1.5 fish on each day.
   chosen = choose(farm_with([stocked(1, 3, sizes(1, 2, 0))], [sizes(0, 1, 0), sizes(0, 1, 0)]))
