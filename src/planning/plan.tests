@@ -1,6 +1,7 @@
 import random
 import ./cage { Hold, Sample }
 import ./examples { farm_with, march, mix_of, sizes, stocked }
+import ./farm { UnsoldLimit }
 import ./ideal
 import ./mix
 
@@ -282,4 +283,51 @@ test "an odd farm's plan is within rounding of the best" (seed: u32) {
 test "a second blend that's far from the first is rounded quickly" {
   set_time_limit(10s)
   for seed in [846, 917, 1179, 2733] { expect_sound_arithmetic(odd_farm(u32(seed))) }
+}
+
+// ## What a sale may cost
+
+// Leaving some of a haul in the cage never saves many more unsold fish than the limit, for each
+// sale that it loses. In an estimate, one fish of a size can take twice its share of others.
+fn expect_hauls_are_worth_it(farm: Farm, limit: UnsoldLimit) {
+  for plan in make(Farm { ..farm, unsold_per_sold: limit }) {
+    for at, planned in plan.cages {
+      sample = farm.cages[at].sample else panic("each cage has one")
+      for fewer in 1..=min(planned.fish, sample.mix.sampled) {
+        var saved = 0, lost = 0
+        for band, left in bands.subtract(
+          planned.estimate,
+          sample.mix.estimate(planned.fish - fewer),
+        ) {
+          balance = plan.balances[band]
+          gap = balance.shortage - balance.surplus + left
+          saved += balance.surplus - max(-gap, 0)
+          lost += max(gap - balance.shortage, 0)
+        }
+
+        expect saved <= (2 * limit + 1) * lost
+      }
+    }
+  }
+}
+
+// A few small cages have just enough large fish for the order, so rounding may leave it short. The
+// only others are rare in their cage.
+fn scarce_farm(seed: u32) -> Farm {
+  var rng = random.new(seed), cages = List<Cage>(), large = 0.0
+  for id in 0..rng.between(2, 8) {
+    (fish, counts) = (rng.below(200), sizes(rng.below(3), rng.below(3), rng.between(1, 3)))
+    cages.push(stocked(id, fish, counts))
+    large += F64(fish) * mix_of(counts).share(Int(bands.Band.from_600))
+  }
+
+  cages.push(stocked(cages.size, 9000, sizes(rng.between(50, 1999), 0, 1)))
+  farm_with(cages, [sizes(0, 0, large.round().to_int() else panic("not a number"))])
+}
+
+test "no haul's last fish cost much more than the manager's limit" (seed: u32) {
+  limit = each(0, 1, 3, 30)
+  for farm in [scarce_farm(seed), farm_with_landings(seed), odd_farm(seed)] {
+    expect_hauls_are_worth_it(farm, limit)
+  }
 }
