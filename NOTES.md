@@ -24,6 +24,7 @@
 - When two bands have an equal claim to an estimate's last fish, the lighter gets it.
 - An order is filled only from its own band, by fish landed on its own day. Neither a surplus nor a shortage carries over.
 - With no `unsold_per_sold`, where a limit of 1,000 would change the blend of cages, that plan is made too. It's shown if it leaves fewer fish short, or as many short and fewer unsold.
+- The fish that completes an order may land up to twice `unsold_per_sold`, and one more, so that rounding alone seldom leaves an order short.
 - Of two plans with the same shortage and surplus, the one that serves earlier days wins.
 - Shortages are by band. Which buyer goes short is left to the sales office.
 - An order can't be entered for or moved to a day that has passed, and such a day has no plan. Once an order's own day has passed, it can't be changed, moved or cancelled.

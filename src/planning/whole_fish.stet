@@ -127,12 +127,18 @@ fn Search.could_complete_order(self, source: Source) -> Bool {
   @fillable[source.day].any(band => @unfilled[source.day][band] > 0 and source.mix.counts[band] > 0)
 }
 
-// Less is better. The first part keeps an order that can be filled from losing its last fish to a
-// lucky rounding in a band that goes short anyway. The rest follow the blend's goals.
+// Less is better. The parts follow the blend's goals, but favor an order that can be filled. Its
+// last fish is worth twice the usual haul, which is what rounding can make one cost, and isn't
+// given up for a lucky rounding in a band that goes short anyway.
 fn Search.cost(self, source: Source, wanted: ByBand, fish: Fish) -> (Int, Int, Int, Int) {
   gaps = bands.subtract(wanted, source.mix.estimate(fish))
   needless_shortage = @fillable[source.day].sum(band => max(gaps[band], 0))
   (shortage, surplus) = (gaps.sum(gap => max(gap, 0)), gaps.sum(gap => max(-gap, 0)))
-  lost_worth = if @unsold_per_sold is some(limit) { limit * shortage + surplus } else { 0 }
-  (needless_shortage, lost_worth, shortage, surplus)
+  lost_worth = if @unsold_per_sold is some(limit) {
+    limit * shortage + (limit + 1) * needless_shortage + surplus
+  } else {
+    0
+  }
+
+  (lost_worth, needless_shortage, shortage, surplus)
 }
