@@ -331,3 +331,11 @@ test "no haul's last fish cost much more than the manager's limit" (seed: u32) {
     expect_hauls_are_worth_it(farm, limit)
   }
 }
+
+// The only large fish swim with the first day's order, and any that are left for the second day
+// have to be made up from a cage that has hardly any of that size.
+test "a cage isn't stripped of 50,000 fish so that one more can be sold" {
+  cages = [stocked(1, 1000, sizes(0, 99, 1)), stocked(2, 200_000, sizes(999, 1, 0))]
+  (shortage, surplus) = totals(make(farm_with(cages, [sizes(0, 990, 0), sizes(0, 0, 1)])))
+  expect (shortage, surplus) == (1, 10)
+}
