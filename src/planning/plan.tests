@@ -339,3 +339,33 @@ test "a cage isn't stripped of 50,000 fish so that one more can be sold" {
   (shortage, surplus) = totals(make(farm_with(cages, [sizes(0, 990, 0), sizes(0, 0, 1)])))
   expect (shortage, surplus) == (1, 10)
 }
+
+// Two days compete for one cage, and what either gives up has to come from a much poorer one.
+fn contested_farm(seed: u32) -> Farm {
+  var rng = random.new(seed)
+  stock = rng.between(100, 5000)
+  cages = [
+    stocked(1, stock, sizes(0, rng.between(5, 200), 1)),
+    stocked(2, 1_000_000, sizes(rng.between(5, 500), 1, 0)),
+  ]
+  farm_with(cages, [sizes(0, stock, 0), sizes(0, 0, rng.between(1, 50))])
+}
+
+fn expect_no_ruinous_sale(farm: Farm) {
+  (plans, best) = (make(farm), ideal.totals(Farm { ..farm, unsold_per_sold: 1000 }))
+  (shortage, surplus) = totals(plans)
+  hauls = F64(plans.sum(plan => plan.cages.count(planned => planned.fish > 0)))
+
+  // Rounding may cost a sale for each haul.
+  expect F64(surplus) - best.surplus <= 1000.0 * (best.shortage - F64(shortage) + hauls + 1.0)
+}
+
+test "even if the manager sets no limit, a sale never costs over 1,000 unsold fish" (seed: u32) {
+  for farm in [contested_farm(seed), farm_with_landings(seed), odd_farm(seed)] {
+    expect_no_ruinous_sale(farm)
+  }
+}
+
+test "an unlucky rounding doesn't land half a million fish" {
+  expect_no_wasted_surplus(odd_farm(8147))
+}
