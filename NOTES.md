@@ -1,7 +1,7 @@
 # Notes
 
 ## Open questions
-- **Should an order be filled whatever it leaves over?** An order for a size that is rare in every cage can empty a cage, and leave most of it unsold. We fill it and show the surplus, unless the manager passes `unsold_per_sold`. The farm may want a standing limit.
+- **How many unsold fish is one sale worth?** The spec only asks for little left over. We say 1,000, unless the manager passes a lower `unsold_per_sold`. That rules out only the absurd: an order for 50 fish of a rare size can still land 50,000 others. The farm probably wants a far lower standing limit.
 - **Are orders in fish or in kilograms?** The spec speaks of whole fish, so they are in fish.
 - **Which weight bands does the farm sell?** We use the usual grades of sea bass, in src/planning/bands.stet. Orders and harvests store their labels, so changing them needs a migration.
 - **When is a sample outdated?** We say when it is more than 14 days old on the day of the harvest, and that is a setting. It's also outdated once the cage has been emptied and restocked. The records don't show a cage that was graded, topped up, or emptied and refilled in one day, so that needs a new sample at once. A sample of any size is believed, and fish are taken not to grow while it lasts.
@@ -15,7 +15,7 @@
 3. The estimated fish in the bands add up exactly to the number harvested, in the sample's proportions as nearly as whole fish allow.
 4. A plan never takes more fish from a cage than it holds, however many days it covers.
 5. Every ordered fish is either supplied or shown as a shortage, and every landed fish either has a buyer or is shown as surplus.
-6. Orders are filled when the cages can fill them, with few fish landed unsold.
+6. Orders are filled when the cages can fill them within `unsold_per_sold`, with few fish landed unsold.
 7. Only the sales office and managers can learn who a buyer is.
 8. A token that has been replaced or revoked can save nothing more, even by a request that it had begun to send.
 
@@ -23,7 +23,6 @@
 - A fish on the edge between two bands is in the heavier one, so 400 g is in 400-600.
 - When two bands have an equal claim to an estimate's last fish, the lighter gets it.
 - An order is filled only from its own band, by fish landed on its own day. Neither a surplus nor a shortage carries over.
-- With no `unsold_per_sold`, where a limit of 1,000 would change the blend of cages, that plan is made too. It's shown if it leaves fewer fish short, or as many short and fewer unsold.
 - The fish that completes an order may land up to twice `unsold_per_sold`, and one more, so that rounding alone seldom leaves an order short.
 - Of two plans with the same shortage and surplus, the one that serves earlier days wins.
 - Shortages are by band. Which buyer goes short is left to the sales office.

@@ -78,9 +78,9 @@ Every request needs a bearer token, apart from `GET /healthz`. An account's role
 - There can be 200 cages, 2,000 fish in a sample, and 10 million in a count, an order or a harvest.
 
 ## How cages are chosen
-The coming days are planned together, until even a sample taken today would be outdated. `GET /plan` shows those that have orders or harvests. The plan fills as many ordered fish as it can, and then lands as few unsold as it can. It solves that as a linear program and adjusts the answer to whole fish, so it can miss the very best plan by what rounding costs.
+The coming days are planned together, until even a sample taken today would be outdated. `GET /plan` shows those that have orders or harvests. The plan fills as many ordered fish as it can within the limit below, and then lands as few unsold as it can. It solves that as a linear program and adjusts the answer to whole fish, so it can miss the very best plan by what rounding costs.
 
-An order for a size that's rare in every cage can bring up a great many other fish. With `?unsold_per_sold=3`, the plan shows a shortage wherever selling one more fish would land more than about three unsold.
+An order for a size that's rare in every cage can bring up a great many other fish. With `?unsold_per_sold=3`, the plan shows a shortage wherever selling one more fish would land more than about three unsold. The limit can be 0 to 1,000, and is 1,000 if it's left out.
 
 A plan reserves nothing. Record each harvest, and the plan takes it into account.
 

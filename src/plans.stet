@@ -8,7 +8,7 @@ import ./access { User }
 import ./calendar
 import ./plan_view { DayView }
 import ./planning/bands { band_count }
-import ./planning/farm { Demand, Farm, UnsoldLimit }
+import ./planning/farm { Demand, Farm, UnsoldLimit, max_unsold_limit }
 import ./policy
 import ./records
 
@@ -58,6 +58,6 @@ fn read_farm(days: [Date], options: Options) -> Farm {
     cages: records.all_cages(edit tx, days[0]),
     days: records.demand(edit tx, days),
     sample_life: policy.sample_life(),
-    unsold_per_sold: options.unsold_per_sold,
+    unsold_per_sold: options.unsold_per_sold else max_unsold_limit,
   })
 }

@@ -3,7 +3,7 @@ import ./examples { farm_with, march, sizes, stocked }
 
 // Each source that's used, as its day's position, its cage's id and the fish to take.
 fn taken(farm: Farm) -> List<(Int, Int, Int)> {
-  candidates(farm)[0].amounts.filter_map(((source, amount)) => {
+  best(farm).filter_map(((source, amount)) => {
     fish = amount.round().to_int() else panic("the amount isn't a number")
     if fish == 0 { none } else { some((source.day, farm.cages[source.cage].id, fish)) }
   })

@@ -9,8 +9,8 @@ pub data Demand { day: Date, ordered: ByBand, landed: ByBand = [0; band_count] }
 // A band that already has a surplus is negative.
 pub fn Demand.wanted(self) -> ByBand { bands.subtract(@ordered, @landed) }
 
-// The most unsold fish that one more sold fish is worth. Without a limit, an order for a rare size
-// is filled even if that empties a cage.
+// The most unsold fish that one more sold fish is worth. There's always a limit, since the last
+// possible sale can cost whole cages.
 pub type UnsoldLimit = Int where 0 <= it <= max_unsold_limit
 pub const max_unsold_limit = 1000
 
@@ -19,7 +19,7 @@ pub data Farm {
   cages: List<Cage>,
   days: List<Demand>,
   sample_life: SampleLife,
-  unsold_per_sold: UnsoldLimit? = none,
+  unsold_per_sold: UnsoldLimit = max_unsold_limit,
 }
 
 // The cage and the day go by their positions in the lists.

@@ -1,4 +1,4 @@
-// The least shortage and surplus that a farm could have, if fish could be cut into fractions. It's
+// The shortage and surplus of a farm's best plan, if fish could be cut into fractions. It's
 // a slow check on the planner, so it states the problem another way and has its own solver.
 import ./bands { band_count }
 import ./farm { Farm }
@@ -36,13 +36,11 @@ pub fn totals(farm: Farm) -> Totals {
   }
 
   sales = List.filled(haul_count, 0.0) + List.filled(sale_count, 1.0)
-  goals: List<List<F64>> = match farm.unsold_per_sold {
-    // Each fish that's taken is unsold, until a sale makes up for that.
-    some(limit) => [List.filled(haul_count, -1.0) + List.filled(sale_count, F64(limit) + 1.0)]
-    none => [sales, List.filled(haul_count, -1.0) + List.filled(sale_count, 0.0)]
-  }
+  thrift = List.filled(haul_count, -1.0) + List.filled(sale_count, 0.0)
 
-  amounts = maximize(goals, limits)
+  // Each fish that's taken is unsold, until a sale makes up for that.
+  worth = List.filled(haul_count, -1.0) + List.filled(sale_count, F64(farm.unsold_per_sold) + 1.0)
+  amounts = maximize([worth, sales, thrift], limits)
   (taken, sold) = (amounts[..haul_count].sum(), amounts[haul_count..].sum())
   Totals {
     shortage: F64(farm.days.sum(demand => demand.ordered.sum())) - sold,

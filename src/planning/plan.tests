@@ -1,7 +1,7 @@
 import random
 import ./cage { Hold, Sample }
 import ./examples { farm_with, march, mix_of, sizes, stocked }
-import ./farm { UnsoldLimit }
+import ./farm { UnsoldLimit, max_unsold_limit }
 import ./ideal
 import ./mix
 
@@ -206,14 +206,15 @@ fn expect_nearly_ideal(farm: Farm) {
   (shortage, surplus) = totals(plans)
   (extra_shortage, extra_surplus) = (F64(shortage) - best.shortage, F64(surplus) - best.surplus)
   hauls = F64(plans.sum(plan => plan.cages.count(planned => planned.fish > 0)))
-  if farm.unsold_per_sold is some(limit) {
+  limit = farm.unsold_per_sold
+  if limit < max_unsold_limit {
     expect F64(limit) * extra_shortage + extra_surplus <= F64(limit) * hauls + largest_sample
   } else {
     expect extra_shortage < hauls + 1.0 and extra_surplus <= largest_sample
   }
 }
 
-test "a plan is within rounding of the least shortage, and then the least surplus" (seed: u32) {
+test "a plan is within rounding of the best one's shortage, and of its surplus" (seed: u32) {
   expect_nearly_ideal(farm_with_landings(seed))
 }
 

@@ -1,7 +1,7 @@
 // Turns the best blend into whole fish. Rounding can leave a band a fish short, or land one that
 // isn't needed, so each quantity is then adjusted, going by the estimates that the plan will show.
 import ./bands { ByBand, Fish, band_count }
-import ./blend { Blend, Source }
+import ./blend { Source }
 import ./farm { Farm, UnsoldLimit }
 import ./mix { max_sample_size }
 import ./schedule { Schedule }
@@ -11,25 +11,16 @@ pub fn choose(farm: Farm) -> Schedule {
   claim every days in result.by_cage { days.size == farm.days.size }
   claim identical(result.farm, farm)
 
-  searches = blend.candidates(farm).map(found => round(farm, found))
-  (searches.min_by(search => search.totals()) else panic("there's always a blend")).schedule
-}
-
-fn round(farm: Farm, found: Blend) -> Search {
-  proved require every pair in found.amounts { farm.may_harvest(pair.0.cage, pair.0.day) }
-  claim result.schedule.stocks == farm.cages.map(cage => cage.fish else 0)
-  claim every days in result.schedule.by_cage { days.size == farm.days.size }
-  claim identical(result.schedule.farm, farm)
-
+  amounts = blend.best(farm)
   var search = Search {
     schedule: Schedule(farm),
     unfilled: farm.days.map(demand => demand.wanted()),
-    fillable: filled_bands(farm, found.amounts),
-    unsold_per_sold: found.unsold_per_sold,
+    fillable: filled_bands(farm, amounts),
+    unsold_per_sold: farm.unsold_per_sold,
   }
 
   var used = List<Source>(), unused = List<Source>()
-  for (source, amount) in found.amounts {
+  for (source, amount) in amounts {
     if amount > 1e-6 { used.push(source) } else { unused.push(source) }
 
     // Amounts that empty a cage may add up to more than it has once they're rounded.
@@ -40,7 +31,7 @@ fn round(farm: Farm, found: Blend) -> Search {
   // Netting another cage for the last few fish is a last resort.
   search.improve(used)
   search.improve(used + unused)
-  search
+  search.schedule
 }
 
 // For each day, the bands whose orders the blend fills.
@@ -59,7 +50,7 @@ type Search {
   schedule: Schedule,
   unfilled: List<ByBand>,     // Each day's orders less its estimates, so a surplus is negative.
   fillable: List<List<Int>>,  // Each day's bands that only rounding could leave short.
-  unsold_per_sold: UnsoldLimit?,
+  unsold_per_sold: UnsoldLimit,
 }
 
 fn Search.set(edit self, source: Source, fish: Fish) {
@@ -68,12 +59,6 @@ fn Search.set(edit self, source: Source, fish: Fish) {
 
   @unfilled[source.day] = bands.subtract(@unfilled_without(source), source.mix.estimate(fish))
   @schedule.set(source.cage, source.day, fish)
-}
-
-// The shortage and the surplus, over all the days.
-fn Search.totals(self) -> (Int, Int) {
-  gaps = @unfilled.flat_map(by_band => by_band)
-  (gaps.sum(gap => max(gap, 0)), gaps.sum(gap => max(-gap, 0)))
 }
 
 fn Search.unfilled_without(self, source: Source) -> ByBand {
@@ -134,11 +119,6 @@ fn Search.cost(self, source: Source, wanted: ByBand, fish: Fish) -> (Int, Int, I
   gaps = bands.subtract(wanted, source.mix.estimate(fish))
   needless_shortage = @fillable[source.day].sum(band => max(gaps[band], 0))
   (shortage, surplus) = (gaps.sum(gap => max(gap, 0)), gaps.sum(gap => max(-gap, 0)))
-  lost_worth = if @unsold_per_sold is some(limit) {
-    limit * shortage + (limit + 1) * needless_shortage + surplus
-  } else {
-    0
-  }
-
+  lost_worth = @unsold_per_sold * shortage + (@unsold_per_sold + 1) * needless_shortage + surplus
   (lost_worth, needless_shortage, shortage, surplus)
 }
