@@ -52,22 +52,24 @@ const tolerance = 1e-9
 
 data Limit { usage: List<F64>, most: F64 }
 
-// The textbook's simplex method, on a full tableau and with Bland's rule. A later goal only settles
-// ties.
+// The textbook's simplex method, on a full tableau. A later goal only settles ties. Each limit is
+// raised by a different speck, so that no rows tie, and it needn't divide by a rounding error or go
+// round in circles.
 fn maximize(goals: [List<F64>], limits: [Limit]) -> List<F64> {
   (unknowns, last) = (goals[0].size, goals[0].size + limits.size)
   var rows = List.filled_by(limits.size, row => {
     slack = List.filled_by(limits.size, column => if column == row { 1.0 } else { 0.0 })
-    limits[row].usage + slack + [limits[row].most]
+    limits[row].usage + slack + [limits[row].most + 1e-7 * F64(row + 2).sqrt()]
   })
 
   var gains = goals.map(goal => goal + List.filled(limits.size + 1, 0.0))
   var basis = List.filled_by(limits.size, row => unknowns + row)
   var columns = List.filled_by(last, column => column)
   for goal in 0..goals.size {
-    while columns.first_where(column => gains[goal][column] > tolerance) is some(column) {
+    while columns.max_by(at => gains[goal][at]) is some(column)
+        and gains[goal][column] > tolerance {
       bounding = List.filled_by(rows.size, row => row).filter(row => rows[row][column] > tolerance)
-      leaving = bounding.min_by(row => (max(rows[row][last], 0.0) / rows[row][column], basis[row]))
+      leaving = bounding.min_by(row => max(rows[row][last], 0.0) / rows[row][column])
         else panic("no maximum")
       pivot = rows[leaving].map(entry => entry / rows[leaving][column])
       for edit row in rows { eliminate(edit row, pivot, column) }

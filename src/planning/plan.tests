@@ -370,3 +370,7 @@ test "even if the manager sets no limit, a sale never costs over 1,000 unsold fi
 test "an unlucky rounding doesn't land half a million fish" {
   expect_no_wasted_surplus(odd_farm(8147))
 }
+
+test "both solvers keep their precision on farms where many rows tie" {
+  expect_no_ruinous_sale(odd_farm(each(32_779, 57_591)))
+}
