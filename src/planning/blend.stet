@@ -2,7 +2,7 @@
 // days are solved together, so that one doesn't use up a cage that a later one needs more.
 import ./farm { Farm }
 import ./mix { Mix }
-import ./simplex { Solver, Variable }
+import ./simplex { Variable }
 
 // A cage that may be harvested on a day. Both are positions in the Farm's lists.
 pub data Source { cage: Int, day: Int, mix: Mix }
@@ -33,8 +33,7 @@ pub fn best(farm: Farm) -> List<(Source, F64)> {
     })
   }
 
-  var solver = Solver(variables, limits, goal_count)
-  amounts = solver.maximize(all_goals)
+  amounts = simplex.maximize(variables, limits, goal_count)
   List.filled_by(sources.size, at => (sources[at], amounts[at]))
 }
 
@@ -85,7 +84,6 @@ fn harvest_variable(farm: Farm, source: Source, band_limits: Map<(Int, Int), Int
 }
 
 const goal_count = 4
-const all_goals = [0, 1, 2, 3]
 
 // The goals, from the most important: land no more unsold fish than the sales are worth, fill the
 // orders, land few fish unsold, and serve earlier days first, since there's more time to mend a

@@ -281,7 +281,7 @@ test "an odd farm's plan is within rounding of the best" (seed: u32) {
 }
 
 // These once took seconds each in an optimized build, to move millions of fish one at a time.
-test "a second blend that's far from the first is rounded quickly" {
+test "a farm with rare sizes and millions of fish is rounded quickly" {
   set_time_limit(10s)
   for seed in [846, 917, 1179, 2733] { expect_sound_arithmetic(odd_farm(u32(seed))) }
 }

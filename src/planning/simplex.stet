@@ -11,7 +11,17 @@ const tolerance = 1e-7
 // go round in circles.
 const max_stalls = 50
 
-pub type Solver {
+// Returns an amount, of at least 0, for each variable. They keep within the limits, and gain as
+// much as possible for the first goal. Each later goal only settles the ties that earlier ones
+// leave. It panics if a goal can grow without end.
+pub fn maximize(variables: [Variable], limits: [F64], goal_count: Size) -> List<F64> {
+  var solver = Solver(variables, limits, goal_count)
+  for goal in 0..goal_count { solver.optimize(goal) }
+
+  copy solver.amounts()[..variables.size]
+}
+
+type Solver {
   variables: List<Variable>,  // The caller's, and then one for the unused part of each limit.
   candidates: List<Int>,      // The variables that can grow at no cost to an earlier goal.
   basis: List<Int>,           // The variables that may be above 0, one for each limit.
@@ -20,7 +30,7 @@ pub type Solver {
   prices: List<F64>,          // What one more unit of each limit would gain for the current goal.
 }
 
-pub fn Solver.new(given: [Variable], limits: [F64], goal_count: Size) -> Solver {
+fn Solver.new(given: [Variable], limits: [F64], goal_count: Size) -> Solver {
   require limits.all(limit => limit >= 0.0)
 
   var variables = copy given
@@ -38,17 +48,6 @@ pub fn Solver.new(given: [Variable], limits: [F64], goal_count: Size) -> Solver 
     }),
     prices: List.filled(limits.size, 0.0),
   }
-}
-
-// Returns an amount, of at least 0, for each variable. They keep within the limits, and gain as
-// much as possible for the first of `goals`. Each later goal only settles the ties that earlier
-// ones leave. It panics if a goal can grow without end. A second call goes on from the first one's
-// answer, so it's quick if the two are close.
-pub fn Solver.maximize(edit self, goals: [Int]) -> List<F64> {
-  @candidates = List.filled_by(@variables.size, at => at)
-  for goal in goals { @optimize(goal) }
-
-  copy @amounts()[..@variables.size - @basis.size]
 }
 
 fn Solver.amounts(self) -> List<F64> {

@@ -4,11 +4,6 @@ fn dense(usage: [F64], gains: [F64]) -> Variable {
   Variable { usage: List.filled_by(usage.size, row => (row, usage[row])), gains }
 }
 
-fn maximize(variables: [Variable], limits: [F64], goal_count: Size) -> List<F64> {
-  var solver = Solver(variables, limits, goal_count)
-  solver.maximize(List.filled_by(goal_count, goal => goal))
-}
-
 fn rounded(amounts: [F64]) -> List<F64> { amounts.map(amount => (amount * 1e6).round() / 1e6) }
 
 expect maximize([], [], 1) == []
@@ -21,12 +16,6 @@ test "it finds the best corner" {
 test "a later goal settles a tie, but costs an earlier one nothing" {
   variables = [dense([1.0], [2.0, 0.0]), dense([1.0], [2.0, 1.0]), dense([1.0], [1.0, 100.0])]
   expect rounded(maximize(variables, [10.0], 2)) == [0.0, 10.0, 0.0]
-}
-
-test "it can go on to other goals, which the first ones don't hold back" {
-  var solver = Solver([dense([1.0], [2.0, 0.0]), dense([1.0], [1.0, 1.0])], [10.0], 2)
-  expect rounded(solver.maximize([0, 1])) == [10.0, 0.0]
-  expect rounded(solver.maximize([1, 0])) == [0.0, 10.0]
 }
 
 test "it finishes Beale's problem, on which the plain method goes round in circles" {
