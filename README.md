@@ -90,7 +90,7 @@ A plan reserves nothing. Record each harvest, and the plan takes it into account
 - `excluded` has every such cage and no other, each with exactly the obstacles that apply.
 - A proposal's estimate adds up exactly to the fish harvested. Each band is less than one fish from its share of the sample, and moving a fish to another band wouldn't bring it nearer.
 - All of a plan's days together take no more fish from a cage than it holds.
-- In each band, `shortages` or `surplus` is exactly the difference between the fish ordered and those landed or in the proposals shown.
+- In each band, `shortages` or `surplus` is exactly the difference between the fish ordered and those landed or in the proposals shown. `bands` gives those same figures, for every band with orders or a surplus.
 
 **Proved,** of a harvest that's being recorded: it's given an estimate just when its cage could have been proposed that day, and that estimate keeps the same rule as a proposal's.
 
@@ -102,8 +102,8 @@ A plan reserves nothing. Record each harvest, and the plan takes it into account
 
 **Only tested:**
 - That orders are filled, with little left over. Small farms are compared with every possible plan in whole lots. Drawn farms of up to 15 cages and 7 days, some with fish already landed, are compared with the best plan in fractions of fish, which a second solver finds. So are farms with very rare sizes and millions of fish.
-- Reading the right holds, samples, stock, orders and harvests from the database, for the right day and `SAMPLE_LIFE_DAYS`, and writing the reply, including its `bands`. Drawn histories of 80 steps, with late entries, deletions, lifts and days passing, are compared with a plain ledger after each step.
+- Reading the right holds, samples, stock, orders and harvests from the database, for the right day and `SAMPLE_LIFE_DAYS`, and writing the reply. That includes finding that a cage was emptied and restocked. Drawn histories of 80 steps, with late entries, deletions, lifts and days passing, are compared with a plain ledger after each step.
 - That an order can't be changed once its day has passed.
-- Who may call what, and that nothing a worker or a vet is sent depends on who a buyer is.
+- Who may call what, that a token stops working when it's replaced or revoked, and that nothing a worker or a vet is sent depends on who a buyer is.
 - Retries, and workers who write at once.
 - The largest farm, which test/largest_farm.py runs through the built server. That checks the plan against the rules, but not against the best plan.

@@ -54,6 +54,14 @@ fn show_day(day_plan: DayPlan, farm: Farm, demand: Demand) -> DayView {
         and fish_in(shown.surplus, other) == if Int(other) < at { balance.surplus } else { 0 }
     }
 
+    invariant every other: Band {
+      balance = day_plan.balances[Int(other)]
+      match shown.bands.get(other) {
+        some(listed) => listed == balance
+        none => Int(other) >= at or (balance.ordered <= 0 and balance.surplus <= 0)
+      }
+    }
+
     balance = day_plan.balances[Int(band)]
     if balance.ordered > 0 or balance.surplus > 0 { shown.bands[band] = balance }
     if balance.shortage > 0 { shown.shortages[band] = balance.shortage }
@@ -151,6 +159,16 @@ spec fn adds_up(shown: DayView, demand: Demand, band: Band) -> Bool {
   missing = demand.ordered[Int(band)] - demand.landed[Int(band)] - proposed(shown.proposals, band)
   fish_in(shown.shortages, band) == max(missing, 0)
     and fish_in(shown.surplus, band) == max(-missing, 0)
+    and match shown.bands.get(band) {
+      some(balance) => balance == Balance {
+        ordered: demand.ordered[Int(band)],
+        landed: demand.landed[Int(band)],
+        proposed: proposed(shown.proposals, band),
+        shortage: max(missing, 0),
+        surplus: max(-missing, 0),
+      }
+      none => demand.ordered[Int(band)] <= 0 and missing >= 0
+    }
 }
 
 spec fn proposed(shown: [Proposal], band: Band) -> Int {

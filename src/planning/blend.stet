@@ -13,6 +13,13 @@ pub data Source { cage: Int, day: Int, mix: Mix }
 // A source uses up both. A band's surplus is a variable too, which makes room under its limit.
 pub fn best(farm: Farm) -> List<(Source, F64)> {
   claim every pair in result { farm.may_harvest(pair.0.cage, pair.0.day) }
+  claim every day in 0..farm.days.size {
+    every cage in 0..farm.cages.size {
+      if farm.may_harvest(cage, day) {
+        any pair in result { pair.0.cage == cage and pair.0.day == day }
+      }
+    }
+  }
 
   var limits = farm.cages.map(cage => F64(cage.fish else 0))
   var band_limits = Map<(Int, Int), Int>()  // A limit's position, by day and band.
