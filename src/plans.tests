@@ -174,3 +174,18 @@ test "a cage that was emptied and restocked isn't proposed until the new fish ar
     expect proposals("2027-03-04") == [("A1", 1000)]
   })
 }
+
+test "while the database is away nobody gets a plan, and afterward a hold still stands" {
+  with_server(() => {
+    (vet, cage) = (hire(:vet), stocked_cage("A1", 1000, [450]))
+    _ = order(manager(), "2027-03-01", "400-600", 500)
+    expect vet.post("{cage}/holds", `{"reason":"Treated"}`).status() == 201
+
+    scenarios.set_peer("sql", :down)
+    expect vet.get("/plan").status() == 503 and manager().get("/plan").status() == 503
+
+    scenarios.set_peer("sql", :ok)
+    scenarios.wait(1m)
+    expect proposals("2027-03-01") == []
+  })
+}
