@@ -2,11 +2,14 @@
 
 ## Open questions
 - **How many unsold fish is one sale worth?** The spec only asks for little left over. We say 1,000, unless the manager passes a lower `unsold_per_sold`. That rules out only the absurd: an order for 50 fish of a rare size can still land 50,000 others. The farm probably wants a far lower standing limit.
+- **Should a manager be able to get round a hold?** A manager can't lift one, but can make a token for any vet's account, and lift it in that vet's name. Stopping that needs someone else, such as the admin alone, to hand out tokens.
+- **Does a count come before or after that day's harvests?** We go by the order of entry. So if a count of 1,000 is corrected to 1,100 after that day's harvest of 300, the stock is 1,100 and not 800. A harvest that's entered after the evening's count is taken off twice, or refused if the count was 0. The alternative is to ask for each record's time.
+- **Should the plan keep fish for orders beyond a sample's life?** It doesn't, and `GET /plan` doesn't list them. So today's haul may take the only fish that would fill an order three weeks away.
 - **Are orders in fish or in kilograms?** The spec speaks of whole fish, so they are in fish.
 - **Which weight bands does the farm sell?** We use the usual grades of sea bass, in src/planning/bands.stet. Orders and harvests store their labels, so changing them needs a migration.
 - **When is a sample outdated?** We say when it is more than 14 days old on the day of the harvest, and that is a setting. It's also outdated once the cage has been emptied and restocked. The records don't show a cage that was graded, topped up, or emptied and refilled in one day, so that needs a new sample at once. A sample of any size is believed, and fish are taken not to grow while it lasts.
 - **Is there a smallest haul worth netting, or a most cages in a day?** The spec gives neither, so a plan may blend several cages, and take only a few fish from one.
-- **What if a hold is placed after that day's harvest was recorded?** We take the fish to have been landed before the treatment, so they still count toward orders and surplus. If they can't be sold, delete the harvest and record a new count.
+- **What if a hold is placed after that day's harvest was recorded?** The fish still count toward orders and surplus, and nobody is warned, even if the hold is dated from before the harvest. If they can't be sold, delete the harvest and record a new count.
 - **May an order be tidied up once its day has passed?** We say no, not even to cancel it, since it's then the record of what was asked for. What a buyer is still owed goes in a new order.
 
 ## Rules that must always hold
