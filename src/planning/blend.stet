@@ -55,6 +55,7 @@ fn sources_of(farm: Farm) -> List<Source> {
     invariant every done in 0..day { covers(sources, farm, done, farm.cages.size) }
 
     for at, cage in farm.cages {
+      // The cages before this one have been offered for this day.
       invariant covers(sources, farm, day, at)
 
       if cage.sample is some(sample) and cage.obstacles(demand.day, farm.sample_life).is_empty() {
