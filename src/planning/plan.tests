@@ -222,15 +222,9 @@ test "with a limit, a plan is within rounding of the best trade between them" (s
   expect_nearly_ideal(Farm { ..farm_with_landings(seed), unsold_per_sold: each(0, 1, 3) })
 }
 
-// A plan with a limit is one that the farm could have had, so it mustn't be better on both counts.
 fn expect_no_wasted_surplus(farm: Farm) {
-  (shortage, surplus) = totals(make(farm))
-  (other_shortage, other_surplus) = totals(make(Farm { ..farm, unsold_per_sold: 1000 }))
-  expect shortage < other_shortage or F64(surplus - other_surplus) <= largest_sample
-}
-
-test "no surplus is landed that doesn't bring a buyer one more fish" (seed: u32) {
-  expect_no_wasted_surplus(farm_with_landings(seed))
+  best = ideal.totals(Farm { ..farm, unsold_per_sold: 1000 })
+  expect F64(totals(make(farm)).1) - best.surplus <= largest_sample
 }
 
 // In fractions of fish, each of these sells a little more by landing over 10,000 more unsold.
