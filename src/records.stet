@@ -54,7 +54,7 @@ fn read_cages(edit tx: Tx, cages: sql.Rows<access.Cages>, day: Date) -> List<Cag
       select * from {access.samples()} where cage_id = cage.id and taken_on <= {day}
       order by taken_on desc, id desc limit 1) sampled on true
     cross join lateral (
-      select max(netted.last_day) as emptied_on
+      select min(netted.last_day) as emptied_on
       from (
         select distinct counted_on as day from {access.counts()}
         where cage_id = cage.id and fish > 0

@@ -51,3 +51,16 @@ test "a sample that's empty, impossible or dated in the future is refused" {
     expect manager().get(samples).int_at("items.size") == 0
   })
 }
+
+test "a sample ends the first time that its cage is emptied" {
+  with_server(() => {
+    cage = scenes.stocked_cage("A1", 1000, [450])
+    for fish in [0, 500, 0, 700] {
+      scenes.skip_days(1)
+      expect manager().post("{cage}/counts", json.object().put("fish", fish).finish()).status()
+        == 201
+    }
+
+    expect manager().get(cage).text_at("sample.good_through") == "2027-03-02"
+  })
+}
