@@ -39,7 +39,8 @@ fn CageRow.sample(self) -> Sample? {
   Sample { taken_on: try @taken_on, mix: Mix.of(try @grams), emptied_on: @emptied_on }
 }
 
-// A count is a restocking if the records before its day leave the cage empty.
+// `emptied_on` comes from the counts after the sample, up to the last that found fish. For each, we
+// ask whether the records before its day left the cage empty.
 fn read_cages(edit tx: Tx, cages: sql.Rows<access.Cages>, day: Date) -> List<Cage> {
   rows = tx.all<CageRow>("""
     select cage.id, cage.name, sampled.taken_on, sampled.grams, emptied_on, counted.fish - (
@@ -57,16 +58,17 @@ fn read_cages(edit tx: Tx, cages: sql.Rows<access.Cages>, day: Date) -> List<Cag
       select min(netted.last_day) as emptied_on
       from (
         select distinct counted_on as day from {access.counts()}
-        where cage_id = cage.id and fish > 0
-          and counted_on > sampled.taken_on and counted_on <= {day}) restocking
+        where cage_id = cage.id and counted_on > sampled.taken_on and counted_on <= (
+          select max(counted_on) from {access.counts()}
+          where cage_id = cage.id and fish > 0 and counted_on <= {day})) recount
       cross join lateral (
-        select * from {access.counts()} where cage_id = cage.id and counted_on < restocking.day
+        select * from {access.counts()} where cage_id = cage.id and counted_on < recount.day
         order by counted_on desc, id desc limit 1) earlier
       cross join lateral (
         select coalesce(sum(harvest.fish), 0) as fish,
           coalesce(max(harvest.day), earlier.counted_on) as last_day
         from {access.harvests()}
-        where harvest.cage_id = cage.id and harvest.day < restocking.day
+        where harvest.cage_id = cage.id and harvest.day < recount.day
           and (harvest.day, harvest.id) > (earlier.counted_on, earlier.id)) netted
       where netted.fish = earlier.fish and netted.last_day >= sampled.taken_on) emptied
     order by cage.id

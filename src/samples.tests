@@ -55,7 +55,7 @@ test "a sample that's empty, impossible or dated in the future is refused" {
 test "a sample ends the first time that its cage is emptied" {
   with_server(() => {
     cage = scenes.stocked_cage("A1", 1000, [450])
-    for fish in [0, 500, 0, 700] {
+    for fish in [0, each(0, 500), 0, 700] {
       scenes.skip_days(1)
       expect manager().post("{cage}/counts", json.object().put("fish", fish).finish()).status()
         == 201
