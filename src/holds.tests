@@ -46,3 +46,18 @@ test "a hold that would cover no day is refused" {
     expect reply.status() == 400 and reply.text_at("code") == "ends_before_start"
   })
 }
+
+test "fish that were landed before their hold was entered fill no order, and aren't surplus" {
+  with_server(() => {
+    cage = scenes.stocked_cage("A1", 40_000, [380, 420, 455, 510])
+    scenes.skip_days(2)
+    _ = scenes.order(manager(), "2027-03-03", "400-600", 600)
+    expect manager().post("{cage}/harvests", `{"fish":800}`).status() == 201
+
+    hold = `{"reason":"Treated","starts_on":"2027-03-01"}`
+    expect hire(:vet).post("{cage}/holds", hold).status() == 201
+
+    plan = manager().get("/plan/2027-03-03")
+    expect plan.json_at("shortages") == `{"400-600":600}` and plan.json_at("surplus") == `{}`
+  })
+}
