@@ -21,6 +21,8 @@ pub data Ledger {
   orders: List<Order> = [],
 }
 
+pub fn Ledger.harvests(self) -> List<Tally> { @tallies.filter(tally => tally.estimate is not none) }
+
 // Replays the cage's counts and harvests up to the end of `day`. The sort is stable, so those of
 // one day stay in the order that they were entered.
 fn Ledger.stock_levels(self, cage: Int, day: Int) -> List<Int> {
@@ -62,16 +64,18 @@ pub fn Ledger.good_through(self, sample: Weighing, day: Int) -> Int {
   sample.day + @sample_life
 }
 
-pub fn Ledger.obstacles(self, cage: Int, day: Int) -> List<Text> {
-  is_held = @holds.any(hold => {
-    hold.cage == cage
-      and hold.first <= day <= (hold.last else day)
-      and day < (hold.lifted else day + 1)
-  })
+fn Hold.covers(self, cage: Int, day: Int) -> Bool {
+  @cage == cage and @first <= day <= (@last else day) and day < (@lifted else day + 1)
+}
 
+pub fn Ledger.is_held(self, cage: Int, day: Int) -> Bool {
+  @holds.any(hold => hold.covers(cage, day))
+}
+
+pub fn Ledger.obstacles(self, cage: Int, day: Int) -> List<Text> {
   (sample, stock) = (@sample(cage, day), @stock(cage, day))
   var found = List<Text>()
-  if is_held { found.push("veterinary_hold") }
+  if @is_held(cage, day) { found.push("veterinary_hold") }
   if sample is none { found.push("no_sample") }
   if sample is some(taken) and day > @good_through(taken, day) { found.push("outdated_sample") }
   if stock is none { found.push("not_counted") }
@@ -83,8 +87,15 @@ pub fn Ledger.ordered(self, day: Int, band: Str) -> Int {
   @orders.filter(order => order.day == day and order.band == band).sum(order => order.fish)
 }
 
-pub fn Ledger.landed(self, day: Int, band: Str) -> Int {
+// All that came out of the water, whether or not it may be sold.
+pub fn Ledger.harvested(self, day: Int, band: Str) -> Int {
   @tallies.filter(tally => tally.day == day).sum(tally => tally.estimate?.get(band) else 0)
+}
+
+pub fn Ledger.withheld(self, day: Int, band: Str) -> Int {
+  @tallies
+    .filter(tally => tally.day == day and @is_held(tally.cage, day))
+    .sum(tally => tally.estimate?.get(band) else 0)
 }
 
 // Each band gets the whole fish in its share. The rest go to the largest fractions, lightest first.

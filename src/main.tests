@@ -21,6 +21,7 @@ table Step       | weight: F64 {
   harvest        | 6.0
   delete_harvest | 1.0
   place_hold     | 1.0
+  hold_harvest   | 1.0
   lift_hold      | 1.5
   order          | 5.0
   move_order     | 1.5
@@ -63,7 +64,8 @@ fn History.take_step(edit self) {
     :delete_sample => @delete_sample()
     :harvest => @harvest(cage, day)
     :delete_harvest => @delete_harvest()
-    :place_hold => @place_hold(cage)
+    :place_hold => @place_hold(cage, @ledger.today + @rng.between(-3, 3))
+    :hold_harvest => @hold_harvest()
     :lift_hold => @lift_hold()
     :order => @order()
     :move_order => @move_order()
@@ -126,18 +128,23 @@ fn History.harvest(edit self, cage: Int, day: Int) {
 }
 
 fn History.delete_harvest(edit self) {
-  doomed = @rng.choice(@ledger.tallies.filter(tally => tally.estimate is not none)) else return
+  doomed = @rng.choice(@ledger.harvests()) else return
   expect manager().delete("/harvests/{doomed.id}").status() == 204
   @ledger.tallies.retain(tally => tally.id != doomed.id)
 }
 
-fn History.place_hold(edit self, cage: Int) {
-  first = @ledger.today + @rng.between(-3, 3)
+fn History.place_hold(edit self, cage: Int, first: Int) {
   last = if @rng.chance(0.7) { some(first + @rng.below(3)) } else { none }
   var body = json.object().put("reason", "Bath").put("starts_on", date(first))
   if last is some(day) { body = body.put("ends_on", date(day)) }
   id = @vet.post("/cages/{cage}/holds", body.finish()).int_at("id")
   @ledger.holds.push(Hold { id, cage, first, last })
+}
+
+// Places a hold that covers the latest harvest, or just misses it.
+fn History.hold_harvest(edit self) {
+  latest = @ledger.harvests().max_by(harvest => harvest.day) else return
+  @place_hold(latest.cage, latest.day + @rng.between(-2, 1))
 }
 
 // It may have been lifted already, have ended, or not have begun.
@@ -227,6 +234,7 @@ data ShownDay is Json {
   proposals: List<ShownProposal>,
   shortages: Sizes,
   surplus: Sizes,
+  withheld: Sizes = Map(),
   bands: Map<Text, ShownBalance>,
   excluded: List<ShownExclusion>,
 }
@@ -245,7 +253,7 @@ fn expect_plan(books: Ledger, single_day: Int) {
   expect plan.through == date(books.today + books.sample_life)
 
   busy_days = List.filled_by(books.sample_life + 1, ahead => books.today + ahead).filter(day => {
-    grades.any(((band, _)) => books.ordered(day, band) + books.landed(day, band) > 0)
+    grades.any(((band, _)) => books.ordered(day, band) + books.harvested(day, band) > 0)
   })
 
   expect plan.days.size == busy_days.size
@@ -285,19 +293,22 @@ fn expected_day(books: Ledger, day: Int, shown: ShownDay) -> ShownDay {
     }
   }
 
-  var shortages: Sizes = Map(), surplus: Sizes = Map(), bands = Map<Text, ShownBalance>()
+  var shortages: Sizes = Map(), surplus: Sizes = Map(), withheld: Sizes = Map()
+  var bands = Map<Text, ShownBalance>()
   for (band, _) in grades {
-    (ordered, landed) = (books.ordered(day, band), books.landed(day, band))
+    held = books.withheld(day, band)
+    (ordered, landed) = (books.ordered(day, band), books.harvested(day, band) - held)
     proposed = proposals.sum(proposal => proposal.estimate.get(band) else 0)
     (short, extra) = (max(ordered - landed - proposed, 0), max(landed + proposed - ordered, 0))
     if short > 0 { shortages[band] = short }
     if extra > 0 { surplus[band] = extra }
+    if held > 0 { withheld[band] = held }
     if ordered + landed + proposed > 0 {
       bands[band] = ShownBalance { ordered, landed, proposed, shortage: short, surplus: extra }
     }
   }
 
-  ShownDay { day: date(day), proposals, shortages, surplus, bands, excluded }
+  ShownDay { day: date(day), proposals, shortages, surplus, withheld, bands, excluded }
 }
 
 // The plan takes no more than the cage holds, and nobody goes short of a size that it has to spare.
