@@ -9,7 +9,6 @@
 - **Which weight bands does the farm sell?** We use the usual grades of sea bass, in src/planning/bands.stet. Orders and harvests store their labels, so changing them needs a migration.
 - **When is a sample outdated?** We say when it is more than 14 days old on the day of the harvest, and that is a setting. It's also outdated once the cage has been emptied and restocked. The records don't show a cage that was graded, topped up, or emptied and refilled in one day, so that needs a new sample at once. A sample of any size is believed, and fish are taken not to grow while it lasts.
 - **Is there a smallest haul worth netting, or a most cages in a day?** The spec gives neither, so a plan may blend several cages, and take only a few fish from one.
-- **What if a hold is placed after that day's harvest was recorded?** The fish still count toward orders and surplus, and nobody is warned, even if the hold is dated from before the harvest. If they can't be sold, delete the harvest and record a new count.
 - **May an order be tidied up once its day has passed?** We say no, not even to cancel it, since it's then the record of what was asked for. What a buyer is still owed goes in a new order.
 
 ## Rules that must always hold
@@ -17,10 +16,11 @@
 2. A cage is never proposed for a day on which its sample is outdated, or if it has none.
 3. The estimated fish in the bands add up exactly to the number harvested, in the sample's proportions as nearly as whole fish allow.
 4. A plan never takes more fish from a cage than it holds, however many days it covers.
-5. Every ordered fish is either supplied or shown as a shortage, and every landed fish either has a buyer or is shown as surplus.
+5. Every ordered fish is either supplied or shown as a shortage, and every landed fish has a buyer, is shown as surplus or is shown as withheld, and is only one of these.
 6. Orders are filled when the cages can fill them within `unsold_per_sold`, with few fish landed unsold.
 7. Only the sales office and managers can learn who a buyer is.
 8. A token that has been replaced or revoked can save nothing more, even by a request that it had begun to send.
+9. Fish landed on a day that a hold on their cage covers never fill an order or show as surplus.
 
 ## Other rules
 - A fish on the edge between two bands is in the heavier one, so 400 g is in 400-600.
@@ -36,4 +36,4 @@
 - A cage's stock is its latest count, less the harvests since. To record a harvest of more than that, correct the count first.
 - A harvest can only be recorded for a day on which the cage could have been proposed. Fish removed at other times go in a new count.
 - A recorded harvest keeps its estimate, whatever samples are later added or deleted.
-- A hold covers its first and last days. A lifted hold stops covering on the day that it's lifted.
+- A hold covers its first and last days. A lifted hold stops covering on the day that it's lifted. So lifting releases that day's harvests, unless another hold covers them, and earlier days stay withheld.

@@ -39,6 +39,7 @@ The last reply, apart from its `day`, is:
   "proposals": [{"cage_id": 1, "cage": "A1", "fish": 800, "estimate": {"300-400": 200, "400-600": 600}}],
   "shortages": {"800-1000": 40},
   "surplus": {"300-400": 200},
+  "withheld": {},
   "bands": {
     "300-400": {"ordered": 0, "landed": 0, "proposed": 200, "shortage": 0, "surplus": 200},
     "400-600": {"ordered": 600, "landed": 0, "proposed": 600, "shortage": 0, "surplus": 0},
@@ -48,7 +49,7 @@ The last reply, apart from its `day`, is:
 }
 ```
 
-`landed` is what has already been harvested that day. `excluded` lists the cages that can't be harvested, each with its `obstacles`: `veterinary_hold`, `no_sample`, `outdated_sample`, `not_counted` or `empty`.
+`landed` is what has already been harvested that day and may be sold. `excluded` lists the cages that can't be harvested, each with its `obstacles`: `veterinary_hold`, `no_sample`, `outdated_sample`, `not_counted` or `empty`.
 
 ## Routes
 Every request needs a bearer token, apart from `GET /healthz`. An account's role is `worker`, `sales`, `vet` or `manager`. A manager may do everything but lift a hold.
@@ -78,11 +79,14 @@ Every request needs a bearer token, apart from `GET /healthz`. An account's role
 - There can be 200 cages, 2,000 fish in a sample, and 10 million in a count, an order or a harvest.
 
 ## How cages are chosen
-The coming days are planned together, until even a sample taken today would be outdated. `GET /plan` shows those that have orders or harvests. The plan fills as many ordered fish as it can within the limit below, and then lands as few unsold as it can. It solves that as a linear program and adjusts the answer to whole fish, so it can miss the very best plan by what rounding costs.
+The coming days are planned together, until even a sample taken today would be outdated. `GET /plan` shows those that have orders or harvests, even withheld ones. The plan fills as many ordered fish as it can within the limit below, and then lands as few unsold as it can. It solves that as a linear program and adjusts the answer to whole fish, so it can miss the very best plan by what rounding costs.
 
 An order for a size that's rare in every cage can bring up a great many other fish. With `?unsold_per_sold=3`, the plan shows a shortage wherever selling one more fish would land more than about three unsold. The limit can be 0 to 1,000, and is 1,000 if it's left out.
 
 A plan reserves nothing. Record each harvest, and the plan takes it into account.
+
+## Withheld fish
+A harvest is withheld whenever a hold on its cage covers its day, even one that was placed afterward. The hour doesn't matter. Those fish have left the cage's stock, but they fill no order, and are in neither `landed` nor `surplus`. The plan shows them by band in that day's `withheld`, and fills the orders from other cages or shows the shortage.
 
 ## What's proved, and what's tested
 **Proved,** of the plan that's sent, for whatever records it's made from:

@@ -59,5 +59,6 @@ test "fish that were landed before their hold was entered fill no order, and are
 
     plan = manager().get("/plan/2027-03-03")
     expect plan.json_at("shortages") == `{"400-600":600}` and plan.json_at("surplus") == `{}`
+    expect plan.json_at("withheld") == `{"300-400":200,"400-600":600}`
   })
 }

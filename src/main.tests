@@ -234,7 +234,7 @@ data ShownDay is Json {
   proposals: List<ShownProposal>,
   shortages: Sizes,
   surplus: Sizes,
-  withheld: Sizes = Map(),
+  withheld: Sizes,
   bands: Map<Text, ShownBalance>,
   excluded: List<ShownExclusion>,
 }

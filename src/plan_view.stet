@@ -11,6 +11,7 @@ pub data DayView is Json {
   proposals: List<Proposal>,
   shortages: Map<Band, Int> = Map(),
   surplus: Map<Band, Int> = Map(),
+  withheld: Map<Band, Int>,
   bands: Map<Band, Balance> = Map(),
   excluded: List<Exclusion>,
 }
@@ -44,6 +45,7 @@ fn show_day(day_plan: DayPlan, farm: Farm, demand: Demand) -> DayView {
   var shown = DayView {
     day: day_plan.day,
     proposals: proposals(day_plan, farm),
+    withheld: bands.labeled(demand.withheld),
     excluded: exclusions(day_plan, farm),
   }
 
@@ -159,6 +161,7 @@ spec fn adds_up(shown: DayView, demand: Demand, band: Band) -> Bool {
   missing = demand.ordered[Int(band)] - demand.landed[Int(band)] - proposed(shown.proposals, band)
   fish_in(shown.shortages, band) == max(missing, 0)
     and fish_in(shown.surplus, band) == max(-missing, 0)
+    and fish_in(shown.withheld, band) == demand.withheld[Int(band)]
     and match shown.bands.get(band) {
       some(balance) => balance == Balance {
         ordered: demand.ordered[Int(band)],

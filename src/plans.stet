@@ -54,10 +54,13 @@ fn coming_days() -> List<Date> {
 
 // `days` is in order, and begins with today.
 fn read_farm(days: [Date], options: Options) -> Farm {
-  db.snapshot(tx => Farm {
-    cages: records.all_cages(edit tx, days[0]),
-    days: records.demand(edit tx, days),
-    sample_life: policy.sample_life(),
-    unsold_per_sold: options.unsold_per_sold else max_unsold_limit,
+  db.snapshot(tx => {
+    cages = records.all_cages(edit tx, days[0])
+    Farm {
+      days: records.demand(edit tx, days, cages),
+      cages,
+      sample_life: policy.sample_life(),
+      unsold_per_sold: options.unsold_per_sold else max_unsold_limit,
+    }
   })
 }

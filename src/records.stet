@@ -7,7 +7,7 @@ import server/db { Tx }
 import ./access
 import ./planning/bands { Band, ByBand, Fish, band_count }
 import ./planning/cage { Cage, Hold, Sample }
-import ./planning/farm { Demand }
+import ./planning/farm { Demand, Landing }
 import ./planning/mix { Mix, Weights }
 
 // Every cage, as it was at the end of `day`, or is now if that's today. Each has the holds
@@ -85,23 +85,26 @@ fn read_cages(edit tx: Tx, cages: sql.Rows<access.Cages>, day: Date) -> List<Cag
   })
 }
 
-data Landing is Row { day: Date, estimate: json.AsText<Map<Band, Int>> }
+data LandingRow is Row { cage_id: Int, day: Date, estimate: json.AsText<Map<Band, Int>> }
 
-// Those of `days` that have orders or harvests.
-pub fn demand(edit tx: Tx, days: [Date]) -> List<Demand> {
+fn LandingRow.landing(self) -> Landing {
+  var estimate: ByBand = [0; band_count]
+  for band, fish in @estimate.value { estimate[Int(band)] = fish }
+  Landing { cage_id: @cage_id, estimate }
+}
+
+// Those of `days` that have orders or harvests. `cages` has to have every hold on those days.
+pub fn demand(edit tx: Tx, days: [Date], cages: [Cage]) -> List<Demand> {
   totals =
     tx.all<access.OrderTotal>("select * from {access.order_totals()} where day = any({days})")
-  landings = tx.all<Landing>("select * from {access.harvests()} where day = any({days})")
+  rows = tx.all<LandingRow>("select * from {access.harvests()} where day = any({days})")
 
   days.filter_map(day => {
     var ordered: ByBand = [0; band_count]
     for total in totals.filter(total => total.day == day) { ordered[Int(total.band)] = total.fish }
 
-    var landed: ByBand = [0; band_count]
-    for landing in landings.filter(landing => landing.day == day) {
-      for band, fish in landing.estimate.value { landed[Int(band)] += fish }
-    }
-
-    if ordered.sum() + landed.sum() == 0 { none } else { Demand { day, ordered, landed } }
+    landings = rows.filter(row => row.day == day).map(row => row.landing())
+    if ordered.sum() == 0 and landings.is_empty() { return none }
+    Demand.of(day, ordered, landings, cages)
   })
 }

@@ -25,6 +25,12 @@ fn Hold.covers(self, day: Date) -> Bool {
   if @lifted_on is some(lifted) { day.is_before(lifted) } else { true }
 }
 
+pub fn Cage.is_under_hold(self, day: Date) -> Bool {
+  claim result == @is_held(day)
+
+  @holds.any(hold => hold.covers(day))
+}
+
 fn Sample.is_current(self, day: Date, life: SampleLife) -> Bool {
   0 <= time.days_between(@taken_on, day) <= @lasts(life)
 }
@@ -40,7 +46,7 @@ pub fn Cage.obstacles(self, day: Date, life: SampleLife) -> List<Obstacle> {
   claim @has_obstacles(result, day, life)
 
   var found = List<Obstacle>()
-  if @holds.any(hold => hold.covers(day)) { found.push(:veterinary_hold) }
+  if @is_under_hold(day) { found.push(:veterinary_hold) }
 
   match @sample {
     some(sample) => if not sample.is_current(day, life) { found.push(:outdated_sample) }

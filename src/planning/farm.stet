@@ -3,8 +3,51 @@ import time { Date }
 import ./bands { ByBand, band_count }
 import ./cage { Cage, SampleLife }
 
-// One day's orders, and the fish that have already been landed that day.
-pub data Demand { day: Date, ordered: ByBand, landed: ByBand = [0; band_count] }
+// One day's orders, and the fish that have already been harvested that day. Those in `landed` may
+// be sold, and those in `withheld` may not.
+pub data Demand {
+  day: Date,
+  ordered: ByBand,
+  landed: ByBand = [0; band_count],
+  withheld: ByBand = [0; band_count],
+}
+
+// A harvest that has been recorded.
+pub data Landing { cage_id: Int, estimate: ByBand }
+
+// `landings` are that day's.
+pub fn Demand.of(day: Date, ordered: ByBand, landings: [Landing], cages: [Cage]) -> Demand {
+  claim result.day == day and result.ordered == ordered
+
+  // Only fish from cages that aren't held may be sold.
+  claim every band in 0..band_count {
+    result.landed[band] == landings.sum(landing => if landing.is_held(cages, day) {
+      0
+    } else {
+      landing.estimate[band]
+    })
+  }
+
+  // No fish is lost, or counted twice.
+  claim every band in 0..band_count {
+    result.landed[band] + result.withheld[band] == landings.sum(landing => landing.estimate[band])
+  }
+
+  var demand = Demand { day, ordered }
+  for landing in landings {
+    if cages.any(cage => cage.id == landing.cage_id and cage.is_under_hold(day)) {
+      demand.withheld = bands.add(demand.withheld, landing.estimate)
+    } else {
+      demand.landed = bands.add(demand.landed, landing.estimate)
+    }
+  }
+
+  demand
+}
+
+spec fn Landing.is_held(self, cages: [Cage], day: Date) -> Bool {
+  any cage in cages { cage.id == @cage_id and cage.is_held(day) }
+}
 
 // A band that already has a surplus is negative.
 pub fn Demand.wanted(self) -> ByBand { bands.subtract(@ordered, @landed) }
