@@ -88,6 +88,8 @@ A plan reserves nothing. Record each harvest, and the plan takes it into account
 ## Withheld fish
 A harvest is withheld whenever a hold on its cage covers its day, even one that was placed afterward. The hour doesn't matter. Those fish have left the cage's stock, but they fill no order, and are in neither `landed` nor `surplus`. The plan shows them by band in that day's `withheld`, and fills the orders from other cages or shows the shortage.
 
+Every harvest that's shown has `withheld`, true or false.
+
 ## What's proved, and what's tested
 **Proved,** of the plan that's sent, for whatever records it's made from:
 - No cage is proposed for a day on which it's held, has no current sample, is uncounted or is empty. The search never picks such a cage, and is offered every other.

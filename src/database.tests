@@ -66,3 +66,25 @@ test "an upgrade ends any token that was stored for the admin, and no other" {
     },
   )
 }
+
+test "a harvest that was saved before its hold is withheld after an upgrade" {
+  test_db.run(
+    server.main,
+    Migrations.steps[..12],
+    inserts: [
+      """
+        insert into cage (name) values ('A1');
+        insert into fish_count (cage_id, counted_on, fish, recorded_by)
+          values (1, '2027-02-27', 1000, 1);
+        insert into harvest (cage_id, day, fish, estimate, recorded_by)
+          values (1, '2027-03-01', 10, jsonb_build_object('400-600', 10), 1);
+        insert into hold (cage_id, reason, starts_on, placed_by)
+          values (1, 'Treated', '2027-02-27', 1)
+        """,
+    ],
+    () => {
+      expect manager().get("/cages/1/harvests").json_at("items.0.withheld") == "true"
+      expect manager().get("/plan").json_at("days.0.withheld") == `{"400-600":10}`
+    },
+  )
+}

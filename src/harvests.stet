@@ -1,6 +1,7 @@
 // Workers record what they landed. Those fish leave the cage's stock and go toward that day's
-// orders, so that the plan doesn't propose them again.
+// orders unless they're withheld, so that the plan doesn't propose them again.
 import error
+import format { Flat }
 import json { Json }
 import sql { Row }
 import time { Date }
@@ -12,7 +13,7 @@ import ./access { Crew, User }
 import ./calendar
 import ./inputs { Paging, SomeFish }
 import ./planning/bands { Band }
-import ./planning/cage { Cage, Obstacle, SampleLife }
+import ./planning/cage { Cage, Hold, Obstacle, SampleLife }
 import ./policy
 import ./records
 
@@ -34,15 +35,23 @@ data Harvest is Json, Row {
   recorded_by: Int,
 }
 
+// `withheld` isn't saved, since a hold can be placed or lifted afterward.
+data HarvestView is Json { harvest: Flat<Harvest>, withheld: Bool }
+
+fn Harvest.view(self, holds: [Hold]) -> HarvestView {
+  HarvestView { harvest: Flat(self), withheld: holds.any(hold => hold.covers(@day)) }
+}
+
 // The database refuses a harvest of more fish than the cage had.
-fn add_harvest(crew: Crew, edit tx: Tx, cage_id: Int, new: NewHarvest) -> Created<Harvest> {
+fn add_harvest(crew: Crew, edit tx: Tx, cage_id: Int, new: NewHarvest) -> Created<HarvestView> {
   day = calendar.day_of_record(new.day)
   netted = records.one_cage(edit tx, cage_id, day)
   estimate = json.AsText(estimate_landing(netted, day, policy.sample_life(), new.fish))
-  Created(row.required(tx.execute_one<Harvest>("""
+  saved = row.required(tx.execute_one<Harvest>("""
     insert into {access.harvests_to_change(crew)} (cage_id, day, fish, estimate, recorded_by)
     values ({cage_id}, {day}, {new.fish}, {estimate}, {crew.account_id}) returning *
-    """)))
+    """))
+  Created(saved.view(netted.holds))
 }
 
 // Refuses a day on which the cage couldn't have been proposed.
@@ -68,13 +77,17 @@ fn refusal(obstacle: Obstacle) -> error.Error {
   }
 }
 
-fn list_harvests(_: SignedIn<User>, edit tx: Tx, cage_id: Int, paging: Paging) -> Page<Harvest> {
+fn list_harvests(
+  _: SignedIn<User>,
+  edit tx: Tx,
+  cage_id: Int,
+  paging: Paging,
+) -> Page<HarvestView> {
   records.require_cage(edit tx, cage_id)
-  tx.page<Harvest>(
-    access.harvests().where("cage_id = {cage_id}"),
-    "day desc, id desc",
-    paging.page(),
-  )
+  holds = records.holds_on(edit tx, cage_id)
+  harvests = access.harvests().where("cage_id = {cage_id}")
+  page = tx.page<Harvest>(harvests, "day desc, id desc", paging.page())
+  Page { items: page.items.map(harvest => harvest.view(holds)), next: page.next }
 }
 
 // For one that was entered by mistake.

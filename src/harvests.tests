@@ -114,3 +114,20 @@ test "a harvest and a late count that each fit alone can't both be saved at once
     expect outcome == (201, 409, 600) or outcome == (409, 201, 300)
   })
 }
+
+test "a harvest is shown as withheld on whichever page it's listed" {
+  with_server(() => {
+    cage = stocked_cage("A1", 1000, [450])
+    expect manager().post("{cage}/harvests", `{"fish":10}`).status() == 201
+    scenes.skip_days(1)
+    expect manager().post("{cage}/harvests", `{"fish":20}`).status() == 201
+    hold = `{"reason":"Bath","starts_on":"2027-03-01","ends_on":"2027-03-01"}`
+    expect manager().post("{cage}/holds", hold).status() == 201
+
+    first = manager().get("{cage}/harvests?limit=1")
+    second = manager().get("{cage}/harvests?limit=1&after={first.text_at("next")}")
+    expect first.json_at("items.0.withheld") == "false"
+    expect second.json_at("items.0")
+      == `{"id":2,"cage_id":1,"day":"2027-03-01","fish":10,"estimate":{"400-600":10},"recorded_by":1,"withheld":true}`
+  })
+}

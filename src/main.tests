@@ -41,6 +41,7 @@ test "the server agrees with a plain ledger after each step of a history" (seed:
     for _ in 0..80 {
       history.take_step()
       expect_cages(history.ledger)
+      for cage in cage_ids { expect_harvests(history.ledger, cage) }
       single_day = history.some_day()
       expect_plan(history.ledger, single_day)
     }
@@ -123,6 +124,7 @@ fn History.harvest(edit self, cage: Int, day: Int) {
     expect reply.status() == 409
   } else {
     expect json.decode<Sizes>(reply.json_at("estimate")) == estimate
+    expect reply.json_at("withheld") == "false"
     @ledger.tallies.push(Tally { ..tally, id: reply.int_at("id") })
   }
 }
@@ -225,6 +227,17 @@ fn expect_cages(books: Ledger) {
   })
 
   expect json.decode<List<ShownCage>>(manager().get("/cages").json_at("items")) == expected
+}
+
+data ShownHarvest is Json { id: Int, fish: Int, withheld: Bool }
+
+fn expect_harvests(books: Ledger, cage: Int) {
+  expected = books.harvests().filter(harvest => harvest.cage == cage).map(harvest => {
+    ShownHarvest { id: harvest.id, fish: harvest.fish, withheld: books.is_held(cage, harvest.day) }
+  })
+
+  shown = json.decode<List<ShownHarvest>>(manager().get("/cages/{cage}/harvests").json_at("items"))
+  expect shown.sorted_by(harvest => harvest.id) == expected
 }
 
 data ShownPlan is Json { through: Text, days: List<ShownDay> }

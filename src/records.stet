@@ -85,6 +85,11 @@ fn read_cages(edit tx: Tx, cages: sql.Rows<access.Cages>, day: Date) -> List<Cag
   })
 }
 
+// All of a cage's holds, including those that have ended.
+pub fn holds_on(edit tx: Tx, cage_id: Int) -> List<Hold> {
+  tx.all<HoldRow>("select * from {access.holds()} where cage_id = {cage_id}").map(row => row.hold)
+}
+
 data LandingRow is Row { cage_id: Int, day: Date, estimate: json.AsText<Map<Band, Int>> }
 
 fn LandingRow.landing(self) -> Landing {

@@ -19,7 +19,7 @@ pub data Cage { id: Int, name: Text, fish: Fish?, sample: Sample?, holds: List<H
 pub type Obstacle = veterinary_hold | no_sample | outdated_sample | not_counted | empty
 pub Obstacle is Json
 
-fn Hold.covers(self, day: Date) -> Bool {
+pub fn Hold.covers(self, day: Date) -> Bool {
   if day.is_before(@starts_on) { return false }
   if @ends_on is some(last) and day.is_after(last) { return false }
   if @lifted_on is some(lifted) { day.is_before(lifted) } else { true }
