@@ -88,7 +88,7 @@ A plan reserves nothing. Record each harvest, and the plan takes it into account
 ## Withheld fish
 A harvest is withheld whenever a hold on its cage covers its day, even one that was placed afterward. The hour doesn't matter. Those fish have left the cage's stock, but they fill no order, and are in neither `landed` nor `surplus`. The plan shows them by band in that day's `withheld`, and fills the orders from other cages or shows the shortage.
 
-Every harvest that's shown has `withheld`, true or false.
+Every harvest that's shown has `withheld`, true or false. The reply to placing a hold has `withheld_fish`, which is the fish in the recorded harvests that it covers, even if another hold covers them too.
 
 ## What's proved, and what's tested
 **Proved,** of the plan that's sent, for whatever records it's made from:

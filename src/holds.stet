@@ -1,5 +1,6 @@
 // Veterinary holds. A vet or a manager places one, and only a vet can end it early.
 import error
+import format { Flat }
 import json { Json }
 import sql { Row }
 import time { Date }
@@ -37,22 +38,26 @@ data PlacedHold is Row {
 
 PlacedHold is Json { writes_null = true }
 
-fn place_hold(
-  caller: VetOrManager,
-  edit tx: Tx,
-  cage_id: Int,
-  new: NewHold,
-) -> Created<PlacedHold> {
+data Placement is Json { hold: Flat<PlacedHold>, withheld_fish: Int }
+
+fn place_hold(caller: VetOrManager, edit tx: Tx, cage_id: Int, new: NewHold) -> Created<Placement> {
   records.require_cage(edit tx, cage_id)
   starts_on = new.starts_on else calendar.today()
   if new.ends_on is some(last) and last.is_before(starts_on) {
     fail error.bad_request("the hold would end before it starts", code: "ends_before_start")
   }
 
-  Created(row.required(tx.execute_one<PlacedHold>("""
+  placed = row.required(tx.execute_one<PlacedHold>("""
     insert into {access.holds_to_place(caller)} (cage_id, reason, starts_on, ends_on, placed_by)
     values ({cage_id}, {new.reason}, {starts_on}, {new.ends_on}, {caller.account_id}) returning *
-    """)))
+    """))
+
+  // This includes fish that another hold covers too.
+  withheld_fish = row.required(tx.one<Int>("""
+    select coalesce(sum(fish), 0)::bigint from {access.harvests()}
+    where cage_id = {cage_id} and day between {starts_on} and coalesce({new.ends_on}, day)
+    """))
+  Created(Placement { hold: Flat(placed), withheld_fish })
 }
 
 fn list_holds(_: SignedIn<User>, edit tx: Tx, cage_id: Int, paging: Paging) -> Page<PlacedHold> {

@@ -64,7 +64,7 @@ pub fn Ledger.good_through(self, sample: Weighing, day: Int) -> Int {
   sample.day + @sample_life
 }
 
-fn Hold.covers(self, cage: Int, day: Int) -> Bool {
+pub fn Hold.covers(self, cage: Int, day: Int) -> Bool {
   @cage == cage and @first <= day <= (@last else day) and day < (@lifted else day + 1)
 }
 

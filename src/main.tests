@@ -139,8 +139,11 @@ fn History.place_hold(edit self, cage: Int, first: Int) {
   last = if @rng.chance(0.7) { some(first + @rng.below(3)) } else { none }
   var body = json.object().put("reason", "Bath").put("starts_on", date(first))
   if last is some(day) { body = body.put("ends_on", date(day)) }
-  id = @vet.post("/cages/{cage}/holds", body.finish()).int_at("id")
-  @ledger.holds.push(Hold { id, cage, first, last })
+  reply = @vet.post("/cages/{cage}/holds", body.finish())
+  hold = Hold { id: reply.int_at("id"), cage, first, last }
+  covered = @ledger.harvests().filter(harvest => hold.covers(harvest.cage, harvest.day))
+  expect reply.int_at("withheld_fish") == covered.sum(harvest => harvest.fish)
+  @ledger.holds.push(hold)
 }
 
 // Places a hold that covers the latest harvest, or just misses it.
