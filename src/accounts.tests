@@ -56,3 +56,23 @@ test "a dismissed manager can't get a new token by a request that was already un
     expect statuses == [401, 204]
   })
 }
+
+test "only the admin makes a vet's token, and other managers do all the rest" {
+  with_server(() => {
+    (vet, boss) = (hire(:vet), hire(:manager))
+    expect vet.post("{scenes.new_cage("A1")}/holds", `{"reason":"Treated"}`).status() == 201
+    expect boss.post("/accounts/2/token", "").status() == 403
+    expect vet.post("/holds/1/lift", "").status() == 200
+
+    new_vet = boss.post("/accounts", `{"name":"Nikos","role":"vet"}`).int_at("id")
+    worker = boss.post("/accounts", `{"name":"Maria","role":"worker"}`).int_at("id")
+    expect boss.post("/accounts/{new_vet}/token", "").status() == 403
+    expect boss.post("/accounts/{worker}/token", "").status() == 201
+    expect boss.post("/accounts/99/token", "").status() == 404
+    expect boss.delete("/accounts/2/token").status() == 204 and vet.get("/cages").status() == 401
+
+    for id in [2, new_vet] {
+      expect manager().post("/accounts/{id}/token", "").status() == 201
+    }
+  })
+}
