@@ -1,6 +1,7 @@
+import json
 import keys
 import tasks
-import server/scenarios { anonymous }
+import server/scenarios { TestClient, anonymous }
 import ./scenes { hire, manager, with_server }
 
 with scenarios
@@ -75,4 +76,35 @@ test "only the admin makes a vet's token, and other managers do all the rest" {
       expect manager().post("/accounts/{id}/token", "").status() == 201
     }
   })
+}
+
+// The asker is the admin, a manager, or a manager whose token came from another.
+test "a token that someone is given lifts holds only if the admin made it for a vet" {
+  (go_betweens, role, is_in_use) = (each(0, 1, 2), each(Role.all), each(false, true))
+  with_server(() => {
+    expect manager().post("{scenes.new_cage("A1")}/holds", `{"reason":"Treated"}`).status() == 201
+    var asker = manager()
+    for _ in 0..go_betweens {
+      asker = given_token(asker, new_account(asker, :manager)) else panic("refused")
+    }
+
+    id = new_account(asker, role)
+    if is_in_use { _ = given_token(manager(), id) }
+
+    holder = given_token(asker, id)
+    has_lifted = holder is some(client) and client.post("/holds/1/lift", "").status() == 200
+    expect has_lifted == (go_betweens == 0 and role == :vet)
+    expect holder is not none or role == :vet
+  })
+}
+
+fn new_account(asker: TestClient, role: Role) -> Int {
+  asker.post("/accounts", json.object().put("name", "Nikos").put("role", role).finish())
+    .int_at("id")
+}
+
+fn given_token(asker: TestClient, id: Int) -> TestClient? {
+  reply = asker.post("/accounts/{id}/token", "")
+  if reply.status() == 403 { return none }
+  scenes.with_token("Nikos {id}", reply.text_at("token"))
 }

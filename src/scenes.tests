@@ -22,7 +22,7 @@ pub fn with_settings(settings: [Str], scene: fn()) {
   test_db.run(server.main, database.Migrations.steps, settings: settings, scene)
 }
 
-fn with_token(name: Str, token: Str) -> TestClient {
+pub fn with_token(name: Str, token: Str) -> TestClient {
   as_user(name).with_header("authorization", "Bearer {token}")
 }
 
