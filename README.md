@@ -52,7 +52,9 @@ The last reply, apart from its `day`, is:
 `landed` is what has already been harvested that day and may be sold. `excluded` lists the cages that can't be harvested, each with its `obstacles`: `veterinary_hold`, `no_sample`, `outdated_sample`, `not_counted` or `empty`.
 
 ## Routes
-Every request needs a bearer token, apart from `GET /healthz`. An account's role is `worker`, `sales`, `vet` or `manager`. A manager may do everything but lift a hold.
+Every request needs a bearer token, apart from `GET /healthz`. An account's role is `worker`, `sales`, `vet` or `manager`. A manager may do everything but lift a hold, or make a token for a vet's account.
+
+Only the admin makes a vet's token, and any other manager gets 403. The admin is trusted with this, since whoever has that token can lift holds in the vet's name. The records don't say who made a token, so the admin should replace any vet's token that another manager may have made under an earlier version.
 
 | Route | Who | Sends (`?` is optional) |
 |-|-|-|
@@ -70,7 +72,8 @@ Every request needs a bearer token, apart from `GET /healthz`. An account's role
 | `GET /orders` | sales | `day?`, in the query. Otherwise it lists from today on |
 | `DELETE /orders/:id` | sales | |
 | `POST /accounts` | manager | `name`, `role` |
-| `GET /accounts`, `POST` or `DELETE /accounts/:id/token` | manager | |
+| `GET /accounts`, `DELETE /accounts/:id/token` | manager | |
+| `POST /accounts/:id/token` | manager, or for a vet's account the admin | |
 
 - The bands, in grams, are `0-200`, `200-300`, `300-400`, `400-600`, `600-800`, `800-1000`, `1000-1500` and `1500+`.
 - Days are Greek days, written as 2027-03-01. A record's day is today if it's left out, and a hold with no `ends_on` lasts until it's lifted.

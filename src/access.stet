@@ -25,14 +25,14 @@ pub Role is Row
 pub type User { account_id: Int, token_hash: [u8; 32]? }
 
 // Someone who may manage the accounts and the cages.
-pub check Manager {}
+pub check Manager { is_admin: Bool }
 
 pub Manager is verbs.Caller<User> {
   checks = roles_other_than([:manager])
 
   fn admit(take by: Staff<User>, _given: (), edit tx: Tx) -> Manager {
     refuse_ended_token(by.id, edit tx)
-    Manager {}
+    Manager { is_admin: by.id.account_id == admin_id }
   }
 }
 
@@ -139,7 +139,14 @@ pub Accounts is row_ids.Table {
   fn column() -> row_ids.Column { Accounts.whole().ids_in("id") }
 }
 
-pub fn accounts(_: Manager) -> sql.Writable<Accounts, sql.Everyone> { Accounts.rows() }
+// A vet's token lifts holds. So unless the admin makes it, a write that leaves a vet with a token
+// gets 403.
+pub fn accounts(manager: Manager) -> sql.Writable<Accounts, sql.Everyone> {
+  Accounts.rows().restrict_to(
+    "true",
+    after_write: "{manager.is_admin} or role <> {Role.vet} or token_hash is null",
+  )
+}
 
 pub type Cages {}
 Cages is tables.Shared { name = "cage" }

@@ -60,7 +60,7 @@ const rights: List<(Str, Str, Str, List<Role>)> = [
   ("PATCH", "/orders/1", `{"fish":2}`, [:sales, :manager]),
   ("DELETE", "/orders/1", "", [:sales, :manager]),
   ("GET", "/accounts", "", [:manager]),
-  ("POST", "/accounts", `{"name":"Nikos","role":"vet"}`, [:manager]),
+  ("POST", "/accounts", `{"name":"Nikos","role":"worker"}`, [:manager]),
   ("POST", "/accounts/3/token", "", [:manager]),
   ("DELETE", "/accounts/3/token", "", [:manager]),
 ]

@@ -38,7 +38,13 @@ fn add_account(manager: Manager, edit tx: Tx, new: NewAccount) -> Created<Accoun
 fn replace_token(manager: Manager, edit tx: Tx, id: Int) -> http.Response {
   refuse_admin(id)
   token = auth.new_token()
-  tx.must_change("update {access.accounts(manager)} set token_hash = {token.hash} where id = {id}")
+  changed = tx.execute_one<Int>("""
+    update {access.accounts(manager)} set token_hash = {token.hash} where id = {id} returning id
+    """) catch error.Error { status: 403, .. } {
+    fail error.forbidden("only the admin may make a vet's token")
+  }
+
+  _ = error.found(changed)
   http.json_with_token(201, "token", token)
 }
 

@@ -62,7 +62,8 @@ test "only the admin makes a vet's token, and other managers do all the rest" {
   with_server(() => {
     (vet, boss) = (hire(:vet), hire(:manager))
     expect vet.post("{scenes.new_cage("A1")}/holds", `{"reason":"Treated"}`).status() == 201
-    expect boss.post("/accounts/2/token", "").status() == 403
+    refusal = boss.post("/accounts/2/token", "")
+    expect refusal.status() == 403 and refusal.contains("only the admin")
     expect vet.post("/holds/1/lift", "").status() == 200
 
     new_vet = boss.post("/accounts", `{"name":"Nikos","role":"vet"}`).int_at("id")
