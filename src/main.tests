@@ -43,7 +43,7 @@ test "the server agrees with a plain ledger after each step of a history" (seed:
       expect_cages(history.ledger)
       for cage in cage_ids { expect_harvests(history.ledger, cage) }
       single_day = history.some_day()
-      expect_plan(history.ledger, single_day)
+      for query in ["", "?unsold_per_sold=1000"] { expect_plan(history.ledger, single_day, query) }
     }
   })
 }
@@ -264,8 +264,8 @@ fn ShownDay.taken_from(self, cage: Int) -> Int {
 }
 
 // Checks the whole plan, and the reply for one day by itself.
-fn expect_plan(books: Ledger, single_day: Int) {
-  plan = json.decode<ShownPlan>(manager().get("/plan").body)
+fn expect_plan(books: Ledger, single_day: Int, query: Str) {
+  plan = json.decode<ShownPlan>(manager().get("/plan{query}").body)
   expect plan.through == date(books.today + books.sample_life)
 
   busy_days = List.filled_by(books.sample_life + 1, ahead => books.today + ahead).filter(day => {
@@ -279,7 +279,7 @@ fn expect_plan(books: Ledger, single_day: Int) {
 
   for cage in cage_ids { expect_stock_is_used(books, cage, busy_days, plan.days) }
 
-  reply = manager().get("/plan/{date(single_day)}")
+  reply = manager().get("/plan/{date(single_day)}{query}")
   if single_day < books.today {
     expect reply.text_at("code") == "past_day"
     return

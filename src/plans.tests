@@ -127,12 +127,14 @@ test "the manager can let an order go short sooner than land too many fish unsol
   })
 }
 
-test "unless the manager says otherwise, a sale is worth up to 1,000 unsold fish" {
+test "the manager can let a sale be worth up to 1,000 unsold fish" {
   (small, shortage) = each((1000, 0), (1001, 5))
   with_server(() => {
     _ = stocked_cage("A1", 9000, List.filled(small, 350) + [650])
     _ = order(manager(), "2027-03-01", "600-800", 5)
-    expect manager().get("/plan").int_at("days.0.bands.600-800.shortage") == shortage
+    shown = manager().get("/plan?unsold_per_sold=1000")
+    expect shown.int_at("days.0.bands.600-800.shortage") == shortage
+    expect manager().get("/plan?unsold_per_sold=1001").status() == 400
   })
 }
 

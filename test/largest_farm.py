@@ -117,9 +117,10 @@ def run_checks():
         assert json.load(refusal)["code"] == "too_many_cages"
 
     started = time.monotonic()
-    with ThreadPoolExecutor() as pool:
-        plans = list(pool.map(call, ["/plan", "/plan?unsold_per_sold=1"]))
-    print(f"two plans at once took {time.monotonic() - started:.1f} s")
+    with ThreadPoolExecutor(max_workers=2) as pool:
+        paths = ["/plan", "/plan?unsold_per_sold=1", "/plan?unsold_per_sold=1000"]
+        plans = list(pool.map(call, paths))
+    print(f"three plans, two at a time, took {time.monotonic() - started:.1f} s")
     for plan in plans:
         check_plan(plan, cages, orders)
 

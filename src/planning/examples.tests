@@ -2,7 +2,7 @@
 import time { Date }
 import ./bands { Band, ByBand, Fish, Grams }
 import ./cage { Cage, Sample }
-import ./farm { Demand, Farm }
+import ./farm { Demand, Farm, max_unsold_limit }
 import ./mix { Mix }
 
 pub fn march(day: Int) -> Date { Date.of(2027, 3, day) else panic("March has no such day") }
@@ -22,7 +22,7 @@ pub fn stocked(id: Int, fish: Fish, counts: ByBand) -> Cage {
 // A farm with these orders for 1 March, 2 March and so on.
 pub fn farm_with(cages: List<Cage>, orders: [ByBand]) -> Farm {
   days = List.filled_by(orders.size, at => Demand { day: march(1 + at), ordered: orders[at] })
-  Farm { cages, days, sample_life: 14 }
+  Farm { cages, days, sample_life: 14, unsold_per_sold: max_unsold_limit }
 }
 
 // Fish in the bands 300-400, 400-600 and 600-800.

@@ -62,7 +62,7 @@ pub data Farm {
   cages: List<Cage>,
   days: List<Demand>,
   sample_life: SampleLife,
-  unsold_per_sold: UnsoldLimit = max_unsold_limit,
+  unsold_per_sold: UnsoldLimit,
 }
 
 // The cage and the day go by their positions in the lists.

@@ -123,7 +123,7 @@ fn likely_farm(seed: u32) -> Farm {
     Demand { day: march(14 + at), ordered }
   })
 
-  Farm { cages, days, sample_life: 14 }
+  Farm { cages, days, sample_life: 14, unsold_per_sold: max_unsold_limit }
 }
 
 // On about half of the days, some fish have been landed. They may be more than was ordered.
@@ -257,7 +257,7 @@ fn odd_farm(seed: u32) -> Farm {
     demand
   })
 
-  Farm { cages, days, sample_life: 14 }
+  Farm { cages, days, sample_life: 14, unsold_per_sold: max_unsold_limit }
 }
 
 // Here one fish of a rare size can take 2,000 others to catch, so that's what rounding may cost.
@@ -355,7 +355,7 @@ fn expect_no_ruinous_sale(farm: Farm) {
   expect F64(surplus) - best.surplus <= 1000.0 * (best.shortage - F64(shortage) + hauls + 1.0)
 }
 
-test "even if the manager sets no limit, a sale never costs over 1,000 unsold fish" (seed: u32) {
+test "even at the highest limit, a sale never costs over 1,000 unsold fish" (seed: u32) {
   for farm in [contested_farm(seed), farm_with_landings(seed), odd_farm(seed)] {
     expect_no_ruinous_sale(farm)
   }
