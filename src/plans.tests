@@ -200,3 +200,29 @@ test "while the database is away nobody gets a plan, and afterward a hold still 
     expect proposals("2027-03-01") == []
   })
 }
+
+test "the ordinary plan doesn't strip a cage for a rare size, but sells what comes up anyway" {
+  with_server(() => {
+    _ = stocked_cage("A1", 40_000, List.filled(99, 500) + [850])
+    _ = order(manager(), "2027-03-01", "800-1000", 300)
+    expect proposals("2027-03-01") == []
+    expect manager().get("/plan/2027-03-01").json_at("shortages") == `{"800-1000":300}`
+    expect manager().get("/plan?unsold_per_sold=1000").int_at("days.0.proposals.0.fish") == 29_951
+
+    _ = order(manager(), "2027-03-01", "400-600", 990)
+    shown = manager().get("/plan/2027-03-01")
+    expect shown.json_at("proposals")
+      == `[{"cage_id":1,"cage":"A1","fish":1000,"estimate":{"400-600":990,"800-1000":10}}]`
+    expect shown.json_at("shortages") == `{"800-1000":290}` and shown.json_at("surplus") == `{}`
+  })
+}
+
+test "the ordinary plan fills an order for a size that's one fish in ten" {
+  with_server(() => {
+    _ = stocked_cage("A1", 40_000, List.filled(9, 500) + [850])
+    _ = order(manager(), "2027-03-01", "800-1000", 300)
+    shown = manager().get("/plan/2027-03-01")
+    expect proposals("2027-03-01") == [("A1", 2996)]
+    expect shown.json_at("shortages") == `{}` and shown.json_at("surplus") == `{"400-600":2696}`
+  })
+}
