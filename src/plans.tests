@@ -1,4 +1,5 @@
 import keys
+import random
 import server/scenarios
 import ./scenes { hire, manager, new_cage, order, proposals, stocked_cage, with_server }
 
@@ -224,5 +225,27 @@ test "the ordinary plan fills an order for a size that's one fish in ten" {
     shown = manager().get("/plan/2027-03-01")
     expect proposals("2027-03-01") == [("A1", 2996)]
     expect shown.json_at("shortages") == `{}` and shown.json_at("surplus") == `{"400-600":2696}`
+  })
+}
+
+test "the ordinary plan lands about 10 unsold fish for a sale at most, however rare" (seed: u32) {
+  var rng = random.new(seed)
+  with_server(() => {
+    for at in 0..rng.between(1, 3) {
+      grams = List.filled(rng.between(1, 2.pow(rng.between(1, 10))), 500) + [850]
+      _ = stocked_cage("A{at}", rng.between(1, 50_000), grams)
+    }
+
+    _ = order(manager(), "2027-03-01", "400-600", rng.between(1, 1000))
+    _ = order(manager(), "2027-03-01", "800-1000", rng.between(1, 1000))
+
+    shown = manager().get("/plan/2027-03-01")
+    expect manager().get("/plan").json_at("days") == "[{shown.body}]"
+    unsold = ["400-600", "800-1000"].sum(band => shown.int_at("bands.{band}.surplus"))
+    hauls = proposals("2027-03-01")
+    sold = hauls.sum(((_, fish)) => fish) - unsold
+
+    // A haul's last fish may cost twice the limit, and one more.
+    expect unsold <= 10 * sold + 21 * hauls.size
   })
 }
