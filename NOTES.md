@@ -1,7 +1,6 @@
 # Notes
 
 ## Open questions
-- **How many unsold fish is one sale worth?** The spec only asks for little left over. We say 1,000, unless the manager passes a lower `unsold_per_sold`. That rules out only the absurd: an order for 50 fish of a rare size can still land 50,000 others. The farm probably wants a far lower standing limit.
 - **Does a count come before or after that day's harvests?** We go by the order of entry. So if a count of 1,000 is corrected to 1,100 after that day's harvest of 300, the stock is 1,100 and not 800. A harvest that's entered after the evening's count is taken off twice, or refused if the count was 0. The alternative is to ask for each record's time.
 - **Should the plan keep fish for orders beyond a sample's life?** It doesn't, and `GET /plan` doesn't list them. So today's haul may take the only fish that would fill an order three weeks away.
 - **Are orders in fish or in kilograms?** The spec speaks of whole fish, so they are in fish.

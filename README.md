@@ -84,7 +84,7 @@ Only the admin makes a vet's token, and any other manager gets 403. The admin is
 ## How cages are chosen
 The coming days are planned together, until even a sample taken today would be outdated. `GET /plan` shows those that have orders or harvests, even withheld ones. The plan fills as many ordered fish as it can within the limit below, and then lands as few unsold as it can. It solves that as a linear program and adjusts the answer to whole fish, so it can miss the very best plan by what rounding costs.
 
-An order for a size that's rare in every cage can bring up a great many other fish. With `?unsold_per_sold=3`, the plan shows a shortage wherever selling one more fish would land more than about three unsold. The limit can be 0 to 1,000, and is 1,000 if it's left out.
+An order for a size that's rare in every cage can bring up a great many other fish. So the plan shows a shortage wherever selling one more fish would land more than about 10 unsold. To change that limit, pass one from 0 to 1,000, as in `?unsold_per_sold=3`.
 
 A plan reserves nothing. Record each harvest, and the plan takes it into account.
 

@@ -8,7 +8,7 @@ import ./access { User }
 import ./calendar
 import ./plan_view { DayView }
 import ./planning/bands { band_count }
-import ./planning/farm { Demand, Farm, UnsoldLimit, max_unsold_limit }
+import ./planning/farm { Demand, Farm, UnsoldLimit }
 import ./policy
 import ./records
 
@@ -19,6 +19,8 @@ pub fn add_routes(edit router: http.Router<User>) {
     group.read("GET /plan/:day", show_day)
   })
 }
+
+const default_unsold_limit = 10
 
 data Options is http.Query { unsold_per_sold: UnsoldLimit? = none }
 
@@ -60,7 +62,7 @@ fn read_farm(days: [Date], options: Options) -> Farm {
       days: records.demand(edit tx, days, cages),
       cages,
       sample_life: policy.sample_life(),
-      unsold_per_sold: options.unsold_per_sold else max_unsold_limit,
+      unsold_per_sold: options.unsold_per_sold else default_unsold_limit,
     }
   })
 }

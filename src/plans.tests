@@ -128,6 +128,17 @@ test "the manager can let an order go short sooner than land too many fish unsol
   })
 }
 
+test "unless the manager says otherwise, a sale is worth up to 10 unsold fish" {
+  (small, shortage) = each((10, 0), (11, 5))
+  with_server(() => {
+    _ = stocked_cage("A1", 9000, List.filled(small, 350) + [650])
+    _ = order(manager(), "2027-03-01", "600-800", 5)
+    for path in ["/plan", "/plan?unsold_per_sold="] {
+      expect manager().get(path).int_at("days.0.bands.600-800.shortage") == shortage
+    }
+  })
+}
+
 test "the manager can let a sale be worth up to 1,000 unsold fish" {
   (small, shortage) = each((1000, 0), (1001, 5))
   with_server(() => {

@@ -91,7 +91,7 @@ test "no plan in whole lots fills more orders, or fills as many with less surplu
 }
 
 test "with a limit, no plan in whole lots trades shortage for surplus better" (seed: u32) {
-  limit = each(0, 1, 3)
+  limit = each(0, 1, 3, 10)
   farm = Farm { ..small_farm(seed), unsold_per_sold: limit }
   (shortage, surplus) = totals(make(farm))
   for (other_shortage, other_surplus) in totals_of_every_plan(farm) {
@@ -219,7 +219,7 @@ test "a plan is within rounding of the best one's shortage, and of its surplus" 
 }
 
 test "with a limit, a plan is within rounding of the best trade between them" (seed: u32) {
-  expect_nearly_ideal(Farm { ..farm_with_landings(seed), unsold_per_sold: each(0, 1, 3) })
+  expect_nearly_ideal(Farm { ..farm_with_landings(seed), unsold_per_sold: each(0, 1, 3, 10) })
 }
 
 fn expect_no_wasted_surplus(farm: Farm) {
@@ -321,7 +321,7 @@ fn scarce_farm(seed: u32) -> Farm {
 }
 
 test "no haul's last fish cost much more than the manager's limit" (seed: u32) {
-  limit = each(0, 1, 3, 30)
+  limit = each(0, 1, 3, 10, 30)
   for farm in [scarce_farm(seed), farm_with_landings(seed), odd_farm(seed)] {
     expect_hauls_are_worth_it(farm, limit)
   }
