@@ -100,10 +100,11 @@ Every harvest that's shown has `withheld`, true or false. The reply to placing a
 - A proposal's estimate adds up exactly to the fish harvested. Each band is less than one fish from its share of the sample, and moving a fish to another band wouldn't bring it nearer.
 - All of a plan's days together take no more fish from a cage than it holds.
 - In each band, `shortages` or `surplus` is exactly the difference between the fish ordered and those landed or in the proposals shown. `bands` gives those same figures, for every band with orders or a surplus.
+- `landed` has just the fish from that day's harvests whose cage no hold covers on that day, and `withheld` has all the rest. So each harvested fish has a buyer, is surplus or is withheld, and is only one of these.
 
 **Proved,** of a harvest that's being recorded: it's given an estimate just when its cage could have been proposed that day, and that estimate keeps the same rule as a proposal's.
 
-**Where the proofs stop.** They begin once the records have been read, and take it that no two cages have the same id. They end before the reply is written as JSON, or the harvest is saved. A plan that proposed nothing would meet them, and they don't show that the solver finishes or never panics.
+**Where the proofs stop.** They begin once the records have been read, and take it that no two cages have the same id. Dividing a day's harvests into landed and withheld is one proof, and the plan is another. Passing the first's answer to the second is only tested. They end before the reply is written as JSON, or the harvest is saved. A plan that proposed nothing would meet them, and they don't show that the solver finishes or never panics.
 
 **Checked by the database,** at each commit:
 - The harvests after a count never come to more than the count.
@@ -112,7 +113,9 @@ Every harvest that's shown has `withheld`, true or false. The reply to placing a
 **Only tested:**
 - That orders are filled, with little left over. Small farms are compared with every possible plan in whole lots. Drawn farms of up to 15 cages and 7 days, some with fish already landed, are compared with the best plan in fractions of fish, which a second solver finds. So are farms with very rare sizes and millions of fish.
 - Reading the right holds, samples, stock, orders and harvests from the database, for the right day and `SAMPLE_LIFE_DAYS`, and writing the reply. That includes finding that a cage was emptied and restocked. Drawn histories of 80 steps, with late entries, deletions, lifts and days passing, are compared with a plain ledger after each step.
+- A harvest's `withheld` and a hold's `withheld_fish`, which are compared with that ledger too.
+- That a sale is worth 10 unsold fish if no limit is given. The drawn farms are planned at several limits, including 10 and 1,000.
 - That an order can't be changed once its day has passed.
-- Who may call what, that a token stops working when it's replaced or revoked, and that nothing a worker or a vet is sent depends on who a buyer is.
-- Retries, and workers who write at once.
+- Who may call what, that no manager but the admin can get a token that lifts holds, that a token stops working when it's replaced or revoked, and that nothing a worker or a vet is sent depends on who a buyer is.
+- Retries, workers who write at once, and a hold that's placed as a harvest is recorded.
 - The largest farm, which test/largest_farm.py runs through the built server. That checks the plan against the rules, but not against the best plan.
