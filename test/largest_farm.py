@@ -54,12 +54,18 @@ def add_cage(number, today):
     call(f"/cages/{cage_id}/counts", {"fish": FISH, "counted_on": taken_on})
     call(f"/cages/{cage_id}/samples", {"grams": grams, "taken_on": taken_on})
     call(f"/cages/{cage_id}/holds", {"reason": "Bath", "starts_on": held_from, "ends_on": held_to})
-    call(f"/cages/{cage_id}/harvests", {"fish": 1000, "day": today})
+    harvest = call(f"/cages/{cage_id}/harvests", {"fish": 1000, "day": today})
+    is_withheld = number % 2 == 0
+    if is_withheld:
+        late_hold = {"reason": "Treated", "starts_on": today, "ends_on": today}
+        assert call(f"/cages/{cage_id}/holds", late_hold)["withheld_fish"] == 1000
+
     return cage_id, {
         "fish": FISH - 1000,
         "sample": Counter(BANDS[bisect_right(EDGES, weight)] for weight in grams),
         "taken_on": taken_on,
         "held": (held_from, held_to),
+        "harvest": (today, is_withheld, Counter(harvest["estimate"])),
     }
 
 
@@ -86,6 +92,11 @@ def check_proposal(proposal, cage, day):
     assert max(errors) - min(errors) <= 1, proposal
 
 
+def harvested(cages, day, withheld):
+    harvests = (cage["harvest"] for cage in cages.values())
+    return sum((fish for *kind, fish in harvests if kind == [day, withheld]), Counter())
+
+
 def check_plan(plan, cages, orders):
     assert {str(day) for day, _ in orders} <= {shown["day"] for shown in plan["days"]}
     taken = Counter()
@@ -96,7 +107,11 @@ def check_plan(plan, cages, orders):
             taken[proposal["cage_id"]] += proposal["fish"]
             supplied.update(proposal["estimate"])
 
-        supplied.update({band: balance["landed"] for band, balance in shown["bands"].items()})
+        landed = Counter({band: balance["landed"] for band, balance in shown["bands"].items()})
+        assert +landed == harvested(cages, day, withheld=False), day
+        assert shown["withheld"] == harvested(cages, day, withheld=True), day
+
+        supplied.update(landed)
         ordered = Counter({band: orders[day, band] for band in BANDS})
         assert shown["shortages"] == ordered - supplied, day
         assert shown["surplus"] == supplied - ordered, day
