@@ -1,13 +1,8 @@
 # Notes
 
 ## Open questions
-- **Does a count come before or after that day's harvests?** We go by the order of entry. So if a count of 1,000 is corrected to 1,100 after that day's harvest of 300, the stock is 1,100 and not 800. A harvest that's entered after the evening's count is taken off twice, or refused if the count was 0. The alternative is to ask for each record's time.
-- **Should the plan keep fish for orders beyond a sample's life?** It doesn't, and `GET /plan` doesn't list them. So today's haul may take the only fish that would fill an order three weeks away.
-- **Are orders in fish or in kilograms?** The spec speaks of whole fish, so they are in fish.
-- **Which weight bands does the farm sell?** We use the usual grades of sea bass, in src/planning/bands.stet. Orders and harvests store their labels, so changing them needs a migration.
-- **When is a sample outdated?** We say when it is more than 14 days old on the day of the harvest, and that is a setting. It's also outdated once the cage has been emptied and restocked. The records don't show a cage that was graded, topped up, or emptied and refilled in one day, so that needs a new sample at once. A sample of any size is believed, and fish are taken not to grow while it lasts.
-- **Is there a smallest haul worth netting, or a most cages in a day?** The spec gives neither, so a plan may blend several cages, and take only a few fish from one.
-- **May an order be tidied up once its day has passed?** We say no, not even to cancel it, since it's then the record of what was asked for. What a buyer is still owed goes in a new order.
+- **Should a harvest be accepted for a day that's already held?** It's refused, so fish that were landed before the hold but reported after it can only go in a new count. They fill no order, but aren't shown as withheld either. The alternative is to save such a harvest as withheld.
+- **Should a withheld harvest be deletable?** A worker or a manager can delete any harvest, as one that was entered by mistake. That puts its fish back in the cage's stock, and leaves no record that they were withheld.
 
 ## Rules that must always hold
 1. A cage is never proposed for a day on which it is under a veterinary hold.
@@ -24,15 +19,21 @@
 ## Other rules
 - A fish on the edge between two bands is in the heavier one, so 400 g is in 400-600.
 - When two bands have an equal claim to an estimate's last fish, the lighter gets it.
+- Orders are in fish, and in the eight bands of src/planning/bands.stet.
 - An order is filled only from its own band, by fish landed on its own day. Neither a surplus nor a shortage carries over.
 - The fish that completes an order may land up to twice `unsold_per_sold`, and one more, so that rounding alone seldom leaves an order short.
+- No fish are kept for orders beyond a sample's life, and `GET /plan` doesn't list those orders.
+- There is no smallest haul, and no most cages a day.
 - Of two plans with the same shortage and surplus, the one that serves earlier days wins.
 - Shortages are by band. Which buyer goes short is left to the sales office.
-- An order can't be entered for or moved to a day that has passed, and such a day has no plan. Once an order's own day has passed, it can't be changed, moved or cancelled.
+- An order can't be entered for or moved to a day that has passed, and such a day has no plan. Once an order's own day has passed, it can't be changed, moved or cancelled. What a buyer is still owed goes in a new order.
 - A count, a sample or a harvest can be dated in the past, but not in the future.
-- A cage goes by its latest count and its latest sample. Records of one day are in the order that they were entered.
+- A cage goes by its latest count and its latest sample. Records of one day, including its counts and harvests, are in the order that they were entered.
+- A sample is outdated once it's more than `SAMPLE_LIFE_DAYS` old on the day of the harvest. Until then it's believed, whatever its size, and fish are taken not to grow.
+- Grading, topping up or a same-day refill needs a new sample, and the service can't tell.
 - If a day's records leave a cage empty, and fish are counted in it on a later day, they are new fish. They need a sample from after the day that it was emptied.
 - A cage's stock is its latest count, less the harvests since. To record a harvest of more than that, correct the count first.
 - A harvest can only be recorded for a day on which the cage could have been proposed. Fish removed at other times go in a new count.
 - A recorded harvest keeps its estimate, whatever samples are later added or deleted.
 - A hold covers its first and last days. A lifted hold stops covering on the day that it's lifted. So lifting releases that day's harvests, unless another hold covers them, and earlier days stay withheld.
+- A write that's repeated with the same `Idempotency-Key` gets its first reply, so `withheld` and `withheld_fish` there are as they were then.

@@ -81,10 +81,23 @@ Only the admin makes a vet's token, and any other manager gets 403. The admin is
 - A write that's repeated with the same `Idempotency-Key` header is done once. The exception is asking for a token, which makes a new one each time.
 - There can be 200 cages, 2,000 fish in a sample, and 10 million in a count, an order or a harvest.
 
+## Counts and samples
+**A count means the fish that are in the cage when it's entered.** One day's counts and harvests go by their order of entry, so enter a harvest before the count that follows it. To correct a count after that day's harvest, enter what's left in the cage.
+
+If a harvest comes in after the evening's count, it would be taken off twice. Put that right as follows, dating each record on the day of the harvest:
+- Enter the harvest, and then enter the evening's count again.
+- If the harvest is refused because that count is 0 or too low, first enter a count of the evening's fish plus the harvest's. Then enter the harvest.
+
+**Take a new sample after grading a cage, topping it up, or emptying and refilling it in one day.** The service can't tell that those have happened, and goes on using the old sample.
+
+**A sample of any size is believed,** even one of a single fish, so weigh enough to show the cage's spread.
+
 ## How cages are chosen
 The coming days are planned together, until even a sample taken today would be outdated. `GET /plan` shows those that have orders or harvests, even withheld ones. The plan fills as many ordered fish as it can within the limit below, and then lands as few unsold as it can. It solves that as a linear program and adjusts the answer to whole fish, so it can miss the very best plan by what rounding costs.
 
 An order for a size that's rare in every cage can bring up a great many other fish. So the plan shows a shortage wherever selling one more fish would land more than about 10 unsold. To change that limit, pass one from 0 to 1,000, as in `?unsold_per_sold=3`.
+
+No fish are kept for orders beyond a sample's life. So today's haul may take the only fish that would fill an order three weeks away.
 
 A plan reserves nothing. Record each harvest, and the plan takes it into account.
 

@@ -1,3 +1,4 @@
+import json
 import keys
 import tasks
 import server/scenarios
@@ -129,5 +130,34 @@ test "a harvest is shown as withheld on whichever page it's listed" {
     expect first.json_at("items.0.withheld") == "false"
     expect second.json_at("items.0")
       == `{"id":2,"cage_id":1,"day":"2027-03-01","fish":10,"estimate":{"400-600":10},"recorded_by":1,"withheld":true}`
+  })
+}
+
+// README.md tells workers to do these two things.
+test "a harvest that's entered after the evening's count is put right by repeating that count" {
+  with_server(() => {
+    cage = stocked_cage("A1", 1000, [450])
+    evening = `{"fish":700,"counted_on":"2027-03-01"}`
+    expect manager().post("{cage}/counts", evening).status() == 201
+    scenes.skip_days(each(0, 1))
+
+    expect manager().post("{cage}/harvests", `{"fish":300,"day":"2027-03-01"}`).status() == 201
+    expect stock(cage) == 400
+    expect manager().post("{cage}/counts", evening).status() == 201 and stock(cage) == 700
+  })
+}
+
+test "a harvest that's more than the evening's count fits after a count that includes it" {
+  left = each(0, 100)
+  with_server(() => {
+    cage = stocked_cage("A1", 1000, [450])
+    expect manager().post("{cage}/counts", json.object().put("fish", left).finish()).status() == 201
+    scenes.skip_days(each(0, 1))
+
+    harvest = `{"fish":300,"day":"2027-03-01"}`
+    expect manager().post("{cage}/harvests", harvest).status() == 409
+    before = json.object().put("fish", left + 300).put("counted_on", "2027-03-01")
+    expect manager().post("{cage}/counts", before.finish()).status() == 201
+    expect manager().post("{cage}/harvests", harvest).status() == 201 and stock(cage) == left
   })
 }
