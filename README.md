@@ -117,7 +117,7 @@ Every harvest that's shown has `withheld`, true or false. The reply to placing a
 
 **Proved,** of a harvest that's being recorded: it's given an estimate just when its cage could have been proposed that day, and that estimate keeps the same rule as a proposal's.
 
-**Where the proofs stop.** They begin once the records have been read, and take it that no two cages have the same id. Dividing a day's harvests into landed and withheld is one proof, and the plan is another. Passing the first's answer to the second is only tested. They end before the reply is written as JSON, or the harvest is saved. A plan that proposed nothing would meet them, and they don't show that the solver finishes or never panics.
+**Where the proofs stop.** They begin once the records have been read, and take it that no two cages have the same id. They end before the reply is written as JSON, or the harvest is saved. A plan that proposed nothing would meet them, and they don't show that the solver finishes or never panics. Dividing a day's harvests into landed and withheld is one proof, and the plan is another. Passing the first's answer to the second is only tested.
 
 **Checked by the database,** at each commit:
 - The harvests after a count never come to more than the count.

@@ -1,5 +1,5 @@
 // Workers record what they landed. Those fish leave the cage's stock and go toward that day's
-// orders unless they're withheld, so that the plan doesn't propose them again.
+// orders, so that the plan doesn't propose them again. If a hold covers the day, they fill none.
 import error
 import format { Flat }
 import json { Json }

@@ -21,10 +21,8 @@ pub fn Demand.of(day: Date, ordered: ByBand, landings: [Landing], cages: [Cage])
 
   // Only fish from cages that aren't held may be sold.
   claim every band in 0..band_count {
-    result.landed[band] == landings.sum(landing => if landing.is_held(cages, day) {
-      0
-    } else {
-      landing.estimate[band]
+    result.landed[band] == landings.sum(landing => {
+      if landing.is_held(cages, day) { 0 } else { landing.estimate[band] }
     })
   }
 
