@@ -1,8 +1,8 @@
 # Notes
 
 ## Open questions
-- **Should a harvest be accepted for a day that's already held?** It's refused, so fish that were landed before the hold but reported after it can only go in a new count. They fill no order, but aren't shown as withheld either. The alternative is to save such a harvest as withheld.
-- **Should a withheld harvest be deletable?** A worker or a manager can delete any harvest, as one that was entered by mistake. That puts its fish back in the cage's stock, and leaves no record that they were withheld.
+- **Should the limits of a day that has passed be readable?** Reading them gets 400, as setting them and asking for that day's plan do. The alternative is to refuse only the `PUT`.
+- **May a haul that isn't worth its unsold fish be proposed, so that a later day can take the cage's last few?** It isn't, since each haul is judged by the sales that it adds on its own day. The alternative is to judge the two hauls together.
 
 ## Rules that must always hold
 1. A cage is never proposed for a day on which it is under a veterinary hold.
@@ -10,11 +10,15 @@
 3. The estimated fish in the bands add up exactly to the number harvested, in the sample's proportions as nearly as whole fish allow.
 4. A plan never takes more fish from a cage than it holds, however many days it covers.
 5. Every ordered fish is either supplied or shown as a shortage, and every landed fish has a buyer, is shown as surplus or is shown as withheld, and is only one of these.
-6. Orders are filled when the cages can fill them within `unsold_per_sold`, with few fish landed unsold.
+6. Orders are filled when the cages can fill them within `unsold_per_sold` and the crew's limits, with few fish landed unsold.
 7. Only the sales office and managers can learn who a buyer is.
 8. A token that has been replaced or revoked can save nothing more, even by a request that it had begun to send.
 9. Fish landed on a day that a hold on their cage covers never fill an order or show as surplus.
 10. No manager but the admin can get a token that lifts holds.
+11. No proposal is below its day's smallest haul, unless it takes the last fish that the plan's earlier days leave in its cage.
+12. Proposals never take a day past its most cages or most fish, counting what's already recorded, and never add to a figure that is already past its limit.
+13. The limits never stop a harvest from being recorded.
+14. Only a manager may set the limits, or delete a harvest while it's withheld.
 
 ## Other rules
 - A fish on the edge between two bands is in the heavier one, so 400 g is in 400-600.
@@ -23,7 +27,8 @@
 - An order is filled only from its own band, by fish landed on its own day. Neither a surplus nor a shortage carries over.
 - The fish that completes an order may land up to twice `unsold_per_sold`, and one more, so that rounding alone seldom leaves an order short.
 - No fish are kept for orders beyond a sample's life, and `GET /plan` doesn't list those orders.
-- There is no smallest haul, and no most cages a day.
+- Once any planned day has a limit, no haul as a whole adds more than `unsold_per_sold` unsold fish for each sale that it adds, even to complete an order.
+- A day can't be freed of a standing limit, but can be given a looser one of its own.
 - Of two plans with the same shortage and surplus, the one that serves earlier days wins.
 - Shortages are by band. Which buyer goes short is left to the sales office.
 - An order can't be entered for or moved to a day that has passed, and such a day has no plan. Once an order's own day has passed, it can't be changed, moved or cancelled. What a buyer is still owed goes in a new order.
@@ -33,7 +38,7 @@
 - Grading, topping up or a same-day refill needs a new sample, and the service can't tell.
 - If a day's records leave a cage empty, and fish are counted in it on a later day, they are new fish. They need a sample from after the day that it was emptied.
 - A cage's stock is its latest count, less the harvests since. To record a harvest of more than that, correct the count first.
-- A harvest can only be recorded for a day on which the cage could have been proposed. Fish removed at other times go in a new count.
+- A harvest can only be recorded for a day on which the cage had fish and a current sample, whether or not it was held. Fish removed at other times go in a new count.
 - A recorded harvest keeps its estimate, whatever samples are later added or deleted.
 - A hold covers its first and last days. A lifted hold stops covering on the day that it's lifted. So lifting releases that day's harvests, unless another hold covers them, and earlier days stay withheld.
 - A write that's repeated with the same `Idempotency-Key` gets its first reply, so `withheld` and `withheld_fish` there are as they were then.
