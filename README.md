@@ -102,7 +102,7 @@ No fish are kept for orders beyond a sample's life. So today's haul may take the
 A plan reserves nothing. Record each harvest, and the plan takes it into account.
 
 ## Withheld fish
-A harvest is withheld whenever a hold on its cage covers its day, even one that was placed afterward. The hour doesn't matter. Those fish have left the cage's stock, but they fill no order, and are in neither `landed` nor `surplus`. The plan shows them by band in that day's `withheld`, and fills the orders from other cages or shows the shortage.
+A harvest is withheld whenever a hold on its cage covers its day, even one that was placed afterward. A hold doesn't stop a harvest from being recorded, and the hour doesn't matter. Those fish have left the cage's stock, but they fill no order, and are in neither `landed` nor `surplus`. The plan shows them by band in that day's `withheld`, and fills the orders from other cages or shows the shortage.
 
 Every harvest that's shown has `withheld`, true or false. The reply to placing a hold has `withheld_fish`, which is the fish in the recorded harvests that it covers, even if another hold covers them too.
 
@@ -115,7 +115,7 @@ Every harvest that's shown has `withheld`, true or false. The reply to placing a
 - In each band, `shortages` or `surplus` is exactly the difference between the fish ordered and those landed or in the proposals shown. `bands` gives those same figures, for every band with orders or a surplus.
 - `landed` has just the fish from that day's harvests whose cage no hold covers on that day, and `withheld` has all the rest. So each harvested fish has a buyer, is surplus or is withheld, and is only one of these.
 
-**Proved,** of a harvest that's being recorded: it's given an estimate just when its cage could have been proposed that day, and that estimate keeps the same rule as a proposal's.
+**Proved,** of a harvest that's being recorded: it's given an estimate just when its cage had fish and a current sample that day, held or not, and that estimate keeps the same rule as a proposal's.
 
 **Where the proofs stop.** They begin once the records have been read, and take it that no two cages have the same id. They end before the reply is written as JSON, or the harvest is saved. A plan that proposed nothing would meet them, and they don't show that the solver finishes or never panics. Dividing a day's harvests into landed and withheld is one proof, and the plan is another. Passing the first's answer to the second is only tested.
 

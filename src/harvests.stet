@@ -54,22 +54,24 @@ fn add_harvest(crew: Crew, edit tx: Tx, cage_id: Int, new: NewHarvest) -> Create
   Created(saved.view(netted.holds))
 }
 
-// Refuses a day on which the cage couldn't have been proposed.
+// Refuses a day on which the cage had no fish, or no current sample.
 fn estimate_landing(netted: Cage, day: Date, life: SampleLife, fish: SomeFish) -> Map<Band, Int> {
-  claim succeeds == netted.may_harvest(day, life)
+  claim succeeds == (netted.has_current_sample(day, life) and (netted.fish else 0) > 0)
   claim if succeeds {
     netted.sample is some(sample) and sample.mix.is_nearest_split(fish, bands.unlabeled(result))
   }
 
-  if netted.obstacles(day, life).first() is some(obstacle) { fail refusal(obstacle) }
+  for obstacle in netted.obstacles(day, life) {
+    if refusal(obstacle) is some(refused) { fail refused }
+  }
 
-  sample = netted.sample else panic("a cage with no obstacles has a sample")
+  sample = netted.sample else panic("a cage with no sample is refused")
   bands.labeled(sample.mix.estimate(fish))
 }
 
-fn refusal(obstacle: Obstacle) -> error.Error {
+fn refusal(obstacle: Obstacle) -> error.Error? {
   match obstacle {
-    :veterinary_hold => error.conflict("the cage is under a hold", code: "veterinary_hold")
+    :veterinary_hold => none  // The fish are already ashore, so they're saved and withheld.
     :no_sample => error.conflict("the cage has no sample", code: "no_sample")
     :outdated_sample => error.conflict("the cage's sample is outdated", code: "outdated_sample")
     :not_counted => error.conflict("the cage hasn't been counted", code: "not_counted")

@@ -58,7 +58,7 @@ test "only the harvests after a count are taken from it" {
   })
 }
 
-test "no harvest is recorded for a day on which the cage couldn't have been proposed" {
+test "no harvest is recorded for a day with no current sample, or one that hasn't come" {
   with_server(() => {
     (vet, cage) = (hire(:vet), stocked_cage("A1", 1000, [450]))
     hold = vet.post("{cage}/holds", `{"reason":"Treated"}`).int_at("id")
@@ -67,12 +67,45 @@ test "no harvest is recorded for a day on which the cage couldn't have been prop
 
     for (day, code) in [
       ("2027-02-28", "no_sample"),
-      ("2027-03-15", "veterinary_hold"),
       ("2027-03-16", "outdated_sample"),
       ("2027-03-17", "future_day"),
     ] {
       body = json.object().put("fish", 1).put("day", day).finish()
       expect manager().post("{cage}/harvests", body).text_at("code") == code
+    }
+
+    held = manager().post("{cage}/harvests", `{"fish":1,"day":"2027-03-15"}`)
+    expect held.status() == 201 and held.json_at("withheld") == "true"
+  })
+}
+
+test "a harvest from a held cage is saved and withheld" {
+  with_server(() => {
+    cage = stocked_cage("A1", 1000, [450])
+    _ = order(manager(), "2027-03-01", "400-600", 200)
+    expect hire(:vet).post("{cage}/holds", `{"reason":"Treated"}`).status() == 201
+
+    saved = hire(:worker).post("{cage}/harvests", `{"fish":300}`)
+    expect saved.status() == 201 and saved.json_at("withheld") == "true" and stock(cage) == 700
+    plan = manager().get("/plan/2027-03-01")
+    expect plan.json_at("withheld") == `{"400-600":300}` and plan.json_at("surplus") == `{}`
+    expect plan.json_at("shortages") == `{"400-600":200}`
+  })
+}
+
+test "a held cage's harvest is still refused for any other reason, with that reason's code" {
+  with_server(() => {
+    (counted, sampled) = (scenes.new_cage("Counted"), scenes.new_cage("Sampled"))
+    expect manager().post("{counted}/counts", `{"fish":1000}`).status() == 201
+    expect manager().post("{sampled}/samples", `{"grams":[450]}`).status() == 201
+    for (cage, code) in [
+      (counted, "no_sample"),
+      (sampled, "not_counted"),
+      (stocked_cage("Empty", 0, [450]), "empty"),
+    ] {
+      expect manager().post("{cage}/holds", `{"reason":"Treated"}`).status() == 201
+      refused = manager().post("{cage}/harvests", `{"fish":1}`)
+      expect refused.status() == 409 and refused.text_at("code") == code
     }
   })
 }

@@ -123,7 +123,7 @@ test "a harvest stays withheld until each hold that covers it is lifted" {
   })
 }
 
-test "a harvest that's recorded as a hold is placed is either refused or reported to the vet" {
+test "a harvest that's recorded as a hold is placed is reported to either the vet or the worker" {
   with_server(() => {
     (vet, worker, cage) = (hire(:vet), hire(:worker), scenes.stocked_cage("A1", 1000, [450]))
     replies = simulate(only: [], () => tasks.map_index(2, at => {
@@ -132,7 +132,8 @@ test "a harvest that's recorded as a hold is placed is either refused or reporte
       vet.post("{cage}/holds", `{"reason":"Treated"}`)
     }))
 
-    outcome = (replies[0].status(), replies[1].int_at("withheld_fish"), withheld_harvests(cage))
-    expect outcome == (201, 400, [true]) or outcome == (409, 0, [])
+    expect replies[0].status() == 201 and withheld_harvests(cage) == [true]
+    told = (replies[0].json_at("withheld") == "true", replies[1].int_at("withheld_fish"))
+    expect told == (false, 400) or told == (true, 0)
   })
 }

@@ -113,7 +113,8 @@ fn History.harvest(edit self, cage: Int, day: Int) {
   stock = @ledger.stock(cage, day) else 0
   fish = if @rng.chance(0.3) { max(stock + @rng.below(2), 1) } else { @rng.between(1, 120) }
   reply = @post_record("/cages/{cage}/harvests", json.object().put("fish", fish), "day", day)
-  if @ledger.obstacles(cage, day).first() is some(obstacle) {
+  if @ledger.obstacles(cage, day).first_where(found => found != "veterinary_hold")
+      is some(obstacle) {
     expect reply.status() == 409 and reply.text_at("code") == obstacle
     return
   }
@@ -124,7 +125,7 @@ fn History.harvest(edit self, cage: Int, day: Int) {
     expect reply.status() == 409
   } else {
     expect json.decode<Sizes>(reply.json_at("estimate")) == estimate
-    expect reply.json_at("withheld") == "false"
+    expect reply.json_at("withheld") == "{@ledger.is_held(cage, day)}"
     @ledger.tallies.push(Tally { ..tally, id: reply.int_at("id") })
   }
 }
