@@ -65,7 +65,8 @@ Only the admin makes a vet's token, and any other manager gets 403. The admin is
 | `POST /cages/:id/counts` | worker | `fish`, `counted_on?` |
 | `POST /cages/:id/samples` | worker | `grams` (each fish's weight), `taken_on?` |
 | `POST /cages/:id/harvests` | worker | `fish`, `day?` |
-| `DELETE /samples/:id`, `/harvests/:id` | worker | |
+| `DELETE /samples/:id` | worker | |
+| `DELETE /harvests/:id` | worker, or while it's withheld a manager | |
 | `POST /cages/:id/holds` | vet | `reason`, `starts_on?`, `ends_on?` |
 | `POST /holds/:id/lift` | vet | |
 | `POST /orders`, `PATCH /orders/:id` | sales | `buyer`, `day`, `band`, `fish`, or for a PATCH any of them |
@@ -130,5 +131,5 @@ Every harvest that's shown has `withheld`, true or false. The reply to placing a
 - That a sale is worth 10 unsold fish if no limit is given. The drawn farms are planned at several limits, including 10 and 1,000.
 - That an order can't be changed once its day has passed.
 - Who may call what, that no manager but the admin can get a token that lifts holds, that a token stops working when it's replaced or revoked, and that nothing a worker or a vet is sent depends on who a buyer is.
-- Retries, workers who write at once, and a hold that's placed as a harvest is recorded.
+- Retries, workers who write at once, and a hold that's placed as a harvest is recorded or deleted.
 - The largest farm, which test/largest_farm.py runs through the built server. That checks the plan against the rules, but not against the best plan.

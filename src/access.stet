@@ -37,15 +37,18 @@ pub Manager is verbs.Caller<User> {
 }
 
 // Someone who may record what is in the cages.
-pub check Crew { pub account_id: Int }
+pub check Crew { pub account_id: Int, is_manager: Bool }
 
 pub Crew is verbs.Caller<User> {
   checks = roles_other_than([:worker, :manager])
 
   fn admit(take by: SignedIn<User>, _given: (), edit tx: Tx) -> Crew {
-    Crew { account_id: admit_roles(by, edit tx, [:worker, :manager]) }
+    account_id = admit_roles(by, edit tx, [:worker, :manager])
+    Crew { account_id, is_manager: by.role == Int(Role.manager) }
   }
 }
+
+pub fn Crew.may_delete_withheld(self) -> Bool { @is_manager }
 
 // Someone who may place a hold.
 pub check VetOrManager { pub account_id: Int }

@@ -38,8 +38,10 @@ data Harvest is Json, Row {
 // `withheld` isn't saved, since a hold can be placed or lifted afterward.
 data HarvestView is Json { harvest: Flat<Harvest>, withheld: Bool }
 
+fn Harvest.is_withheld(self, holds: [Hold]) -> Bool { holds.any(hold => hold.covers(@day)) }
+
 fn Harvest.view(self, holds: [Hold]) -> HarvestView {
-  HarvestView { harvest: Flat(self), withheld: holds.any(hold => hold.covers(@day)) }
+  HarvestView { harvest: Flat(self), withheld: @is_withheld(holds) }
 }
 
 // The database refuses a harvest of more fish than the cage had.
@@ -94,5 +96,11 @@ fn list_harvests(
 
 // For one that was entered by mistake.
 fn delete_harvest(crew: Crew, edit tx: Tx, id: Int) {
+  saved = error.found(tx.one<Harvest>("select * from {access.harvests()} where id = {id}"))
+  holds = records.holds_on(edit tx, saved.cage_id)
+  if saved.is_withheld(holds) and not crew.may_delete_withheld() {
+    fail error.forbidden("only a manager may delete a withheld harvest")
+  }
+
   tx.must_change("delete from {access.harvests_to_change(crew)} where id = {id}")
 }

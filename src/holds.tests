@@ -137,3 +137,35 @@ test "a harvest that's recorded as a hold is placed is reported to either the ve
     expect told == (false, 400) or told == (true, 0)
   })
 }
+
+test "only a manager may delete a harvest while it's withheld" {
+  with_server(() => {
+    (vet, worker, cage) = (hire(:vet), hire(:worker), scenes.stocked_cage("A1", 1000, [450]))
+    paths = List.filled_by(2, _ => {
+      "/harvests/{worker.post("{cage}/harvests", `{"fish":30}`).int_at("id")}"
+    })
+
+    hold = vet.post("{cage}/holds", `{"reason":"Treated"}`).int_at("id")
+    expect worker.delete(paths[0]).status() == 403 and withheld_harvests(cage) == [true, true]
+    expect hire(:manager).delete(paths[0]).status() == 204
+    expect worker.delete(paths[0]).status() == 404
+
+    expect vet.post("/holds/{hold}/lift", "").status() == 200
+    expect worker.delete(paths[1]).status() == 204 and withheld_harvests(cage) == []
+  })
+}
+
+test "a worker can't delete a harvest that a hold placed at the same time has reported" {
+  with_server(() => {
+    (vet, worker, cage) = (hire(:vet), hire(:worker), scenes.stocked_cage("A1", 1000, [450]))
+    id = worker.post("{cage}/harvests", `{"fish":400}`).int_at("id")
+    replies = simulate(only: [], () => tasks.map_index(2, at => {
+      if at == 0 { return worker.delete("/harvests/{id}") }
+
+      vet.post("{cage}/holds", `{"reason":"Treated"}`)
+    }))
+
+    outcome = (replies[0].status(), replies[1].int_at("withheld_fish"), withheld_harvests(cage))
+    expect outcome == (403, 400, [true]) or outcome == (204, 0, [])
+  })
+}

@@ -29,7 +29,7 @@ table Step       | weight: F64 {
   next_day       | 2.0
 }
 
-type History { ledger: Ledger, rng: Rng, vet: TestClient }
+type History { ledger: Ledger, rng: Rng, vet: TestClient, worker: TestClient }
 
 test "the server agrees with a plain ledger after each step of a history" (seed: u32) {
   set_time_limit(5m)
@@ -37,7 +37,8 @@ test "the server agrees with a plain ledger after each step of a history" (seed:
   sample_life = rng.between(1, 5)
   scenes.with_settings(["SAMPLE_LIFE_DAYS={sample_life}"], () => {
     for id in cage_ids { expect new_cage("C{id}") == "/cages/{id}" }
-    var history = History { ledger: Ledger { sample_life }, rng, vet: hire(:vet) }
+    (vet, worker) = (hire(:vet), hire(:worker))
+    var history = History { ledger: Ledger { sample_life }, rng, vet, worker }
     for _ in 0..80 {
       history.take_step()
       expect_cages(history.ledger)
@@ -132,7 +133,13 @@ fn History.harvest(edit self, cage: Int, day: Int) {
 
 fn History.delete_harvest(edit self) {
   doomed = @rng.choice(@ledger.harvests()) else return
-  expect manager().delete("/harvests/{doomed.id}").status() == 204
+  path = "/harvests/{doomed.id}"
+  if @ledger.is_held(doomed.cage, doomed.day) {
+    expect @worker.delete(path).status() == 403 and manager().delete(path).status() == 204
+  } else {
+    expect @worker.delete(path).status() == 204
+  }
+
   @ledger.tallies.retain(tally => tally.id != doomed.id)
 }
 
