@@ -59,6 +59,8 @@ Only the admin makes a vet's token, and any other manager gets 403. The admin is
 | Route | Who | Sends (`?` is optional) |
 |-|-|-|
 | `GET /plan`, `/plan/:day` | all | `unsold_per_sold?`, in the query |
+| `GET /limits`, `/limits/:day` | all | |
+| `PUT /limits`, `/limits/:day` | manager | `smallest_haul?`, `most_cages?`, `most_fish?` |
 | `GET /cages`, `/cages/:id` | all | |
 | `GET /cages/:id/counts`, `…/samples`, `…/harvests`, `…/holds` | all | |
 | `POST /cages`, `PATCH /cages/:id` | manager | `name` |

@@ -24,7 +24,7 @@ pub Role is Row
 // Who signed in, and with which stored token. The admin has none.
 pub type User { account_id: Int, token_hash: [u8; 32]? }
 
-// Someone who may manage the accounts and the cages.
+// Someone who may manage the accounts, the cages and the crew's limits.
 pub check Manager { is_admin: Bool }
 
 pub Manager is verbs.Caller<User> {
@@ -215,3 +215,21 @@ Harvests is tables.Shared { name = "harvest" }
 
 pub fn harvests() -> sql.Rows<Harvests> { Harvests.rows().read_only() }
 pub fn harvests_to_change(_: Crew) -> sql.Writable<Harvests, sql.Everyone> { Harvests.rows() }
+
+pub type StandingLimits {}
+StandingLimits is tables.Shared { name = "standing_limits" }
+
+pub fn standing_limits() -> sql.Rows<StandingLimits> { StandingLimits.rows().read_only() }
+
+pub fn standing_limits_to_change(_: Manager) -> sql.Writable<StandingLimits, sql.Everyone> {
+  StandingLimits.rows()
+}
+
+pub type DayLimits {}
+DayLimits is tables.Shared { name = "day_limits" }
+
+pub fn day_limits() -> sql.Rows<DayLimits> { DayLimits.rows().read_only() }
+
+pub fn day_limits_to_change(_: Manager) -> sql.Writable<DayLimits, sql.Everyone> {
+  DayLimits.rows()
+}

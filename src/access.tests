@@ -23,6 +23,7 @@ fn status_of(client: TestClient, method: Str, path: Str, body: Str) -> Int {
   reply = match method {
     "GET" => client.get(path)
     "POST" => client.post(path, body)
+    "PUT" => client.put(path, body)
     "PATCH" => client.patch(path, body)
     else => client.delete(path)
   }
@@ -41,6 +42,10 @@ const rights: List<(Str, Str, Str, List<Role>)> = [
   ("GET", "/cages/1/samples", "", everyone),
   ("GET", "/cages/1/harvests", "", everyone),
   ("GET", "/cages/1/holds", "", everyone),
+  ("GET", "/limits", "", everyone),
+  ("GET", "/limits/2027-03-01", "", everyone),
+  ("PUT", "/limits", `{"most_cages":1}`, [:manager]),
+  ("PUT", "/limits/2027-03-01", `{"most_fish":0}`, [:manager]),
   ("POST", "/cages", `{"name":"A2"}`, [:manager]),
   ("PATCH", "/cages/1", `{"name":"A3"}`, [:manager]),
   ("POST", "/cages/1/counts", `{"fish":9}`, [:worker, :manager]),

@@ -126,5 +126,21 @@ pub Migrations is db.Schema {
           check (id <> 1 or token_hash is null)
         """,
     ),
+    db.step(
+      "create_limits",
+      """
+        create table standing_limits (
+          is_only_row boolean primary key default true check (is_only_row),
+          smallest_haul bigint check (smallest_haul > 0),
+          most_cages bigint check (most_cages > 0),
+          most_fish bigint check (most_fish >= 0));
+        insert into standing_limits default values;
+        create table day_limits (
+          day date primary key,
+          smallest_haul bigint check (smallest_haul > 0),
+          most_cages bigint check (most_cages > 0),
+          most_fish bigint check (most_fish >= 0))
+        """,
+    ),
   ]
 }

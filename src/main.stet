@@ -13,6 +13,7 @@ import ./access { Role, User }
 import ./accounts
 import ./cages
 import ./counts
+import ./crew_limits
 import ./database
 import ./harvests
 import ./holds
@@ -28,6 +29,7 @@ fn add_routes(edit router: http.Router<User>) {
   samples.add_routes(edit router)
   holds.add_routes(edit router)
   orders.add_routes(edit router)
+  crew_limits.add_routes(edit router)
   plans.add_routes(edit router)
   harvests.add_routes(edit router)
   router.health("/healthz", () => true)

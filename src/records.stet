@@ -8,6 +8,7 @@ import ./access
 import ./planning/bands { Band, ByBand, Fish, band_count }
 import ./planning/cage { Cage, Hold, Sample }
 import ./planning/farm { Demand, Landing }
+import ./planning/limits { Limits }
 import ./planning/mix { Mix, Weights }
 
 // Every cage, as it was at the end of `day`, or is now if that's today. Each has the holds
@@ -88,6 +89,11 @@ fn read_cages(edit tx: Tx, cages: sql.Rows<access.Cages>, day: Date) -> List<Cag
 // All of a cage's holds, including those that have ended.
 pub fn holds_on(edit tx: Tx, cage_id: Int) -> List<Hold> {
   tx.all<HoldRow>("select * from {access.holds()} where cage_id = {cage_id}").map(row => row.hold)
+}
+
+pub fn standing_limits(edit tx: Tx) -> Limits {
+  tx.one<Limits>("select * from {access.standing_limits()} where is_only_row")
+    else panic("a migration adds this row")
 }
 
 data LandingRow is Row { cage_id: Int, day: Date, estimate: json.AsText<Map<Band, Int>> }
