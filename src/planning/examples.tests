@@ -3,6 +3,7 @@ import time { Date }
 import ./bands { Band, ByBand, Fish, Grams }
 import ./cage { Cage, Sample }
 import ./farm { Demand, Farm, max_unsold_limit }
+import ./limits { Limits }
 import ./mix { Mix }
 
 pub fn march(day: Int) -> Date { Date.of(2027, 3, day) else panic("March has no such day") }
@@ -23,6 +24,11 @@ pub fn stocked(id: Int, fish: Fish, counts: ByBand) -> Cage {
 pub fn farm_with(cages: List<Cage>, orders: [ByBand]) -> Farm {
   days = List.filled_by(orders.size, at => Demand { day: march(1 + at), ordered: orders[at] })
   Farm { cages, days, sample_life: 14, unsold_per_sold: max_unsold_limit }
+}
+
+// The same farm, with these limits on every day.
+pub fn limited(farm: Farm, crew: Limits) -> Farm {
+  Farm { ..farm, days: farm.days.map(demand => Demand { ..demand, limits: crew }) }
 }
 
 // Fish in the bands 300-400, 400-600 and 600-800.

@@ -2,6 +2,7 @@
 import time { Date }
 import ./bands { ByBand, band_count }
 import ./cage { Cage, SampleLife }
+import ./limits { Limits }
 
 // One day's orders, and the fish that have already been harvested that day. Those in `landed` may
 // be sold, and those in `withheld` may not.
@@ -10,6 +11,8 @@ pub data Demand {
   ordered: ByBand,
   landed: ByBand = [0; band_count],
   withheld: ByBand = [0; band_count],
+  netted: Set<Int> = Set(),  // The ids of the cages that those fish came from.
+  limits: Limits = Limits {},
 }
 
 // A harvest that has been recorded.
@@ -49,6 +52,17 @@ spec fn Landing.is_held(self, cages: [Cage], day: Date) -> Bool {
 
 // A band that already has a surplus is negative.
 pub fn Demand.wanted(self) -> ByBand { bands.subtract(@ordered, @landed) }
+
+pub fn Demand.harvested(self) -> Int { @landed.sum() + @withheld.sum() }
+
+// What the limits leave for proposals. These are none if there's no limit.
+pub fn Demand.spare_fish(self) -> Int? {
+  @limits.most_fish.map(most => max(most - @harvested(), 0))
+}
+
+pub fn Demand.spare_cages(self) -> Int? {
+  @limits.most_cages.map(most => max(most - @netted.size, 0))
+}
 
 // The most unsold fish that one more sold fish is worth. There's always a limit, since the last
 // possible sale can cost whole cages.

@@ -3,6 +3,7 @@ import ./cage { Hold, Sample }
 import ./examples { farm_with, march, mix_of, sizes, stocked }
 import ./farm { UnsoldLimit, max_unsold_limit }
 import ./ideal
+import ./limits { Limits }
 import ./mix
 
 test "it shows the surplus that comes up with an order, and the size that no cage has" {
@@ -367,4 +368,58 @@ test "an unlucky rounding doesn't land half a million fish" {
 
 test "both solvers keep their precision on farms where many rows tie" {
   expect_no_ruinous_sale(odd_farm(each(32_779, 57_591)))
+}
+
+// ## The crew's limits
+
+// Each limit is about as often absent as not, and is of a size to matter. Some days have their own,
+// and on some, cages have been netted and their fish withheld.
+fn with_drawn_limits(farm: Farm, seed: u32) -> Farm {
+  var drawn = farm, rng = random.stream(seed, 2)
+  var crew = Limits {}
+  for at, demand in farm.days {
+    if at == 0 or rng.chance(0.3) {
+      scale = demand.ordered.sum().clamp(2, 5_000_000)
+      crew = Limits {}
+      if rng.chance(0.6) { crew.smallest_haul = rng.between(1, scale / 2) }
+      if rng.chance(0.6) { crew.most_cages = rng.between(1, 3) }
+      if rng.chance(0.4) { crew.most_fish = rng.below(2 * scale) }
+    }
+
+    edit day = drawn.days[at]
+    day.limits = crew
+    for _ in 0..max(rng.between(-5, 2), 0) {
+      day.netted.add(farm.cages[rng.below(farm.cages.size)].id)
+      day.withheld[rng.below(band_count)] += rng.between(1, 500)
+    }
+  }
+
+  drawn
+}
+
+fn expect_limits_are_kept(farm: Farm, plans: [DayPlan]) {
+  var left = farm.cages.map(cage => Int(cage.fish else 0))
+  for day, demand in farm.days {
+    recorded = demand.landed.sum() + demand.withheld.sum()
+    var cages = copy demand.netted, fish = recorded
+    for at, planned in plans[day].cages {
+      if planned.fish == 0 { continue }
+      expect planned.fish >= (demand.limits.smallest_haul else 1) or planned.fish == left[at]
+      left[at] -= planned.fish
+      fish += planned.fish
+      cages.add(farm.cages[at].id)
+    }
+
+    if demand.limits.most_cages is some(most) { expect cages.size <= max(most, demand.netted.size) }
+    if demand.limits.most_fish is some(most) { expect fish <= max(most, recorded) }
+  }
+
+  expect left.all(fish => fish >= 0)
+}
+
+test "a plan keeps the crew's limits" (seed: u32) {
+  for farm in [scarce_farm(seed), farm_with_landings(seed), odd_farm(seed)] {
+    drawn = with_drawn_limits(farm, seed)
+    expect_limits_are_kept(drawn, make(drawn))
+  }
 }

@@ -6,7 +6,7 @@ import ./farm { Farm }
 pub type Schedule {
   pub readonly stocks: List<Fish>,
   pub readonly by_cage: List<List<Fish>>,
-  pub readonly farm: ProofOnly<Farm>,
+  pub readonly farm: Farm,
 }
   claim @by_cage.size == @stocks.size
   // No fish is taken twice.
@@ -20,7 +20,7 @@ pub fn Schedule.new(farm: Farm) -> Schedule {
   Schedule {
     stocks: farm.cages.map(cage => cage.fish else 0),
     by_cage: List.filled(farm.cages.size, List.filled(farm.days.size, Fish(0))),
-    farm: proof_only(farm),
+    farm,
   }
 }
 
@@ -31,8 +31,47 @@ pub fn Schedule.available(self, cage: Int, day: Int) -> Fish {
   @stocks[cage] - @by_cage[cage].sum() + @taken(cage, day)
 }
 
+// Those of the available fish that the day's other hauls leave room for.
+pub fn Schedule.room(self, cage: Int, day: Int) -> Fish {
+  spare = @farm.days[day].spare_fish() else return @available(cage, day)
+  others = @by_cage.sum(days => days[day]) - @taken(cage, day)
+  min(spare - others, @available(cage, day))
+}
+
+// Whether the cage's stock and the crew's limits would still be kept, if this haul were changed.
+pub fn Schedule.allows(self, cage: Int, day: Int, fish: Fish) -> Bool {
+  fish <= @room(cage, day)
+    and (fish == 0 or @has_place(cage, day))
+    and @keeps_smallest_hauls(cage, day, fish)
+}
+
+fn Schedule.has_place(self, cage: Int, day: Int) -> Bool {
+  demand = @farm.days[day]
+  spare = demand.spare_cages() else return true
+  if @taken(cage, day) > 0 or demand.netted.has(@farm.cages[cage].id) { return true }
+
+  var added = 0
+  for other, days in @by_cage {
+    if days[day] > 0 and not demand.netted.has(@farm.cages[other].id) { added += 1 }
+  }
+
+  added < spare
+}
+
+// Taking fewer fish on one day can stop a later day's small haul from being the cage's last.
+fn Schedule.keeps_smallest_hauls(self, cage: Int, day: Int, fish: Fish) -> Bool {
+  var days = copy @by_cage[cage], left: Int = @stocks[cage]
+  days[day] = fish
+  for at, haul in days {
+    left -= haul
+    if 0 < haul < (@farm.days[at].limits.smallest_haul else 0) and left != 0 { return false }
+  }
+
+  true
+}
+
 pub fn Schedule.set(edit self, cage: Int, day: Int, fish: Fish) {
-  proved require @farm.may_harvest(cage, day) and fish <= @available(cage, day)
+  proved require @farm.may_harvest(cage, day) and @allows(cage, day, fish)
 
   @by_cage[cage][day] = fish
 }

@@ -23,9 +23,12 @@ pub fn choose(farm: Farm) -> Schedule {
   for (source, amount) in amounts {
     if amount > 1e-6 { used.push(source) } else { unused.push(source) }
 
-    // Amounts that empty a cage may add up to more than it has once they're rounded.
-    fish = amount.round().to_int() else panic("the blend has an amount that isn't a number")
-    search.set(source, min(fish, search.schedule.available(source.cage, source.day)))
+    // Amounts that empty a cage or fill a day may add up to too much once they're rounded.
+    rounded = amount.round().to_int() else panic("the blend has an amount that isn't a number")
+    fish = min(rounded, search.schedule.room(source.cage, source.day))
+    if fish > 0 and search.schedule.allows(source.cage, source.day, fish) {
+      search.set(source, fish)
+    }
   }
 
   // Netting another cage for the last few fish is a last resort.
@@ -55,7 +58,7 @@ type Search {
 
 fn Search.set(edit self, source: Source, fish: Fish) {
   proved require @schedule.farm.may_harvest(source.cage, source.day)
-  proved require fish <= @schedule.available(source.cage, source.day)
+  proved require @schedule.allows(source.cage, source.day, fish)
 
   @unfilled[source.day] = bands.subtract(@unfilled_without(source), source.mix.estimate(fish))
   @schedule.set(source.cage, source.day, fish)
@@ -88,18 +91,18 @@ fn Search.improve(edit self, sources: [Source]) {
 
 // The best quantity within `reach` of the source's current one, or none if that's as good as any.
 fn Search.better_quantity(self, source: Source, reach: Int) -> Fish? {
-  claim if result is some(fish) { fish <= @schedule.available(source.cage, source.day) }
+  claim if result is some(fish) { @schedule.allows(source.cage, source.day, fish) }
 
   // Without this, a real shortage would draw hauls of a fish or two from nearly empty cages.
   current = @schedule.taken(source.cage, source.day)
   if current == 0 and not @could_complete_order(source) { return none }
 
   wanted = @unfilled_without(source)
-  most = min(current + reach, @schedule.available(source.cage, source.day))
+  most = min(current + reach, @schedule.room(source.cage, source.day))
   var best: Fish? = none, least_cost = @cost(source, wanted, current)
   for fish in max(current - reach, 0)..=most {
     fish_cost = @cost(source, wanted, fish)
-    if fish_cost < least_cost {
+    if fish_cost < least_cost and @schedule.allows(source.cage, source.day, fish) {
       best = fish
       least_cost = fish_cost
     }
