@@ -77,6 +77,8 @@ pub data Farm {
   unsold_per_sold: UnsoldLimit,
 }
 
+pub fn Farm.has_limits(self) -> Bool { @days.any(demand => demand.limits != Limits {}) }
+
 // The cage and the day go by their positions in the lists.
 pub spec fn Farm.may_harvest(self, cage: Int, day: Int) -> Bool {
   0 <= cage < @cages.size

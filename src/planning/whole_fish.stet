@@ -4,6 +4,7 @@ import ./bands { ByBand, Fish, band_count }
 import ./blend { Source }
 import ./farm { Farm, UnsoldLimit }
 import ./mix { max_sample_size }
+import ./netting
 import ./schedule { Schedule }
 
 pub fn choose(farm: Farm) -> Schedule {
@@ -11,7 +12,8 @@ pub fn choose(farm: Farm) -> Schedule {
   claim every days in result.by_cage { days.size == farm.days.size }
   claim identical(result.farm, farm)
 
-  amounts = blend.best(farm)
+  blended = blend.best(farm)
+  amounts = if farm.has_limits() { netting.choose(farm, blended) } else { blended }
   var search = Search {
     schedule: Schedule(farm),
     unfilled: farm.days.map(demand => demand.wanted()),
@@ -19,16 +21,14 @@ pub fn choose(farm: Farm) -> Schedule {
     unsold_per_sold: farm.unsold_per_sold,
   }
 
+  // A day's largest haul comes last, since it can best spare a fish.
+  for (source, amount) in amounts.sorted_by(((source, amount)) => (source.day, amount)) {
+    search.set_nearest(source, amount)
+  }
+
   var used = List<Source>(), unused = List<Source>()
   for (source, amount) in amounts {
     if amount > 1e-6 { used.push(source) } else { unused.push(source) }
-
-    // Amounts that empty a cage or fill a day may add up to too much once they're rounded.
-    rounded = amount.round().to_int() else panic("the blend has an amount that isn't a number")
-    fish = min(rounded, search.schedule.room(source.cage, source.day))
-    if fish > 0 and search.schedule.allows(source.cage, source.day, fish) {
-      search.set(source, fish)
-    }
   }
 
   // Netting another cage for the last few fish is a last resort.
@@ -64,6 +64,19 @@ fn Search.set(edit self, source: Source, fish: Fish) {
   @schedule.set(source.cage, source.day, fish)
 }
 
+fn Search.set_nearest(edit self, source: Source, amount: F64) {
+  proved require @schedule.farm.may_harvest(source.cage, source.day)
+
+  rounded = amount.round().to_int() else panic("the blend has an amount that isn't a number")
+  if rounded <= 0 { return }
+
+  // Amounts that empty a cage or fill a day may not add up once they're rounded.
+  room = @schedule.room(source.cage, source.day)
+  is_small = rounded < (@schedule.farm.days[source.day].limits.smallest_haul else 0)
+  fish = if is_small { room } else { min(rounded, room) }
+  if @schedule.allows(source.cage, source.day, fish) { @set(source, fish) }
+}
+
 fn Search.unfilled_without(self, source: Source) -> ByBand {
   bands.add(@unfilled[source.day], source.mix.estimate(@schedule.taken(source.cage, source.day)))
 }
@@ -72,13 +85,17 @@ fn Search.unfilled_without(self, source: Source) -> ByBand {
 // The last reach is a whole sample's worth, which is sure to bring one of each size in the sample.
 const reaches = [1, 2, 4, 8, 16, 64, 256, max_sample_size]
 
+// With limits, a quantity may be far from its best, and could take millions of passes to get there.
+const max_passes_with_limits = 10
+
 fn Search.improve(edit self, sources: [Source]) {
   proved require every source in sources { @schedule.farm.may_harvest(source.cage, source.day) }
 
   for reach in reaches {
-    var has_improved = true
-    while has_improved {
+    var has_improved = true, passes = 0
+    while has_improved and (passes < max_passes_with_limits or not @schedule.farm.has_limits()) {
       has_improved = false
+      passes += 1
       for source in sources {
         if @better_quantity(source, min(reach, source.mix.sampled)) is some(fish) {
           @set(source, fish)

@@ -1,4 +1,5 @@
-import ./examples { farm_with, sizes, stocked }
+import ./examples { farm_with, limited, sizes, stocked }
+import ./limits { Limits }
 
 test "it lands no more than the estimate needs" {
   // The exact share needs 300, but the 100th small fish is already in an estimate of 298.
@@ -49,4 +50,10 @@ test "days that share a cage don't round up past its last fish" {
 test "no net is cast for a fish or two on a day that goes short anyway" {
   orders = [sizes(100, 0, 0), sizes(100, 0, 0)]
   expect choose(farm_with([stocked(1, 300, sizes(1, 1, 1))], orders)).by_cage == [[298, 0]]
+}
+
+test "a small haul takes the last fish that rounding leaves" {
+  // The blend takes 502.5 fish, and then the last 397.5.
+  farm = farm_with([stocked(1, 900, sizes(1, 2, 0))], [sizes(0, 335, 0), sizes(0, 335, 0)])
+  expect choose(limited(farm, Limits { smallest_haul: 500 })).by_cage == [[503, 397]]
 }
