@@ -417,9 +417,23 @@ fn expect_limits_are_kept(farm: Farm, plans: [DayPlan]) {
   expect left.all(fish => fish >= 0)
 }
 
-test "a plan keeps the crew's limits" (seed: u32) {
+// Without any one haul, the sales that are lost would be worth the unsold fish that are saved.
+fn expect_whole_hauls_are_worth_it(plans: [DayPlan], limit: UnsoldLimit) {
+  for plan in plans {
+    for planned in plan.cages {
+      var saved = 0
+      for band, fish in planned.estimate { saved += min(fish, plan.balances[band].surplus) }
+      expect saved <= limit * (planned.fish - saved)
+    }
+  }
+}
+
+test "a plan keeps the crew's limits, and each haul is worth its unsold fish" (seed: u32) {
+  limit: UnsoldLimit = [0, 1, 3, 10, 1000][seed % 5]
   for farm in [scarce_farm(seed), farm_with_landings(seed), odd_farm(seed)] {
-    drawn = with_drawn_limits(farm, seed)
-    expect_limits_are_kept(drawn, make(drawn))
+    drawn = with_drawn_limits(Farm { ..farm, unsold_per_sold: limit }, seed)
+    plans = make(drawn)
+    expect_limits_are_kept(drawn, plans)
+    if drawn.has_limits() { expect_whole_hauls_are_worth_it(plans, limit) }
   }
 }

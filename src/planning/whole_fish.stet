@@ -34,6 +34,7 @@ pub fn choose(farm: Farm) -> Schedule {
   // Netting another cage for the last few fish is a last resort.
   search.improve(used)
   search.improve(used + unused)
+  if farm.has_limits() { search.cut_costly_hauls(used + unused) }
   search.schedule
 }
 
@@ -141,4 +142,54 @@ fn Search.cost(self, source: Source, wanted: ByBand, fish: Fish) -> (Int, Int, I
   (shortage, surplus) = (gaps.sum(gap => max(gap, 0)), gaps.sum(gap => max(-gap, 0)))
   lost_worth = @unsold_per_sold * shortage + (@unsold_per_sold + 1) * needless_shortage + surplus
   (lost_worth, needless_shortage, shortage, surplus)
+}
+
+// ## Hauls that aren't worth their unsold fish
+// Rounding, or the favor that's shown to an order's last fish, can tip a whole haul over.
+
+fn Search.cut_costly_hauls(edit self, sources: [Source]) {
+  proved require every source in sources { @schedule.farm.may_harvest(source.cage, source.day) }
+
+  var has_cut = true
+  while has_cut {
+    has_cut = false
+    for source in sources {
+      current = @schedule.taken(source.cage, source.day)
+      if current == 0 or @is_worthwhile(source, current) { continue }
+      has_cut = true
+      @cut(source, sources)
+    }
+  }
+}
+
+// Takes a few fish fewer if that's enough, and otherwise none.
+fn Search.cut(edit self, source: Source, sources: [Source]) {
+  proved require @schedule.farm.may_harvest(source.cage, source.day)
+  proved require every other in sources { @schedule.farm.may_harvest(other.cage, other.day) }
+
+  current = @schedule.taken(source.cage, source.day)
+  for fish in reverse max(current - source.mix.sampled, 0)..current {
+    if @is_worthwhile(source, fish) and @schedule.allows(source.cage, source.day, fish) {
+      return @set(source, fish)
+    }
+  }
+
+  // If the cage's last haul is a small one, it can't stay without this one.
+  last = sources
+      .filter(other => other.cage == source.cage and @schedule.taken(other.cage, other.day) > 0)
+      .max_by(other => other.day)
+    else panic("this source has a haul")
+  dropped = if @schedule.allows(source.cage, source.day, 0) { source } else { last }
+  if not @schedule.allows(dropped.cage, dropped.day, 0) {
+    panic("a last haul can always be dropped")
+  }
+
+  @set(dropped, 0)
+}
+
+fn Search.is_worthwhile(self, source: Source, fish: Fish) -> Bool {
+  wanted = @unfilled_without(source)
+  var sold = 0
+  for band, in_band in source.mix.estimate(fish) { sold += min(in_band, max(wanted[band], 0)) }
+  fish - sold <= @unsold_per_sold * sold
 }

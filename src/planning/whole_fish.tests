@@ -57,3 +57,20 @@ test "a small haul takes the last fish that rounding leaves" {
   farm = farm_with([stocked(1, 900, sizes(1, 2, 0))], [sizes(0, 335, 0), sizes(0, 335, 0)])
   expect choose(limited(farm, Limits { smallest_haul: 500 })).by_cage == [[503, 397]]
 }
+
+test "with limits, no cage is netted for an order's last fish at over the manager's limit" {
+  thirds = sizes(1, 1, 1)
+  cages = List.filled_by(3, id => stocked(id, 100, thirds)) + [stocked(4, 900, sizes(9, 0, 1))]
+  farm = Farm { ..farm_with(cages, [sizes(0, 0, 100)]), unsold_per_sold: 3 }
+  expect choose(farm).by_cage == [[99], [99], [99], [6]]
+  expect choose(limited(farm, Limits { most_cages: 4 })).by_cage == [[99], [99], [99], [0]]
+}
+
+test "a haul that rounding tips over the manager's limit goes, and a small last haul with it" {
+  // Of 502 fish, 167 1/3 are large, which would just be worth the rest. The estimate has 167.
+  var farm = farm_with([stocked(1, 900, sizes(2, 0, 1))], [sizes(0, 0, 200), sizes(300, 0, 150)])
+  farm = limited(farm, Limits { smallest_haul: 502, most_fish: 502 })
+  farm.days[1].limits.most_fish = 400
+  expect choose(Farm { ..farm, unsold_per_sold: 3 }).by_cage == [[502, 398]]
+  expect choose(Farm { ..farm, unsold_per_sold: 2 }).by_cage == [[0, 0]]
+}
