@@ -28,6 +28,17 @@ pub fn Draft.trimmed(farm: Farm, blended: [Haul]) -> Draft {
 
 pub fn Draft.taken(self, source: Source) -> F64 { @by_cage[source.cage][source.day] }
 
+pub fn Draft.hauls_on(self, farm: Farm, day: Int) -> List<Haul> {
+  var hauls = List<Haul>()
+  for cage, days in @by_cage {
+    if days[day] == 0.0 { continue }
+    sample = farm.cages[cage].sample else panic("only a cage with a sample is a source")
+    hauls.push(Haul { source: Source { cage, day, mix: sample.mix }, fish: days[day] })
+  }
+
+  hauls
+}
+
 // The cage's fish that the other days leave for `days`.
 pub fn Draft.available(self, farm: Farm, cage: Int, days: [Int]) -> F64 {
   F64(farm.cages[cage].fish else 0) - @by_cage[cage].sum() + days.sum(day => @by_cage[cage][day])
@@ -101,23 +112,27 @@ pub fn Draft.replacing(self, farm: Farm, replaced: [Haul], hauls: [Haul]) -> Dra
     changed.by_cage[haul.source.cage][haul.source.day] = haul.fish
   }
 
-  for haul in replaced + hauls {
-    var left = F64(farm.cages[haul.source.cage].fish else 0)
-    for day, fish in changed.by_cage[haul.source.cage] {
-      left -= fish
-      if left > speck and is_small(farm, day, fish) { return none }
-    }
+  is_sound = (replaced + hauls).all(haul => changed.is_sound_for(farm, haul.source.cage))
+  if is_sound { changed } else { none }
+}
+
+// A small haul has to take the cage's last fish. Each haul before it has to be worth its own unsold
+// fish, and not be there just to leave so few.
+fn Draft.is_sound_for(self, farm: Farm, cage: Int) -> Bool {
+  var left = F64(farm.cages[cage].fish else 0)
+  for day, fish in @by_cage[cage] {
+    left -= fish
+    if left > speck and is_small(farm, day, fish) { return false }
   }
 
-  // A haul has to be worth its own unsold fish, and not just let a later one be the cage's last.
-  worth = merit(farm, hauls).worth
-  for at, haul in hauls {
-    if changed.day_of_small_haul(farm, haul.source.cage) is some(day) and day > haul.source.day {
-      if merit(farm, hauls[..at] + hauls[at + 1..]).worth > worth + speck { return none }
-    }
+  for day in 0..(@day_of_small_haul(farm, cage) else 0) {
+    if @by_cage[cage][day] == 0.0 { continue }
+    hauls = @hauls_on(farm, day)
+    others = hauls.filter(haul => haul.source.cage != cage)
+    if merit(farm, others).worth > merit(farm, hauls).worth + speck { return false }
   }
 
-  changed
+  true
 }
 
 // ## Comparing

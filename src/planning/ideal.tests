@@ -5,11 +5,20 @@ import ./farm { Farm }
 
 pub data Totals { shortage: F64, surplus: F64 }
 
-// There's an unknown for the fish taken from each cage on each day, and one for the fish sold in
-// each band on each day.
+// Of the crew's limits, this keeps only to the most fish.
 pub fn totals(farm: Farm) -> Totals {
+  totals_of(farm, best_amounts(farm, []) else panic("taking nothing is allowed"))
+}
+
+// How a cage is netted on a day. A full haul is at least the smallest, and a last one empties it.
+pub type Netting = not_netted | full | last
+
+// There's an unknown for the fish taken from each cage on each day, one for the fish sold in each
+// band on each day, and one for how much of the smallest haul each full one meets. `decided` is
+// for the first few hauls, and the rest may be any size. It returns none if they can't be met.
+fn best_amounts(farm: Farm, decided: [Netting]) -> List<F64>? {
   (haul_count, sale_count) = (farm.cages.size * farm.days.size, farm.days.size * band_count)
-  blank = List.filled(haul_count + sale_count, 0.0)
+  blank = List.filled(haul_count + sale_count + decided.size, 0.0)
   var limits = List<Limit>()
 
   for at, cage in farm.cages {
@@ -33,19 +42,122 @@ pub fn totals(farm: Farm) -> Totals {
 
       limits.append([orders, supply])
     }
+
+    if demand.limits.most_fish is some(most) {
+      recorded = demand.landed.sum() + demand.withheld.sum()
+      var boat = Limit { usage: blank, most: F64(max(most - recorded, 0)) }
+      for at in 0..farm.cages.size { boat.usage[at * farm.days.size + day] = 1.0 }
+      limits.push(boat)
+    }
   }
 
-  sales = List.filled(haul_count, 0.0) + List.filled(sale_count, 1.0)
-  thrift = List.filled(haul_count, -1.0) + List.filled(sale_count, 0.0)
+  var duties = blank, owed = 0.0
+  for haul, netting in decided {
+    (cage, day) = (haul / farm.days.size, haul % farm.days.size)
+    match netting {
+      :not_netted => {
+        var closed = Limit { usage: blank, most: 0.0 }
+        closed.usage[haul] = 1.0
+        limits.push(closed)
+      }
+      :full => {
+        met = haul_count + sale_count + haul
+        var smallest = Limit { usage: blank, most: F64(farm.days[day].limits.smallest_haul else 0) }
+        smallest.usage[met] = 1.0
+        var taken = Limit { ..smallest, most: 0.0 }
+        taken.usage[haul] = -1.0
+        limits.append([smallest, taken])
+        duties[met] = 1.0
+        owed += smallest.most
+      }
+      :last => {
+        for earlier in haul - day..=haul { duties[earlier] = 1.0 }
+        owed += F64(farm.cages[cage].fish else 0)
+      }
+    }
+  }
+
+  rest = List.filled(decided.size, 0.0)
+  sales = List.filled(haul_count, 0.0) + List.filled(sale_count, 1.0) + rest
+  thrift = List.filled(haul_count, -1.0) + List.filled(sale_count, 0.0) + rest
 
   // Each fish that's taken is unsold, until a sale makes up for that.
   worth = List.filled(haul_count, -1.0) + List.filled(sale_count, F64(farm.unsold_per_sold) + 1.0)
-  amounts = maximize([worth, sales, thrift], limits)
-  (taken, sold) = (amounts[..haul_count].sum(), amounts[haul_count..].sum())
+  amounts = maximize([duties, worth + rest, sales, thrift], limits)
+  for at, duty in duties { owed -= duty * amounts[at] }
+  if owed > 0.01 { none } else { amounts }
+}
+
+fn totals_of(farm: Farm, amounts: [F64]) -> Totals {
+  (haul_count, sale_count) = (farm.cages.size * farm.days.size, farm.days.size * band_count)
+  (taken, sold) = (amounts[..haul_count].sum(), amounts[haul_count..haul_count + sale_count].sum())
   Totals {
     shortage: F64(farm.days.sum(demand => demand.ordered.sum())) - sold,
     surplus: F64(farm.days.sum(demand => demand.landed.sum())) + taken - sold,
   }
+}
+
+// ## With all of the crew's limits
+
+// The least that any plan costs, where an unsold fish costs 1 and a missing one `unsold_per_sold`.
+// It tries every way to net each cage on each day, apart from those that can't beat the best so
+// far.
+pub fn least_cost(farm: Farm, decided: [Netting] = [], so_far: F64 = F64.infinity()) -> F64 {
+  amounts = best_amounts(farm, decided) else return so_far
+  outcome = totals_of(farm, amounts)
+  cost = F64(farm.unsold_per_sold) * outcome.shortage + outcome.surplus
+  if cost > so_far - 0.01 { return so_far }
+  if decided.size == farm.cages.size * farm.days.size {
+    return if has_costly_haul(farm, amounts) { so_far } else { cost }
+  }
+
+  var least = so_far
+  for netting in next_nettings(farm, decided) {
+    least = least_cost(farm, decided + [netting], least)
+  }
+
+  least
+}
+
+fn next_nettings(farm: Farm, decided: [Netting]) -> List<Netting> {
+  (cage, day) = (decided.size / farm.days.size, decided.size % farm.days.size)
+  demand = farm.days[day]
+  var cages = copy demand.netted
+  cages.add(farm.cages[cage].id)
+  for other in 0..cage {
+    if decided[other * farm.days.size + day] != :not_netted { cages.add(farm.cages[other].id) }
+  }
+
+  is_over = demand.limits.most_cages is some(most) and cages.size > max(most, demand.netted.size)
+  if is_over or decided.last_items(day).has(:last) { return [:not_netted] }
+  if demand.limits.smallest_haul is none {
+    [:full, :not_netted]
+  } else {
+    [:full, :not_netted, :last]
+  }
+}
+
+// Whether some haul adds more than `unsold_per_sold` unsold fish for each sale that it adds.
+fn has_costly_haul(farm: Farm, amounts: [F64]) -> Bool {
+  for day, demand in farm.days {
+    supplies = List.filled_by(farm.cages.size, cage => {
+      sampled = (farm.cages[cage].sample else panic("each cage has one")).mix
+      fish = amounts[cage * farm.days.size + day]
+      sampled.counts.map(count => fish * F64(count) / F64(sampled.sampled))
+    })
+
+    for supply in supplies {
+      var unsold = 0.0
+      for band, fish in supply {
+        all = supplies.sum(other => other[band]) + F64(demand.landed[band])
+        unsold += (all - F64(demand.ordered[band])).clamp(0.0, max(fish, 0.0))
+      }
+
+      if unsold > F64(farm.unsold_per_sold) * (supply.sum() - unsold) + 0.01 { return true }
+    }
+  }
+
+  false
 }
 
 const tolerance = 1e-9

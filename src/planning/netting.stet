@@ -1,7 +1,9 @@
 // Chooses which cages to net on each day, when the crew has limits. There are far too many choices
 // to try them all, so this starts from the blend's largest hauls, and keeps any change that helps.
+// When none does, it forces one and repairs the days around it, and now and then it starts afresh.
+import random { Rng }
 import ./blend { Source, speck }
-import ./draft { Choice, Draft, Haul, has_place, merit }
+import ./draft { Choice, Draft, Haul, Merit, has_place, merit }
 import ./farm { Farm }
 import ./bands
 
@@ -9,8 +11,8 @@ import ./bands
 pub fn choose(farm: Farm, blended: [(Source, F64)]) -> List<(Source, F64)> {
   hauls = blended.map(((source, fish)) => Haul { source, fish })
   var search = Search(farm, hauls)
-  search.settle()
-  blended.map(((source, _)) => (source, search.draft.taken(source)))
+  best = search.best_draft(ceiling: merit(farm, hauls))
+  blended.map(((source, _)) => (source, best.taken(source)))
 }
 
 type Search {
@@ -19,10 +21,11 @@ type Search {
   offered: List<List<Source>>,  // Each day's sources that are worth trying.
   draft: Draft,
   effort_left: Int,
+  rng: Rng,
 }
 
 // The search counts its effort, and doesn't time it, so that the same records give the same plan.
-// A million takes about 30 ms.
+// A million takes about 20 ms.
 fn effort_for(source_count: Int) -> Int { min(1_000_000 + 60_000 * source_count, 250_000_000) }
 
 fn effort_to_solve(choice: Choice) -> Int {
@@ -31,7 +34,7 @@ fn effort_to_solve(choice: Choice) -> Int {
 }
 
 fn Search.new(farm: Farm, blended: [Haul]) -> Search {
-  useful = blended.filter(haul => haul.fish > 0.0 or could_pay(farm, haul.source))
+  useful = blended.filter(haul => could_pay(farm, haul.source))
   var offered = List.filled(farm.days.size, List<Source>())
   for haul in useful { offered[haul.source.day].push(haul.source) }
 
@@ -41,6 +44,7 @@ fn Search.new(farm: Farm, blended: [Haul]) -> Search {
     offered,
     draft: Draft.trimmed(farm, blended),
     effort_left: effort_for(useful.size),
+    rng: random.new(0),
   }
 }
 
@@ -57,9 +61,39 @@ fn could_pay(farm: Farm, source: Source) -> Bool {
     and has_place(farm, source, [])
 }
 
+// Only a small farm has effort left for a second start.
+const max_starts = 16
+
+// No draft can beat `ceiling`.
+fn Search.best_draft(edit self, ceiling: Merit) -> Draft {
+  // This much is kept for settling what the last shakes changed.
+  reserve = @effort_left / 10
+
+  var best = copy @draft, best_merit = @merit()
+  for start in 0..max_starts {
+    if @effort_left <= reserve or not ceiling.beats(best_merit) { break }
+    if start == 0 { @settle() } else { @draft = Draft.empty(@farm) }
+
+    loop {
+      before = @merit()
+      @shake_each(reserve)
+      @settle()
+      if not @merit().beats(before) { break }
+    }
+
+    if @merit().beats(best_merit) {
+      best = @draft
+      best_merit = @merit()
+    }
+  }
+
+  best
+}
+
+fn Search.merit(self) -> Merit { merit(@farm, @hauls_on(@days)) }
+
 fn Search.hauls_on(self, days: [Int]) -> List<Haul> {
-  netted = days.sorted().flat_map(day => @offered[day].filter(source => @draft.taken(source) > 0.0))
-  netted.map(source => Haul { source, fish: @draft.taken(source) })
+  days.sorted().flat_map(day => @draft.hauls_on(@farm, day))
 }
 
 // The sources that the draft has on `days`.
@@ -80,9 +114,9 @@ fn Search.best_hauls(edit self, choice: Choice) -> List<Haul>? {
 
 fn Search.settle(edit self) {
   loop {
-    before = merit(@farm, @hauls_on(@days))
+    before = @merit()
     @improve(@days)
-    if not merit(@farm, @hauls_on(@days)).beats(before) { return }
+    if not @merit().beats(before) { return }
   }
 }
 
@@ -107,22 +141,17 @@ fn Search.improve_day(edit self, day: Int) {
 // A source is only tried in place of this many of a day's hauls, which are its smallest.
 const max_swaps = 4
 
-// The ways to drop `source` from a day's hauls, add it, or swap it for one that's in its way.
+// The ways to drop `source` from a day's hauls, add it, or swap it for one of them.
 fn Search.changes(self, current: [Haul], source: Source) -> List<List<Source>> {
   others = sources_without(current, source.cage)
   if others.size < current.size { return [others] }
 
-  is_full = not has_place(@farm, source, others)
-  var found = List<List<Source>>()
-  if not is_full { found.push(others + [source]) }
-
+  var kept: List<List<Source>> = [others]
   for haul in current.sorted_by(haul => haul.fish).first_items(max_swaps) {
-    is_in_the_way = is_full or haul.fish < draft.smallest_haul(@farm, source.day) + speck
-    kept = sources_without(current, haul.source.cage)
-    if is_in_the_way and has_place(@farm, source, kept) { found.push(kept + [source]) }
+    kept.push(sources_without(current, haul.source.cage))
   }
 
-  found
+  kept.filter(sources => has_place(@farm, source, sources)).map(sources => sources + [source])
 }
 
 fn sources_without(hauls: [Haul], cage: Int) -> List<Source> {
@@ -135,4 +164,65 @@ fn Search.adopt_if_better(edit self, choice: Choice, current: [Haul]) -> Bool {
   if not merit(@farm, hauls).beats(merit(@farm, current)) { return false }
   @draft = @draft.replacing(@farm, current, hauls) else return false
   true
+}
+
+// ## Changes that only help together
+
+fn Search.shake_each(edit self, reserve: Int) {
+  var sources = @offered.join([])
+  @rng.shuffle(edit sources)
+  for source in sources {
+    if @effort_left <= reserve { return }
+    @shake(source)
+  }
+}
+
+// Nets `forced` whatever it costs, and repairs the days that this affects. That's how one day can
+// give up a cage that another needs more. It's all undone if those days end up worse.
+fn Search.shake(edit self, forced: Source) {
+  days = @rival_days(forced) + [forced.day]
+  current = @hauls_on(days)
+  hauls = @best_hauls(@shaken(@choice_on(days), forced)) else return
+  before = replace(edit @draft, @draft.replacing(@farm, current, hauls) else return)
+
+  @improve(days)
+  if merit(@farm, current).beats(merit(@farm, @hauls_on(days))) { @draft = before }
+}
+
+// Up to three other days that net a cage which is short, and which `forced` or its day uses.
+fn Search.rival_days(edit self, forced: Source) -> List<Int> {
+  wanted = @farm.days[forced.day].wanted().sum(fish => max(fish, 0))
+  plenty = F64(wanted) + draft.smallest_haul(@farm, forced.day)
+  var cages = @hauls_on([forced.day]).map(haul => haul.source.cage), days = copy @days
+  @rng.shuffle(edit cages)
+  @rng.shuffle(edit days)
+
+  var rivals = List<Int>()
+  for cage in [forced.cage] + cages {
+    if @draft.available(@farm, cage, []) > plenty { continue }
+    for day in days {
+      if day != forced.day and @draft.by_cage[cage][day] > 0.0 { rivals.push_unique(day) }
+    }
+  }
+
+  rivals.truncate(@rng.between(1, 3))
+  rivals
+}
+
+// `choice` with `forced` in it, and some of its other sources left out at random.
+fn Search.shaken(edit self, take choice: Choice, forced: Source) -> Choice {
+  @rng.shuffle(edit choice.sources)
+  var kept: List<Source> = [forced]
+  for source in choice.sources {
+    is_same_cage = source.cage == forced.cage
+    if is_same_cage and source.day == forced.day { continue }
+    if @rng.chance(if is_same_cage { 0.5 } else { 0.3 }) { continue }
+    if has_place(@farm, source, kept) { kept.push(source) }
+  }
+
+  var finished = choice.finished.filter(cage => cage != forced.cage)
+  is_shared = kept.count(source => source.cage == forced.cage) > 1
+  if is_shared and @rng.chance(0.3) { finished.push(forced.cage) }
+
+  Choice { days: choice.days, sources: kept.sorted_by(source => source.day), finished }
 }

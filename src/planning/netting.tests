@@ -42,3 +42,26 @@ test "a cage's last fish go to a later day, however few they are" {
   farm = farm_with([medium_cage(900)], [sizes(0, 450, 0); 2])
   expect taken(farm, Limits { smallest_haul: 500 }) == [[500.0, 400.0]]
 }
+
+test "a day gives up its best cage to one that needs it more" {
+  cages = [
+    stocked(1, 1000, sizes(1, 1, 0)),
+    stocked(2, 9000, sizes(2, 0, 0)),
+    stocked(3, 9000, sizes(0, 1, 1)),
+    stocked(4, 9000, sizes(0, 0, 1)),
+  ]
+  farm = farm_with(cages, [sizes(500, 100, 0), sizes(500, 500, 0)])
+  expect taken(farm, Limits { most_cages: 1 }).map(days => days[1]) == [1000.0, 0.0, 0.0, 0.0]
+}
+
+test "a haul isn't proposed just so that a later one can be the cage's last" {
+  farm = Farm { ..farm_with([medium_cage(600)], [sizes(0, 30, 0); 2]), unsold_per_sold: 10 }
+  expect taken(farm, Limits { smallest_haul: 500 }) == [[0.0, 0.0]]
+}
+
+test "once a day has its most cages, only those are netted again" {
+  cages = [stocked(1, 9000, sizes(1, 1, 0)), stocked(2, 9000, sizes(0, 1, 0))]
+  var farm = farm_with(cages, [sizes(0, 100, 0)])
+  farm.days[0].netted.add(1)
+  expect taken(farm, Limits { most_cages: 1 }) == [[200.0], [0.0]]
+}

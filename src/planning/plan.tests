@@ -437,3 +437,60 @@ test "a plan keeps the crew's limits, and each haul is worth its unsold fish" (s
     if drawn.has_limits() { expect_whole_hauls_are_worth_it(plans, limit) }
   }
 }
+
+// Two to five cages and one to three days, with few enough fish that the days often compete.
+fn small_limited_farm(seed: u32) -> Farm {
+  var rng = random.new(seed)
+  stock = [4000, 12_000][rng.below(2)]
+  cages = List.filled_by(rng.between(2, 5), id => {
+    counts = sizes(rng.below(2) * rng.below(40), rng.between(1, 40), rng.below(2) * rng.below(40))
+    var shifted: ByBand = [0; band_count]
+    shift = rng.below(3)
+    for band in 1..6 { shifted[band + shift - 1] = counts[band] }
+    stocked(id, rng.between(100, stock), shifted)
+  })
+
+  orders = List.filled_by(rng.between(1, 3), _ => {
+    var ordered: ByBand = [0; band_count]
+    for band in 1..6 { ordered[band] = min(rng.below(3), 1) * rng.below(3000) }
+    ordered
+  })
+
+  with_drawn_limits(Farm { ..farm_with(cages, orders), unsold_per_sold: 10 }, seed)
+}
+
+// By how much the plan misses the best, as a share of what the best gains over netting nothing.
+// Rounding may cost a sale for each haul, and that isn't counted.
+fn share_missed(farm: Farm) -> F64 {
+  (plans, limit) = (make(farm), farm.unsold_per_sold)
+  expect_limits_are_kept(farm, plans)
+  (shortage, surplus) = totals(plans)
+  rounding = (limit + 1) * plans.sum(plan => plan.cages.count(planned => planned.fish > 0))
+  cost = F64(limit * shortage + surplus - rounding)
+  least = ideal.least_cost(farm, so_far: cost)
+
+  ordered = farm.days.sum(demand => demand.ordered.sum())
+  (cost - least) / max(F64(limit * ordered) - least, 1.0)
+}
+
+test "trying every choice of cages finds the plans that can be worked out by hand" {
+  mixes = [sizes(1, 0, 0), sizes(0, 1, 0), sizes(2, 2, 1)]
+  three = farm_with(List.filled_by(3, id => stocked(id, 9000, mixes[id])), [sizes(1000, 1000, 0)])
+  expect ideal.least_cost(examples.limited(three, Limits { most_cages: 1 })).round() == 500.0
+
+  one = farm_with([stocked(1, 900, sizes(0, 1, 0))], [sizes(0, 450, 0); 2])
+  expect ideal.least_cost(examples.limited(one, Limits { smallest_haul: 500 })).round() == 50_050.0
+}
+
+// The search may miss the best, so this has the same farms each time.
+test "with limits, a small farm's plan is the best that any choice of cages gives, or near it" {
+  set_time_limit(5m)
+  misses = List.filled_by(100, seed => share_missed(small_limited_farm(u32(seed))))
+  expect misses.count(share => share > 0.0) <= 1 and misses.all(share => share < 0.02)
+}
+
+// The first two once had a haul that was only there so that a later one could be small. The third
+// needs one haul swapped for two, on a day that has no most cages.
+test "these small farms get the best plan" {
+  expect share_missed(small_limited_farm(each(1392, 2882, 2411))) == 0.0
+}
