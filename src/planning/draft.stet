@@ -67,6 +67,11 @@ pub fn smallest_haul(farm: Farm, day: Int) -> F64 {
   F64(farm.days[day].limits.smallest_haul else 0)
 }
 
+// Whether the day's most fish leave no room for a smallest haul.
+pub fn is_cramped(farm: Farm, day: Int) -> Bool {
+  farm.days[day].spare_fish() is some(spare) and F64(spare) < smallest_haul(farm, day)
+}
+
 fn is_small(farm: Farm, day: Int, fish: F64) -> Bool {
   0.0 < fish < smallest_haul(farm, day) - speck
 }
@@ -100,7 +105,7 @@ fn Draft.pick(self, farm: Farm, choice: Choice, source: Source) -> Pick {
   needed = days.sum(day => smallest_haul(farm, day))
   must_finish = choice.finished.has(source.cage)
     or needed > @available(farm, source.cage, choice.days) + speck
-    or (farm.days[source.day].spare_fish() is some(spare) and least > F64(spare))
+    or is_cramped(farm, source.day)
   if must_finish { Pick { source, empties: true } } else { Pick { source, least } }
 }
 

@@ -180,13 +180,25 @@ fn Search.shake_each(edit self, reserve: Int) {
 // Nets `forced` whatever it costs, and repairs the days that this affects. That's how one day can
 // give up a cage that another needs more. It's all undone if those days end up worse.
 fn Search.shake(edit self, forced: Source) {
-  days = @rival_days(forced) + [forced.day]
+  partners = @partners(forced)
+  var days = @rival_days(forced)
+  for source in partners + [forced] { days.push_unique(source.day) }
+
   current = @hauls_on(days)
-  hauls = @best_hauls(@shaken(@choice_on(days), forced)) else return
+  hauls = @best_hauls(@shaken(@choice_on(days), forced, partners)) else return
   before = replace(edit @draft, @draft.replacing(@farm, current, hauls) else return)
 
   @improve(days)
   if merit(@farm, current).beats(merit(@farm, @hauls_on(days))) { @draft = before }
+}
+
+// A cramped day can only take a cage's last few fish, so it may need an earlier day to take the
+// rest.
+fn Search.partners(edit self, forced: Source) -> List<Source> {
+  if not draft.is_cramped(@farm, forced.day) or @rng.chance(0.5) { return [] }
+
+  earlier = @offered[..forced.day].flat_map(day => day.filter(source => source.cage == forced.cage))
+  @rng.sample(earlier, min(earlier.size, 1))
 }
 
 // Up to three other days that net a cage which is short, and which `forced` or its day uses.
@@ -209,13 +221,13 @@ fn Search.rival_days(edit self, forced: Source) -> List<Int> {
   rivals
 }
 
-// `choice` with `forced` in it, and some of its other sources left out at random.
-fn Search.shaken(edit self, take choice: Choice, forced: Source) -> Choice {
+// `choice` with `forced` and its partners in it, and some of its other sources left out at random.
+fn Search.shaken(edit self, take choice: Choice, forced: Source, partners: [Source]) -> Choice {
   @rng.shuffle(edit choice.sources)
-  var kept: List<Source> = [forced]
+  var kept = partners + [forced]
   for source in choice.sources {
     is_same_cage = source.cage == forced.cage
-    if is_same_cage and source.day == forced.day { continue }
+    if kept.has(source) { continue }
     if @rng.chance(if is_same_cage { 0.5 } else { 0.3 }) { continue }
     if has_place(@farm, source, kept) { kept.push(source) }
   }

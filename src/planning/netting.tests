@@ -65,3 +65,11 @@ test "once a day has its most cages, only those are netted again" {
   farm.days[0].netted.add(1)
   expect taken(farm, Limits { most_cages: 1 }) == [[200.0], [0.0]]
 }
+
+test "an earlier day nets a cage so that a day with little room can take its last few fish" {
+  cages = [stocked(1, 1500, sizes(0, 0, 1)), stocked(2, 3400, sizes(0, 1, 1))]
+  var farm = farm_with(cages, [sizes(0, 0, 1200), sizes(0, 1800, 1000)])
+  farm = limited(farm, Limits { smallest_haul: 2000, most_fish: 3100 })
+  farm.days[1].limits.most_fish = 600
+  expect choose(farm, blend.best(farm)).map(pair => pair.1.round()) == [0.0, 2800.0, 0.0, 600.0]
+}
