@@ -1,7 +1,7 @@
 import keys
 import tasks
 import server/scenarios
-import ./scenes { hire, manager, with_server }
+import ./scenes { hire, manager, order, proposals, stocked_cage, with_server }
 
 with scenarios
 with Keys, keys.KeyChecks = scenes.test_keys()
@@ -72,5 +72,118 @@ test "of two managers who set limits at once, one has all of theirs saved" {
     replies = simulate(only: [], () => tasks.map_index(2, at => managers[at].put(path, bodies[at])))
     expect replies[0].body == lowest and replies[1].body == highest
     expect bodies.has(manager().get(path).body)
+  })
+}
+
+// ## The plan
+
+const today: Str = "2027-03-01"
+const tomorrow: Str = "2027-03-02"
+
+fn set_limits(path: Str, body: Str) { expect manager().put(path, body).status() == 200 }
+fn shown(field: Str, day: Str = today) -> Text { manager().get("/plan/{day}").json_at(field) }
+
+// Cages 1 to 3, of which only the last has both of the sizes that are ordered.
+fn stock_three_cages() {
+  _ = stocked_cage("A", 40_000, [340, 360])
+  _ = stocked_cage("B", 40_000, [480, 520])
+  _ = stocked_cage("C", 40_000, [340, 360, 480, 520, 700])
+  for band in ["300-400", "400-600"] { _ = order(manager(), today, band, 1000) }
+}
+
+fn expect_one_mixed_cage() {
+  expect proposals(today) == [("C", 2500)] and shown("shortages") == `{}`
+  expect shown("surplus") == `{"600-800":500}` and shown("work") == `{"cages":1,"fish":2500}`
+}
+
+test "the plan follows the standing limits, and a day's own where it has them" {
+  with_server(() => {
+    stock_three_cages()
+    expect manager().get("/limits").body == no_limits and shown("limits") == no_limits
+    expect proposals(today) == [("A", 1000), ("B", 1000)]
+    expect shown("work") == `{"cages":2,"fish":2000}`
+
+    set_limits("/limits", `{"most_cages":1}`)
+    expect_one_mixed_cage()
+    scenarios.kill()
+    scenarios.start([])
+    expect_one_mixed_cage()
+
+    set_limits("/limits/{today}", `{"most_fish":1500}`)
+    expect manager().get("/limits/{today}").json_at("most_cages") == "null"
+    expect shown("limits") == `{"smallest_haul":null,"most_cages":1,"most_fish":1500}`
+    expect proposals(today) == [("C", 1500)] and shown("surplus") == `{"600-800":300}`
+    expect shown("shortages") == `{"300-400":400,"400-600":400}`
+
+    set_limits("/limits/{today}", `{"most_fish":0}`)
+    expect proposals(today) == [] and shown("shortages") == `{"300-400":1000,"400-600":1000}`
+
+    set_limits("/limits/{today}", `{}`)
+    expect_one_mixed_cage()
+  })
+}
+
+test "recorded harvests use up the limits, even withheld ones, and are never stopped by them" {
+  with_server(() => {
+    stock_three_cages()
+    set_limits("/limits", `{"most_cages":1}`)
+    worker = hire(:worker)
+
+    expect worker.post("/cages/1/harvests", `{"fish":400}`).status() == 201
+    expect proposals(today) == [("A", 600)] and shown("shortages") == `{"400-600":1000}`
+    expect shown("work") == `{"cages":1,"fish":1000}`
+
+    expect hire(:vet).post("/cages/1/holds", `{"reason":"Treated"}`).status() == 201
+    expect proposals(today) == [] and shown("shortages") == `{"300-400":1000,"400-600":1000}`
+    expect shown("work") == `{"cages":1,"fish":400}`
+
+    expect worker.post("/cages/2/harvests", `{"fish":300}`).status() == 201
+    expect proposals(today) == [("B", 700)] and shown("shortages") == `{"300-400":1000}`
+    expect shown("work") == `{"cages":2,"fish":1400}`
+
+    late = worker.post("/cages/1/harvests", `{"fish":100}`)
+    expect late.status() == 201 and late.json_at("withheld") == "true"
+    expect worker.get("/cages/1").int_at("fish") == 39_500
+    expect shown("withheld") == `{"300-400":500}` and shown("work") == `{"cages":2,"fish":1500}`
+
+    path = "/harvests/{late.int_at("id")}"
+    expect worker.delete(path).status() == 403 and manager().delete(path).status() == 204
+  })
+}
+
+test "a haul is raised to the smallest if its sales are worth that, or takes the whole cage" {
+  with_server(() => {
+    cage = stocked_cage("A", 40_000, [480, 520])
+    set_limits("/limits", `{"smallest_haul":500}`)
+    id = order(manager(), today, "400-600", 100).int_at("id")
+    expect proposals(today) == [("A", 500)] and shown("surplus") == `{"400-600":400}`
+
+    expect manager().patch("/orders/{id}", `{"fish":40}`).status() == 200
+    expect proposals(today) == [] and shown("shortages") == `{"400-600":40}`
+    expect manager().get("/plan/{today}?unsold_per_sold=20").int_at("proposals.0.fish") == 500
+
+    expect manager().post("{cage}/counts", `{"fish":300}`).status() == 201
+    expect proposals(today) == [("A", 300)] and shown("surplus") == `{"400-600":260}`
+  })
+}
+
+test "a later day takes a cage's last fish, whether the earlier haul is proposed or recorded" {
+  with_server(() => {
+    cage = stocked_cage("A", 900, [480, 520])
+    set_limits("/limits", `{"smallest_haul":500}`)
+    for day in [today, tomorrow] { _ = order(manager(), day, "400-600", 450) }
+    expect proposals(today) == [("A", 500)] and shown("surplus") == `{"400-600":50}`
+    expect proposals(tomorrow) == [("A", 400)] and shown("shortages", tomorrow) == `{"400-600":50}`
+
+    expect manager().post("{cage}/harvests", `{"fish":500}`).status() == 201
+    expect proposals(today) == [] and proposals(tomorrow) == [("A", 400)]
+  })
+}
+
+test "a day's own limits don't add it to the plan, but are shown if it's asked for" {
+  with_server(() => {
+    set_limits("/limits/{tomorrow}", lowest)
+    expect manager().get("/plan").json_at("days") == "[]"
+    expect shown("limits", tomorrow) == lowest and shown("work", tomorrow) == `{"cages":0,"fish":0}`
   })
 }

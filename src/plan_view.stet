@@ -4,6 +4,7 @@ import time { Date }
 import ./planning/bands { Band, fish_in }
 import ./planning/cage { Cage, Obstacle }
 import ./planning/farm { Demand, Farm }
+import ./planning/limits { Limits }
 import ./planning/plan { Balance, DayPlan }
 
 pub data DayView is Json {
@@ -14,10 +15,15 @@ pub data DayView is Json {
   withheld: Map<Band, Int>,
   bands: Map<Band, Balance> = Map(),
   excluded: List<Exclusion>,
+  limits: Limits,
+  work: Work,
 }
 
 pub data Proposal { cage_id: Int, cage: Text, fish: Int, estimate: Map<Band, Int> }
 pub data Exclusion { cage_id: Int, cage: Text, obstacles: List<Obstacle> }
+
+// What's recorded and what's proposed, together.
+pub data Work { cages: Int, fish: Int }
 
 // Plans each of the farm's days.
 pub fn show(farm: Farm) -> List<DayView> {
@@ -42,9 +48,12 @@ fn show_day(day_plan: DayPlan, farm: Farm, demand: Demand) -> DayView {
     every at, cage in farm.cages { taken(result.proposals, cage.id) == day_plan.cages[at].fish }
   }
 
+  hauls = proposals(day_plan, farm)
   var shown = DayView {
     day: day_plan.day,
-    proposals: proposals(day_plan, farm),
+    limits: demand.limits,
+    work: work(hauls, demand),
+    proposals: hauls,
     withheld: bands.labeled(demand.withheld),
     excluded: exclusions(day_plan, farm),
   }
@@ -102,6 +111,13 @@ fn proposals(day_plan: DayPlan, farm: Farm) -> List<Proposal> {
   }
 
   shown
+}
+
+fn work(hauls: [Proposal], demand: Demand) -> Work {
+  Work {
+    cages: demand.netted.size + hauls.count(haul => not demand.netted.has(haul.cage_id)),
+    fish: demand.harvested() + hauls.sum(haul => haul.fish),
+  }
 }
 
 fn exclusions(day_plan: DayPlan, farm: Farm) -> List<Exclusion> {

@@ -7,8 +7,7 @@ import server/verbs { Verbs }
 import ./access { User }
 import ./calendar
 import ./plan_view { DayView }
-import ./planning/bands { band_count }
-import ./planning/farm { Demand, Farm, UnsoldLimit }
+import ./planning/farm { Farm, UnsoldLimit }
 import ./policy
 import ./records
 
@@ -28,7 +27,8 @@ data Outlook is Json { through: Date, days: List<DayView> }
 
 fn show_coming_days(_: SignedIn<User>, request: http.Request, options: Options) -> Outlook {
   days = coming_days()
-  state = read_farm(days, options)
+  var state = read_farm(days, options)
+  state.days.retain(demand => not demand.is_idle())
   Outlook { through: days[days.size - 1], days: request.compute(() => plan_view.show(state)) }
 }
 
@@ -39,9 +39,11 @@ fn show_day(_: SignedIn<User>, request: http.Request, day: Date, options: Option
   days.push_unique(day)
   var state = read_farm(days, options)
 
-  // A day with no orders or harvests has no part in the plan, but still shows its excluded cages.
-  if not state.days.any(demand => demand.day == day) {
-    state.days = [Demand { day, ordered: [0; band_count] }]
+  // An idle day is planned by itself, to show its limits and its excluded cages.
+  if state.days.any(demand => demand.day == day and demand.is_idle()) {
+    state.days.retain(demand => demand.day == day)
+  } else {
+    state.days.retain(demand => not demand.is_idle())
   }
 
   shown = request.compute(() => plan_view.show(state))

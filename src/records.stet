@@ -104,18 +104,22 @@ fn LandingRow.landing(self) -> Landing {
   Landing { cage_id: @cage_id, estimate }
 }
 
-// Those of `days` that have orders or harvests. `cages` has to have every hold on those days.
+data DayLimitsRow is Row { day: Date, own: Limits }
+
+// One for each of `days`. `cages` has to have every hold on those days.
 pub fn demand(edit tx: Tx, days: [Date], cages: [Cage]) -> List<Demand> {
   totals =
     tx.all<access.OrderTotal>("select * from {access.order_totals()} where day = any({days})")
   rows = tx.all<LandingRow>("select * from {access.harvests()} where day = any({days})")
+  standing = standing_limits(edit tx)
+  special = tx.all<DayLimitsRow>("select * from {access.day_limits()} where day = any({days})")
 
-  days.filter_map(day => {
+  days.map(day => {
     var ordered: ByBand = [0; band_count]
     for total in totals.filter(total => total.day == day) { ordered[Int(total.band)] = total.fish }
 
     landings = rows.filter(row => row.day == day).map(row => row.landing())
-    if ordered.sum() == 0 and landings.is_empty() { return none }
-    Demand.of(day, ordered, landings, cages)
+    own = special.first_where(row => row.day == day)?.own else Limits {}
+    Demand.of(day, ordered, own.over(standing), landings, cages)
   })
 }

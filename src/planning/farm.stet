@@ -19,8 +19,14 @@ pub data Demand {
 pub data Landing { cage_id: Int, estimate: ByBand }
 
 // `landings` are that day's.
-pub fn Demand.of(day: Date, ordered: ByBand, landings: [Landing], cages: [Cage]) -> Demand {
-  claim result.day == day and result.ordered == ordered
+pub fn Demand.of(
+  day: Date,
+  ordered: ByBand,
+  limits: Limits,
+  landings: [Landing],
+  cages: [Cage],
+) -> Demand {
+  claim result.day == day and result.ordered == ordered and result.limits == limits
 
   // Only fish from cages that aren't held may be sold.
   claim every band in 0..band_count {
@@ -34,7 +40,8 @@ pub fn Demand.of(day: Date, ordered: ByBand, landings: [Landing], cages: [Cage])
     result.landed[band] + result.withheld[band] == landings.sum(landing => landing.estimate[band])
   }
 
-  var demand = Demand { day, ordered }
+  netted = Set.of(landings.map(landing => landing.cage_id))
+  var demand = Demand { day, ordered, netted, limits }
   for landing in landings {
     if cages.any(cage => cage.id == landing.cage_id and cage.is_under_hold(day)) {
       demand.withheld = bands.add(demand.withheld, landing.estimate)
@@ -52,6 +59,9 @@ spec fn Landing.is_held(self, cages: [Cage], day: Date) -> Bool {
 
 // A band that already has a surplus is negative.
 pub fn Demand.wanted(self) -> ByBand { bands.subtract(@ordered, @landed) }
+
+// A day with no orders or harvests has no part in the plan, whatever its limits.
+pub fn Demand.is_idle(self) -> Bool { @ordered.sum() == 0 and @netted.is_empty() }
 
 pub fn Demand.harvested(self) -> Int { @landed.sum() + @withheld.sum() }
 

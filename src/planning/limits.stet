@@ -13,3 +13,12 @@ pub data Limits is Row {
 }
 
 pub Limits is Json { writes_null = true }
+
+// The limits in force on a day that has these as its own.
+pub fn Limits.over(self, standing: Limits) -> Limits {
+  Limits {
+    smallest_haul: @smallest_haul else standing.smallest_haul,
+    most_cages: @most_cages else standing.most_cages,
+    most_fish: @most_fish else standing.most_fish,
+  }
+}
