@@ -12,6 +12,9 @@ pub data Weighing { id: Int, cage: Int, day: Int, grams: List<Int> }
 pub data Hold { id: Int, cage: Int, first: Int, last: Int?, lifted: Int? = none }
 pub data Order { id: Int, day: Int, band: Text, fish: Int }
 
+// A limit that's null is left out.
+pub type Caps = Map<Text, Int>
+
 pub data Ledger {
   sample_life: Int,
   today: Int = 0,
@@ -19,6 +22,8 @@ pub data Ledger {
   samples: List<Weighing> = [],
   holds: List<Hold> = [],
   orders: List<Order> = [],
+  standing_limits: Caps = Map(),
+  day_limits: Map<Int, Caps> = Map(),
 }
 
 pub fn Ledger.harvests(self) -> List<Tally> { @tallies.filter(tally => tally.estimate is not none) }
@@ -96,6 +101,10 @@ pub fn Ledger.withheld(self, day: Int, band: Str) -> Int {
   @tallies
     .filter(tally => tally.day == day and @is_held(tally.cage, day))
     .sum(tally => tally.estimate?.get(band) else 0)
+}
+
+pub fn Ledger.limit(self, day: Int, name: Str) -> Int? {
+  @day_limits.get(day)?.get(name) else @standing_limits.get(name)
 }
 
 // Each band gets the whole fish in its share. The rest go to the largest fractions, lightest first.

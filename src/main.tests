@@ -1,12 +1,12 @@
 // Draws a few weeks of the farm's history, with late entries, several records on one day, changed
-// orders, deletions and lifted holds. Each step is taken on the server and in a Ledger, and their
-// answers must agree.
+// orders and limits, deletions and lifted holds. Each step is taken on the server and in a Ledger,
+// and their answers must agree.
 import json { Json }
 import keys
 import random { Rng }
 import time { Date }
 import server/scenarios { Reply, TestClient }
-import ./ledger { Hold, Ledger, Order, Sizes, Tally, Weighing, grades }
+import ./ledger { Caps, Hold, Ledger, Order, Sizes, Tally, Weighing, grades }
 import ./scenes { hire, manager, new_cage }
 
 with scenarios
@@ -26,6 +26,7 @@ table Step       | weight: F64 {
   order          | 5.0
   move_order     | 1.5
   cancel_order   | 1.0
+  set_limits     | 1.5
   next_day       | 2.0
 }
 
@@ -72,6 +73,7 @@ fn History.take_step(edit self) {
     :order => @order()
     :move_order => @move_order()
     :cancel_order => @cancel_order()
+    :set_limits => @set_limits()
     :next_day => {
       scenes.skip_days(1)
       @ledger.today += 1
@@ -205,6 +207,28 @@ fn History.cancel_order(edit self) {
   }
 }
 
+fn History.set_limits(edit self) {
+  var caps: Caps = Map()
+  if @rng.chance(0.4) { caps["smallest_haul"] = @rng.between(1, 200) }
+  if @rng.chance(0.4) { caps["most_cages"] = @rng.between(1, 2) }
+  if @rng.chance(0.4) { caps["most_fish"] = 30 * @rng.below(6) }
+
+  if @rng.chance(0.3) {
+    expect manager().put("/limits", json.encode(caps)).status() == 200
+    @ledger.standing_limits = caps
+    return
+  }
+
+  day = @some_day()
+  reply = manager().put("/limits/{date(day)}", json.encode(caps))
+  if day < @ledger.today {
+    expect reply.text_at("code") == "past_day"
+  } else {
+    expect reply.status() == 200
+    @ledger.day_limits[day] = caps
+  }
+}
+
 // ## What the server should show
 
 data ShownSample { taken_on: Text, good_through: Text, bands: Sizes }
@@ -261,8 +285,12 @@ data ShownDay is Json {
   withheld: Sizes,
   bands: Map<Text, ShownBalance>,
   excluded: List<ShownExclusion>,
+  limits: ShownLimits,
+  work: ShownWork,
 }
 
+data ShownLimits { smallest_haul: Int?, most_cages: Int?, most_fish: Int? }
+data ShownWork { cages: Int, fish: Int }
 data ShownProposal { cage_id: Int, cage: Text, fish: Int, estimate: Sizes }
 data ShownExclusion { cage_id: Int, cage: Text, obstacles: List<Text> }
 data ShownBalance { ordered: Int, landed: Int, proposed: Int, shortage: Int, surplus: Int }
@@ -332,19 +360,55 @@ fn expected_day(books: Ledger, day: Int, shown: ShownDay) -> ShownDay {
     }
   }
 
-  ShownDay { day: date(day), proposals, shortages, surplus, withheld, bands, excluded }
+  limits = ShownLimits {
+    smallest_haul: books.limit(day, "smallest_haul"),
+    most_cages: books.limit(day, "most_cages"),
+    most_fish: books.limit(day, "most_fish"),
+  }
+
+  (recorded, work) = (work_on(books, day, []), work_on(books, day, proposals))
+  if limits.most_cages is some(most) { expect work.cages <= max(most, recorded.cages) }
+  if limits.most_fish is some(most) { expect work.fish <= max(most, recorded.fish) }
+
+  ShownDay {
+    day: date(day),
+    proposals,
+    shortages,
+    surplus,
+    withheld,
+    bands,
+    excluded,
+    limits,
+    work,
+  }
 }
 
-// The plan takes no more than the cage holds, and nobody goes short of a size that it has to spare.
+fn work_on(books: Ledger, day: Int, proposals: [ShownProposal]) -> ShownWork {
+  recorded = books.harvests().filter(harvest => harvest.day == day)
+  hauls = recorded.map(harvest => (harvest.cage, harvest.fish))
+    + proposals.map(proposal => (proposal.cage_id, proposal.fish))
+  ShownWork { cages: Set.of(hauls.map(haul => haul.0)).size, fish: hauls.sum(haul => haul.1) }
+}
+
+// The plan takes no more than the cage holds, and only its last fish in a small haul. On a day with
+// no limits, nobody goes short of a size that it has to spare.
 fn expect_stock_is_used(books: Ledger, cage: Int, days: [Int], shown: [ShownDay]) {
-  left = (books.stock(cage, books.today) else 0) - shown.sum(day => day.taken_from(cage))
+  var left = books.stock(cage, books.today) else 0
+  for day in shown {
+    fish = day.taken_from(cage)
+    expect fish == 0 or fish == left or fish >= (day.limits.smallest_haul else 0)
+    left -= fish
+  }
+
   expect left >= 0
 
   // Rounding may spare a fish from each haul, and hide one more.
   remnant = shown.count(day => day.taken_from(cage) > 0) + 1
   sample = books.sample(cage, books.today) else return
   for at, day in days {
-    if not books.obstacles(cage, day).is_empty() { continue }
+    is_free = shown[at].limits
+      == ShownLimits { smallest_haul: none, most_cages: none, most_fish: none }
+    if not is_free or not books.obstacles(cage, day).is_empty() { continue }
     for band, spare in sample.split(left) {
       expect spare <= remnant or not shown[at].shortages.has(band)
     }
