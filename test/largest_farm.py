@@ -11,7 +11,7 @@ import time
 import urllib.error
 import urllib.request
 from bisect import bisect_right
-from collections import Counter
+from collections import Counter, defaultdict
 from concurrent.futures import ThreadPoolExecutor
 from datetime import date, timedelta
 from fractions import Fraction
@@ -24,11 +24,12 @@ BANDS = ["0-200", "200-300", "300-400", "400-600", "600-800", "800-1000", "1000-
 rng = random.Random(1)
 
 
-def call(path, body=None):
+def call(path, body=None, method=None):
     request = urllib.request.Request(
         os.environ["URL"] + path,
         data=None if body is None else json.dumps(body, default=str).encode(),
         headers={"Authorization": f"Bearer {TOKEN}", "Content-Type": "application/json"},
+        method=method,
     )
     with urllib.request.urlopen(request, timeout=60) as reply:
         return json.load(reply)
@@ -117,7 +118,25 @@ def check_plan(plan, cages, orders):
         assert shown["surplus"] == supplied - ordered, day
 
     assert all(fish <= cages[cage_id]["fish"] for cage_id, fish in taken.items())
-    assert sum(taken.values()) > CAGES * FISH // 2, "most of these fish have buyers"
+    return sum(taken.values())
+
+
+def check_limits(plan, cages, limits_by_day):
+    left = {cage_id: cage["fish"] for cage_id, cage in cages.items()}
+    for shown in plan["days"]:
+        day = date.fromisoformat(shown["day"])
+        limits = limits_by_day[day]
+        netted = {cage_id for cage_id, cage in cages.items() if cage["harvest"][0] == day}
+        recorded = {"cages": len(netted), "fish": 1000 * len(netted)}
+        for proposal in shown["proposals"]:
+            left[proposal["cage_id"]] -= proposal["fish"]
+            assert proposal["fish"] >= limits["smallest_haul"] or left[proposal["cage_id"]] == 0
+            netted.add(proposal["cage_id"])
+
+        fish = recorded["fish"] + sum(proposal["fish"] for proposal in shown["proposals"])
+        assert shown["limits"] == limits and shown["work"] == {"cages": len(netted), "fish": fish}
+        assert len(netted) <= max(limits["most_cages"], recorded["cages"]), day
+        assert fish <= max(limits["most_fish"] or fish, recorded["fish"]), day
 
 
 def run_checks():
@@ -137,7 +156,21 @@ def run_checks():
         plans = list(pool.map(call, paths))
     print(f"three plans, two at a time, took {time.monotonic() - started:.1f} s")
     for plan in plans:
-        check_plan(plan, cages, orders)
+        assert check_plan(plan, cages, orders) > CAGES * FISH // 2, "most of these fish have buyers"
+
+    # Two days in three have no most fish, since one makes the plan quicker to find.
+    standing = {"smallest_haul": FISH // 4, "most_cages": 6, "most_fish": None}
+    call("/limits", standing, method="PUT")
+    limits = defaultdict(lambda: standing)
+    for day in (today + timedelta(ahead) for ahead in range(1, SAMPLE_LIFE, 3)):
+        call(f"/limits/{day}", {"most_fish": FISH}, method="PUT")
+        limits[day] = standing | {"most_fish": FISH}
+
+    started = time.monotonic()
+    plan = call("/plan")
+    print(f"a plan with limits took {time.monotonic() - started:.1f} s")
+    assert check_plan(plan, cages, orders) > CAGES * FISH // 2, "the crew can still land most"
+    check_limits(plan, cages, limits)
 
 
 settings = {"ADMIN_TOKEN": TOKEN, "SAMPLE_LIFE_DAYS": str(SAMPLE_LIFE)}

@@ -26,7 +26,7 @@ type Search {
 
 // The search counts its effort, and doesn't time it, so that the same records give the same plan.
 // A million takes about 20 ms.
-fn effort_for(source_count: Int) -> Int { min(1_000_000 + 60_000 * source_count, 250_000_000) }
+fn effort_for(source_count: Int) -> Int { min(1_000_000 + 60_000 * source_count, 80_000_000) }
 
 fn effort_to_solve(choice: Choice) -> Int {
   rows = choice.sources.size + bands.band_count * choice.days.size
