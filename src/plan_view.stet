@@ -37,6 +37,16 @@ pub fn show(farm: Farm) -> List<DayView> {
     }
   }
 
+  // A proposal is below the smallest haul only if it takes all that the earlier days leave.
+  claim if has_distinct_ids(farm.cages) {
+    every cage in farm.cages {
+      every day, demand in farm.days {
+        left = (cage.fish else 0) - result[..day].sum(shown => taken(shown.proposals, cage.id))
+        demand.is_large_enough(taken(result[day].proposals, cage.id), left)
+      }
+    }
+  }
+
   plans = plan.make(farm)
   List.filled_by(plans.size, at => show_day(plans[at], farm, farm.days[at]))
 }
@@ -48,7 +58,7 @@ fn show_day(day_plan: DayPlan, farm: Farm, demand: Demand) -> DayView {
     every at, cage in farm.cages { taken(result.proposals, cage.id) == day_plan.cages[at].fish }
   }
 
-  hauls = proposals(day_plan, farm)
+  hauls = proposals(day_plan, farm, proof_only(demand))
   var shown = DayView {
     day: day_plan.day,
     limits: demand.limits,
@@ -82,7 +92,7 @@ fn show_day(day_plan: DayPlan, farm: Farm, demand: Demand) -> DayView {
   shown
 }
 
-fn proposals(day_plan: DayPlan, farm: Farm) -> List<Proposal> {
+fn proposals(day_plan: DayPlan, farm: Farm, demand: ProofOnly<Demand>) -> List<Proposal> {
   proved require plan.suits_cages(day_plan, farm)
   claim every proposal in result { is_allowed(proposal, farm, day_plan.day) }
   claim every band: Band {
@@ -93,8 +103,15 @@ fn proposals(day_plan: DayPlan, farm: Farm) -> List<Proposal> {
     every at, cage in farm.cages { taken(result, cage.id) == day_plan.cages[at].fish }
   }
 
+  claim result.sum(proposal => proposal.fish) == day_plan.hauls().sum()
+  claim added_cages(result, demand) == farm.added_cages(demand, day_plan.hauls())
+
   var shown = List<Proposal>()
   for at, planned in day_plan.cages {
+    invariant shown.sum(proposal => proposal.fish) == day_plan.hauls()[..at].sum()
+    invariant added_cages(shown, demand)
+      == range_list(0, at).count(done => farm.adds_cage(demand, day_plan.hauls(), done))
+
     invariant every band: Band {
       proposed(shown, band) == day_plan.cages[..at].sum(done => done.estimate[Int(band)])
     }
@@ -146,7 +163,17 @@ spec fn is_sound(shown: DayView, farm: Farm, demand: Demand) -> Bool {
     and (every cage in farm.cages {
       cage.may_harvest(shown.day, farm.sample_life) or lists(shown.excluded, cage)
     })
+    and fits_the_day(shown, demand)
     and every band: Band { adds_up(shown, demand, band) }
+}
+
+spec fn fits_the_day(shown: DayView, demand: Demand) -> Bool {
+  cages = added_cages(shown.proposals, demand)
+  fish = shown.proposals.sum(proposal => proposal.fish)
+  demand.has_room_for(cages, fish)
+    and shown.limits == demand.limits
+    and shown.work.cages == demand.netted.size + cages
+    and shown.work.fish == demand.landed.sum() + demand.withheld.sum() + fish
 }
 
 spec fn is_allowed(proposal: Proposal, farm: Farm, day: Date) -> Bool {
@@ -192,6 +219,10 @@ spec fn adds_up(shown: DayView, demand: Demand, band: Band) -> Bool {
 
 spec fn proposed(shown: [Proposal], band: Band) -> Int {
   shown.sum(proposal => fish_in(proposal.estimate, band))
+}
+
+spec fn added_cages(shown: [Proposal], demand: Demand) -> Int {
+  shown.count(proposal => not demand.netted.has(proposal.cage_id))
 }
 
 spec fn taken(shown: [Proposal], cage_id: Int) -> Int {

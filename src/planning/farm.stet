@@ -40,6 +40,11 @@ pub fn Demand.of(
     result.landed[band] + result.withheld[band] == landings.sum(landing => landing.estimate[band])
   }
 
+  // A cage counts as netted whether or not its fish are withheld.
+  claim every id: Int {
+    result.netted.has(id) == any landing in landings { landing.cage_id == id }
+  }
+
   netted = Set.of(landings.map(landing => landing.cage_id))
   var demand = Demand { day, ordered, netted, limits }
   for landing in landings {
@@ -74,6 +79,19 @@ pub fn Demand.spare_cages(self) -> Int? {
   @limits.most_cages.map(most => max(most - @netted.size, 0))
 }
 
+// Whether proposals may add this many cages and fish to what's recorded. Adding none is always
+// allowed.
+pub spec fn Demand.has_room_for(self, cages: Int, fish: Int) -> Bool {
+  (cages == 0 or not (@limits.most_cages is some(most) and @netted.size + cages > most))
+    and (fish == 0
+      or not (@limits.most_fish is some(most) and @landed.sum() + @withheld.sum() + fish > most))
+}
+
+// Whether a cage may give this many fish, when earlier days have left it with `left`.
+pub spec fn Demand.is_large_enough(self, fish: Int, left: Int) -> Bool {
+  fish == 0 or fish == left or not (@limits.smallest_haul is some(smallest) and fish < smallest)
+}
+
 // The most unsold fish that one more sold fish is worth. There's always a limit, since the last
 // possible sale can cost whole cages.
 pub type UnsoldLimit = Int where 0 <= it <= max_unsold_limit
@@ -94,4 +112,13 @@ pub spec fn Farm.may_harvest(self, cage: Int, day: Int) -> Bool {
   0 <= cage < @cages.size
     and 0 <= day < @days.size
     and @cages[cage].may_harvest(@days[day].day, @sample_life)
+}
+
+// How many cages `hauls` adds to those that were netted already. It has the fish for each cage.
+pub spec fn Farm.added_cages(self, demand: Demand, hauls: [Int]) -> Int {
+  range_list(0, @cages.size).count(at => @adds_cage(demand, hauls, at))
+}
+
+pub spec fn Farm.adds_cage(self, demand: Demand, hauls: [Int], at: Int) -> Bool {
+  (hauls.get(at) else 0) > 0 and not demand.netted.has(@cages.get(at)?.id else 0)
 }

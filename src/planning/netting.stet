@@ -9,6 +9,8 @@ import ./bands
 
 // Returns the same sources, with amounts that keep the limits.
 pub fn choose(farm: Farm, blended: [(Source, F64)]) -> List<(Source, F64)> {
+  claim result.size == blended.size and every at, pair in result { pair.0 == blended[at].0 }
+
   hauls = blended.map(((source, fish)) => Haul { source, fish })
   var search = Search(farm, hauls)
   best = search.best_draft(ceiling: merit(farm, hauls))

@@ -24,6 +24,14 @@ pub fn make(farm: Farm) -> List<DayPlan> {
     result.sum(plan => plan.cages.get(at)?.fish else 0) <= (cage.fish else 0)
   }
 
+  // A haul is below the smallest only if it takes all that the earlier days leave.
+  claim every at, cage in farm.cages {
+    every day, demand in farm.days {
+      left = (cage.fish else 0) - result[..day].sum(plan => plan.cages.get(at)?.fish else 0)
+      demand.is_large_enough(result[day].cages[at].fish, left)
+    }
+  }
+
   schedule = whole_fish.choose(farm)
   List.filled_by(farm.days.size, day => plan_day(farm, schedule, day))
 }
@@ -73,9 +81,12 @@ fn balance(ordered: Int, landed: Int, proposed: Int) -> Balance {
 pub spec fn is_sound(plan: DayPlan, farm: Farm, demand: Demand) -> Bool {
   plan.day == demand.day
     and suits_cages(plan, farm)
+    and demand.has_room_for(farm.added_cages(demand, plan.hauls()), plan.hauls().sum())
     and plan.balances.size == band_count
     and every band in 0..band_count { adds_up(plan.balances[band], plan.cages, demand, band) }
 }
+
+pub spec fn DayPlan.hauls(self) -> [Int] { @cages.map(planned => Int(planned.fish)) }
 
 pub spec fn suits_cages(plan: DayPlan, farm: Farm) -> Bool {
   plan.cages.size == farm.cages.size

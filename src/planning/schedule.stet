@@ -15,6 +15,25 @@ pub type Schedule {
   claim every cage, days in @by_cage {
     every day, fish in days { fish == 0 or @farm.may_harvest(cage, day) }
   }
+  claim @stocks.size == @farm.cages.size and every days in @by_cage { days.size == @farm.days.size }
+  // The crew's limits are kept.
+  claim every cage, days in @by_cage { are_large_enough(@farm, days, @stocks[cage]) }
+  claim every day, demand in @farm.days {
+    demand.has_room_for(
+      @farm.added_cages(demand, on_day(@by_cage, day)),
+      on_day(@by_cage, day).sum(),
+    )
+  }
+
+pub spec fn on_day(by_cage: [List<Fish>], day: Int) -> [Int] {
+  by_cage.map(days => Int(days.get(day) else 0))
+}
+
+spec fn are_large_enough(farm: Farm, days: [Fish], stock: Int) -> Bool {
+  every day, demand in farm.days {
+    day < days.size and demand.is_large_enough(days[day], stock - days[..day].sum())
+  }
+}
 
 pub fn Schedule.new(farm: Farm) -> Schedule {
   Schedule {
@@ -46,12 +65,22 @@ pub fn Schedule.allows(self, cage: Int, day: Int, fish: Fish) -> Bool {
 }
 
 fn Schedule.has_place(self, cage: Int, day: Int) -> Bool {
+  claim if result and @farm.days[day].limits.most_cages is some(most) {
+    @taken(cage, day) > 0
+      or @farm.days[day].netted.has(@farm.cages[cage].id)
+      or @farm.days[day].netted.size + @farm.added_cages(@farm.days[day], on_day(@by_cage, day))
+        < most
+  }
+
   demand = @farm.days[day]
   spare = demand.spare_cages() else return true
   if @taken(cage, day) > 0 or demand.netted.has(@farm.cages[cage].id) { return true }
 
   var added = 0
   for other, days in @by_cage {
+    invariant added
+      == range_list(0, other).count(at => @farm.adds_cage(demand, on_day(@by_cage, day), at))
+
     if days[day] > 0 and not demand.netted.has(@farm.cages[other].id) { added += 1 }
   }
 
@@ -60,9 +89,18 @@ fn Schedule.has_place(self, cage: Int, day: Int) -> Bool {
 
 // Taking fewer fish on one day can stop a later day's small haul from being the cage's last.
 fn Schedule.keeps_smallest_hauls(self, cage: Int, day: Int, fish: Fish) -> Bool {
+  claim if result {
+    are_large_enough(@farm, @by_cage[cage].with_item_at(day, fish), @stocks[cage])
+  }
+
   var days = copy @by_cage[cage], left: Int = @stocks[cage]
   days[day] = fish
   for at, haul in days {
+    invariant left == @stocks[cage] - days[..at].sum()
+    invariant every done in 0..at {
+      @farm.days[done].is_large_enough(days[done], @stocks[cage] - days[..done].sum())
+    }
+
     left -= haul
     if 0 < haul < (@farm.days[at].limits.smallest_haul else 0) and left != 0 { return false }
   }
@@ -73,5 +111,19 @@ fn Schedule.keeps_smallest_hauls(self, cage: Int, day: Int, fish: Fish) -> Bool 
 pub fn Schedule.set(edit self, cage: Int, day: Int, fish: Fish) {
   proved require @farm.may_harvest(cage, day) and @allows(cage, day, fish)
 
+  spec before = @by_cage
   @by_cage[cage][day] = fish
+  prove every other in 0..@farm.days.size {
+    other == day or on_day(@by_cage, other) == on_day(before, other)
+  }
+
+  prove on_day(before, day).sum() == before.sum(days => days[day])
+  prove on_day(@by_cage, day) == on_day(before, day).with_item_at(cage, fish)
+  prove on_day(@by_cage, day).sum() == on_day(before, day).sum() - before[cage][day] + fish
+  proof count_differs_at(
+    range_list(0, @farm.cages.size),
+    cage,
+    at => @farm.adds_cage(@farm.days[day], on_day(before, day), at),
+    at => @farm.adds_cage(@farm.days[day], on_day(@by_cage, day), at),
+  )
 }
