@@ -2,10 +2,10 @@
 // to try them all, so this starts from the blend's largest hauls, and keeps any change that helps.
 // When none does, it forces one and repairs the days around it, and now and then it starts afresh.
 import random { Rng }
+import ./bands { band_count }
 import ./blend { Source, speck }
 import ./draft { Choice, Draft, Haul, Merit, has_place, merit }
 import ./farm { Farm }
-import ./bands
 
 // Returns the same sources, with amounts that keep the limits.
 pub fn choose(farm: Farm, blended: [(Source, F64)]) -> List<(Source, F64)> {
@@ -31,7 +31,7 @@ type Search {
 fn effort_for(source_count: Int) -> Int { min(1_000_000 + 60_000 * source_count, 80_000_000) }
 
 fn effort_to_solve(choice: Choice) -> Int {
-  rows = choice.sources.size + bands.band_count * choice.days.size
+  rows = choice.sources.size + band_count * choice.days.size
   rows * rows * (100 + rows) / 100
 }
 
@@ -228,12 +228,12 @@ fn Search.shaken(edit self, take choice: Choice, forced: Source, partners: [Sour
   @rng.shuffle(edit choice.sources)
   var kept = partners + [forced]
   for source in choice.sources {
-    is_same_cage = source.cage == forced.cage
-    if kept.has(source) { continue }
-    if @rng.chance(if is_same_cage { 0.5 } else { 0.3 }) { continue }
+    chance_to_leave = if source.cage == forced.cage { 0.5 } else { 0.3 }
+    if kept.has(source) or @rng.chance(chance_to_leave) { continue }
     if has_place(@farm, source, kept) { kept.push(source) }
   }
 
+  // If days share the cage, its last haul is sometimes tried as a small one.
   var finished = choice.finished.filter(cage => cage != forced.cage)
   is_shared = kept.count(source => source.cage == forced.cage) > 1
   if is_shared and @rng.chance(0.3) { finished.push(forced.cage) }

@@ -1,7 +1,7 @@
+import ./bands { Fish }
 import ./cage { Cage }
 import ./examples { farm_with, limited, sizes, stocked }
 import ./limits { Limits }
-import ./bands
 
 // The fish for each cage and day.
 fn taken(farm: Farm, crew: Limits) -> List<List<F64>> {
@@ -13,7 +13,7 @@ fn taken(farm: Farm, crew: Limits) -> List<List<F64>> {
   by_cage
 }
 
-fn medium_cage(fish: bands.Fish) -> Cage { stocked(1, fish, sizes(0, 1, 0)) }
+fn medium_cage(fish: Fish) -> Cage { stocked(1, fish, sizes(0, 1, 0)) }
 
 test "the best single cage may be one that the blend doesn't use" {
   cages = [

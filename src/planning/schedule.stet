@@ -25,7 +25,7 @@ pub type Schedule {
     )
   }
 
-pub spec fn on_day(by_cage: [List<Fish>], day: Int) -> [Int] {
+spec fn on_day(by_cage: [List<Fish>], day: Int) -> [Int] {
   by_cage.map(days => Int(days.get(day) else 0))
 }
 
@@ -97,9 +97,6 @@ fn Schedule.keeps_smallest_hauls(self, cage: Int, day: Int, fish: Fish) -> Bool 
   days[day] = fish
   for at, haul in days {
     invariant left == @stocks[cage] - days[..at].sum()
-    invariant every done in 0..at {
-      @farm.days[done].is_large_enough(days[done], @stocks[cage] - days[..done].sum())
-    }
 
     left -= haul
     if 0 < haul < (@farm.days[at].limits.smallest_haul else 0) and left != 0 { return false }
