@@ -131,8 +131,10 @@ fn Search.improve(edit self, days: [Int]) {
 fn Search.improve_day(edit self, day: Int) {
   _ = @adopt_if_better(@choice_on([day]), @hauls_on([day]))
 
-  var current = @hauls_on([day])
-  for source in copy @offered[day] {
+  // In a fixed order, the same swap could undo every shake before it's had time to pay.
+  var current = @hauls_on([day]), offered = copy @offered[day]
+  @rng.shuffle(edit offered)
+  for source in offered {
     if @draft.available(@farm, source.cage, [day]) < speck { continue }
     for sources in @changes(current, source) {
       if @adopt_if_better(Choice { days: [day], sources }, current) { current = @hauls_on([day]) }

@@ -494,3 +494,8 @@ test "with limits, a small farm's plan is the best that any choice of cages give
 test "these small farms get the best plan" {
   expect share_missed(small_limited_farm(each(1392, 2882, 2411))) == 0.0
 }
+
+// In each, two hauls are better than one, but neither is by itself.
+test "these farms of one day get the best plan" {
+  expect share_missed(small_limited_farm(each(16_816, 18_212))) == 0.0
+}
