@@ -2,7 +2,7 @@
 
 An HTTP service for a sea bass farm. It matches the spread of fish sizes in each cage to buyers' orders, so that few fish are landed unsold. It keeps its data in Postgres.
 
-Workers record counts and sample weights, vets place holds, and the sales office enters orders. The plan says how many fish to take from which cages on each day, which orders will be short, and which sizes still need a buyer.
+Workers record counts and sample weights, vets place holds, and the sales office enters orders. Managers say what the crew can land. The plan says how many fish to take from which cages on each day, which orders will be short, and which sizes still need a buyer.
 
 ## Running it
 Postgres 14 or later has to be installed. This builds the server, and runs it on a development database:
@@ -45,11 +45,13 @@ The last reply, apart from its `day`, is:
     "400-600": {"ordered": 600, "landed": 0, "proposed": 600, "shortage": 0, "surplus": 0},
     "800-1000": {"ordered": 40, "landed": 0, "proposed": 0, "shortage": 40, "surplus": 0}
   },
-  "excluded": []
+  "excluded": [],
+  "limits": {"smallest_haul": null, "most_cages": null, "most_fish": null},
+  "work": {"cages": 1, "fish": 800}
 }
 ```
 
-`landed` is what has already been harvested that day and may be sold. `excluded` lists the cages that can't be harvested, each with its `obstacles`: `veterinary_hold`, `no_sample`, `outdated_sample`, `not_counted` or `empty`.
+`landed` is what has already been harvested that day and may be sold. `excluded` lists the cages that can't be harvested, each with its `obstacles`: `veterinary_hold`, `no_sample`, `outdated_sample`, `not_counted` or `empty`. `limits` has the crew's limits that are in force that day, and `work` its cages and fish, recorded and proposed together.
 
 ## Routes
 Every request needs a bearer token, apart from `GET /healthz`. An account's role is `worker`, `sales`, `vet` or `manager`. A manager may do everything but lift a hold, or make a token for a vet's account.
@@ -96,13 +98,31 @@ If a harvest comes in after the evening's count, it would be taken off twice. Pu
 **A sample of any size is believed,** even one of a single fish, so weigh enough to show the cage's spread.
 
 ## How cages are chosen
-The coming days are planned together, until even a sample taken today would be outdated. `GET /plan` shows those that have orders or harvests, even withheld ones. The plan fills as many ordered fish as it can within the limit below, and then lands as few unsold as it can. It solves that as a linear program and adjusts the answer to whole fish, so it can miss the very best plan by what rounding costs.
+The coming days are planned together, until even a sample taken today would be outdated. `GET /plan` shows those that have orders or harvests, even withheld ones. The plan fills as many ordered fish as it can within the crew's limits and the limit on unsold fish below, and then lands as few unsold as it can. If the crew has no limits, it solves that as a linear program and adjusts the answer to whole fish, so it can miss the very best plan by what rounding costs.
 
 An order for a size that's rare in every cage can bring up a great many other fish. So the plan shows a shortage wherever selling one more fish would land more than about 10 unsold. To change that limit, pass one from 0 to 1,000, as in `?unsold_per_sold=3`.
 
 No fish are kept for orders beyond a sample's life. So today's haul may take the only fish that would fill an order three weeks away.
 
 A plan reserves nothing. Record each harvest, and the plan takes it into account.
+
+## The crew's limits
+| Limit | Range | Meaning |
+|-|-|-|
+| `smallest_haul` | 1 to 10,000,000 | A proposal has at least this many fish, unless it takes the last that the plan's earlier days leave in its cage |
+| `most_cages` | 1 to 200 | The different cages that are harvested or proposed on one day |
+| `most_fish` | 0 to 10,000,000 | The fish that are harvested and proposed on one day, so 0 closes it |
+
+`PUT /limits` replaces the three standing limits, where `null` means no limit. `PUT /limits/:day` replaces one day's own, where `null` means that the standing limit applies. One that's left out is `null`. A day that has passed gets 400, even for a `GET`.
+
+    api /limits -X PUT --json '{"smallest_haul": 500, "most_cages": 2}'
+    api /limits/$today -X PUT --json '{"most_fish": 0}'
+
+Recorded harvests use up their day's cages and fish, even withheld ones, and the limits never stop one from being recorded. A cage that's been harvested that day takes no second place, but more from it still has to be a smallest haul. Fish that are taken only to reach the smallest haul are surplus, and the plan shows a shortage in place of any haul that adds more than `unsold_per_sold` unsold fish for each sale.
+
+**How near the best it comes.** With limits, the plan is found by a search, which may miss the very best. It was compared with every choice of cages on 20,000 drawn farms of 2 to 5 cages and 1 to 3 days, with a sale worth 10 unsold fish. On 99.8% of them it was the best, to within a sale for each haul. On 6 it missed over 1% of the best plan's worth, and it never missed 9%. Larger farms have too many choices to try, and the search covers fewer of them, so expect it to miss more often there.
+
+The same records always give the same plan, but a small change to them may give quite different cages. On our test machine, a fortnight at 24 cages takes about half a second, and the largest farm about five.
 
 ## Withheld fish
 A harvest is withheld whenever a hold on its cage covers its day, even one that was placed afterward. A hold doesn't stop a harvest from being recorded, and the hour doesn't matter. Those fish have left the cage's stock, but they fill no order, and are in neither `landed` nor `surplus`. The plan shows them by band in that day's `withheld`, and fills the orders from other cages or shows the shortage.
@@ -115,12 +135,14 @@ Every harvest that's shown has `withheld`, true or false. The reply to placing a
 - `excluded` has every such cage and no other, each with exactly the obstacles that apply.
 - A proposal's estimate adds up exactly to the fish harvested. Each band is less than one fish from its share of the sample, and moving a fish to another band wouldn't bring it nearer.
 - All of a plan's days together take no more fish from a cage than it holds.
+- No proposal is below its day's smallest haul, unless it takes all that the earlier days leave in its cage.
+- Proposals never take a day past its most cages or most fish, counting the cages and fish that are already recorded, withheld or not. They add nothing to a figure that's already past its limit. `limits` and `work` give those same limits and figures.
 - In each band, `shortages` or `surplus` is exactly the difference between the fish ordered and those landed or in the proposals shown. `bands` gives those same figures, for every band with orders or a surplus.
 - `landed` has just the fish from that day's harvests whose cage no hold covers on that day, and `withheld` has all the rest. So each harvested fish has a buyer, is surplus or is withheld, and is only one of these.
 
 **Proved,** of a harvest that's being recorded: it's given an estimate just when its cage had fish and a current sample that day, held or not, and that estimate keeps the same rule as a proposal's.
 
-**Where the proofs stop.** They begin once the records have been read, and take it that no two cages have the same id. They end before the reply is written as JSON, or the harvest is saved. A plan that proposed nothing would meet them, and they don't show that the solver finishes or never panics. Dividing a day's harvests into landed and withheld is one proof, and the plan is another. Passing the first's answer to the second is only tested.
+**Where the proofs stop.** They begin once the records have been read, and take it that no two cages have the same id. They end before the reply is written as JSON, or the harvest is saved. A plan that proposed nothing would meet them, and they don't show that the solver finishes or never panics. Dividing a day's harvests into landed and withheld, and listing their cages, is one proof, and the plan is another. Passing the first's answer to the second is only tested.
 
 **Checked by the database,** at each commit:
 - The harvests after a count never come to more than the count.
@@ -128,10 +150,12 @@ Every harvest that's shown has `withheld`, true or false. The reply to placing a
 
 **Only tested:**
 - That orders are filled, with little left over. Small farms are compared with every possible plan in whole lots. Drawn farms of up to 15 cages and 7 days, some with fish already landed, are compared with the best plan in fractions of fish, which a second solver finds. So are farms with very rare sizes and millions of fish.
+- That the plan is near the best within the crew's limits. The tests repeat that comparison on about 100 of the small farms. On drawn farms of up to 15 cages, they check that each haul is worth its unsold fish.
+- Saving the limits, and finding those in force from a day's own and the standing ones. The ledger below has them too.
 - Reading the right holds, samples, stock, orders and harvests from the database, for the right day and `SAMPLE_LIFE_DAYS`, and writing the reply. That includes finding that a cage was emptied and restocked. Drawn histories of 80 steps, with late entries, deletions, lifts and days passing, are compared with a plain ledger after each step.
 - A harvest's `withheld` and a hold's `withheld_fish`, which are compared with that ledger too.
 - That a sale is worth 10 unsold fish if no limit is given. The drawn farms are planned at several limits, including 10 and 1,000.
 - That an order can't be changed once its day has passed.
-- Who may call what, that no manager but the admin can get a token that lifts holds, that a token stops working when it's replaced or revoked, and that nothing a worker or a vet is sent depends on who a buyer is.
+- Who may call what, that only a manager can delete a withheld harvest, that no manager but the admin can get a token that lifts holds, that a token stops working when it's replaced or revoked, and that nothing a worker or a vet is sent depends on who a buyer is.
 - Retries, workers who write at once, and a hold that's placed as a harvest is recorded or deleted.
-- The largest farm, which test/largest_farm.py runs through the built server. That checks the plan against the rules, but not against the best plan.
+- The largest farm, which test/largest_farm.py runs through the built server with and without limits. That checks the plan against the rules, but not against the best plan.
