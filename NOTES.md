@@ -1,8 +1,7 @@
 # Notes
 
 ## Open questions
-- **Should the limits of a day that has passed be readable?** Reading them gets 400, as setting them and asking for that day's plan do. The alternative is to refuse only the `PUT`.
-- **May a haul that isn't worth its unsold fish be proposed, so that a later day can take the cage's last few?** It isn't, since each haul is judged by the sales that it adds on its own day. The alternative is to judge the two hauls together.
+- **Should workers and vets see the buyers in `orders_at_risk`?** They don't, because of rule 7. They get the same entries without `buyer`. The alternative is to give up that rule for the plan.
 
 ## Rules that must always hold
 1. A cage is never proposed for a day on which it is under a veterinary hold.
@@ -19,6 +18,8 @@
 12. Proposals never take a day past its most cages or most fish, counting what's already recorded, and never add to a figure that is already past its limit.
 13. The limits never stop a harvest from being recorded.
 14. Only a manager may set the limits, or delete a harvest while it's withheld.
+15. An order is in `orders_at_risk` just when its band is short on its day, and only once.
+16. A short band's listed orders add up to its `ordered` in the same reply, even while orders are being changed.
 
 ## Other rules
 - A fish on the edge between two bands is in the heavier one, so 400 g is in 400-600.
@@ -27,10 +28,10 @@
 - An order is filled only from its own band, by fish landed on its own day. Neither a surplus nor a shortage carries over.
 - The fish that completes an order may land up to twice `unsold_per_sold`, and one more, so that rounding alone seldom leaves an order short.
 - No fish are kept for orders beyond a sample's life, and `GET /plan` doesn't list those orders.
-- Once any planned day has a limit, no haul as a whole adds more than `unsold_per_sold` unsold fish for each sale that it adds, even to complete an order.
+- Once any planned day has a limit, no haul as a whole adds more than `unsold_per_sold` unsold fish for each sale that it adds, even to complete an order, or to let a later day take the cage's last few.
 - A day can't be freed of a standing limit, but can be given a looser one of its own.
 - Of two plans with the same shortage and surplus, the one that serves earlier days wins.
-- Shortages are by band. Which buyer goes short is left to the sales office.
+- Shortages are by band, and aren't shared out among the orders at risk. Which buyer goes short is left to the sales office.
 - An order can't be entered for or moved to a day that has passed, and such a day has no plan. Once an order's own day has passed, it can't be changed, moved or cancelled. What a buyer is still owed goes in a new order.
 - A count, a sample or a harvest can be dated in the past, but not in the future.
 - A cage goes by its latest count and its latest sample. Records of one day, including its counts and harvests, are in the order that they were entered.
