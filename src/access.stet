@@ -72,21 +72,37 @@ pub Vet is verbs.Caller<User> {
   }
 }
 
+const seller_roles: List<Role> = [:sales, :manager]
+
 // Someone who may see who the buyers are, and enter their orders.
 pub check Seller { pub account_id: Int }
 
 pub Seller is verbs.Caller<User> {
-  checks = roles_other_than([:sales, :manager])
+  checks = roles_other_than(seller_roles)
 
   fn admit(take by: SignedIn<User>, _given: (), edit tx: Tx) -> Seller {
-    Seller { account_id: admit_roles(by, edit tx, [:sales, :manager]) }
+    Seller { account_id: admit_roles(by, edit tx, seller_roles) }
   }
 }
 
-fn admit_roles(caller: SignedIn<User>, edit tx: Tx, allowed: [Role]) -> Int {
-  if not allowed.any(role => Int(role) == caller.role) {
-    fail error.forbidden("your role may not do that")
+// Anyone who's signed in may read the plan, but only a Seller's roles see the buyers in it.
+pub check PlanReader { sees_buyers: Bool }
+
+pub PlanReader is verbs.Caller<User> {
+  checks = []
+
+  fn admit(take by: SignedIn<User>, _given: (), edit tx: Tx) -> PlanReader {
+    refuse_ended_token(by.id, edit tx)
+    PlanReader { sees_buyers: has_role(by, seller_roles) }
   }
+}
+
+fn has_role(caller: SignedIn<User>, roles: [Role]) -> Bool {
+  roles.any(role => Int(role) == caller.role)
+}
+
+fn admit_roles(caller: SignedIn<User>, edit tx: Tx, allowed: [Role]) -> Int {
+  if not has_role(caller, allowed) { fail error.forbidden("your role may not do that") }
 
   refuse_ended_token(caller.id, edit tx)
   caller.id.account_id
@@ -208,6 +224,16 @@ pub data OrderTotal is Row { day: Date, band: Band, fish: Int }
 // Everyone may see these, since they name no buyer.
 pub fn order_totals() -> sql.Rows<OrderTotal> {
   "select day, band, sum(fish)::bigint as fish from {Orders.rows()} group by day, band"
+}
+
+pub data OrderRow is Row { id: Int, buyer: Text?, day: Date, band: Band, fish: Int }
+
+// A buyer's name doesn't leave the database unless the reader may see it.
+pub fn orders_in_plan(reader: PlanReader) -> sql.Rows<OrderRow> {
+  """
+    select id, case when {reader.sees_buyers} then buyer end as buyer, day, band, fish
+    from {Orders.rows()}
+    """
 }
 
 pub type Harvests {}

@@ -106,7 +106,7 @@ fn order_for(buyer: Str) -> Reply {
   manager().post("/orders", body.put("fish", 20).finish())
 }
 
-// The plan shows everyone how many fish are ordered, but not for whom.
+// The plan shows everyone this order, since its band is short, but not whom it's for.
 test "nothing that a worker or a vet is sent depends on who a buyer is" {
   two_worlds.run(with_server, worlds => {
     stock_farm("A1")

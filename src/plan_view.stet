@@ -1,6 +1,7 @@
 // The plan as it's sent. The rules are claimed again here, of what the manager will read.
 import json { Json }
 import time { Date }
+import ./planning/at_risk { Order }
 import ./planning/bands { Band, fish_in }
 import ./planning/cage { Cage, Obstacle }
 import ./planning/farm { Demand, Farm }
@@ -11,6 +12,7 @@ pub data DayView is Json {
   day: Date,
   proposals: List<Proposal>,
   shortages: Map<Band, Int> = Map(),
+  orders_at_risk: List<Order> = [],
   surplus: Map<Band, Int> = Map(),
   withheld: Map<Band, Int>,
   bands: Map<Band, Balance> = Map(),
@@ -25,8 +27,8 @@ pub data Exclusion { cage_id: Int, cage: Text, obstacles: List<Obstacle> }
 // What's recorded and what's proposed, together.
 pub data Work { cages: Int, fish: Int }
 
-// Plans each of the farm's days.
-pub fn show(farm: Farm) -> List<DayView> {
+// Plans each of the farm's days. The plan goes by the farm's totals, and `orders` are only listed.
+pub fn show(farm: Farm, orders: Map<Date, List<Order>>) -> List<DayView> {
   claim result.size == farm.days.size
   claim every at, shown in result { is_sound(shown, farm, farm.days[at]) }
 
@@ -48,10 +50,15 @@ pub fn show(farm: Farm) -> List<DayView> {
   }
 
   plans = plan.make(farm)
-  List.filled_by(plans.size, at => show_day(plans[at], farm, farm.days[at]))
+  List.filled_by(
+    plans.size,
+    at => show_day(plans[at], farm, farm.days[at], orders_on(orders, farm.days[at].day)),
+  )
 }
 
-fn show_day(day_plan: DayPlan, farm: Farm, demand: Demand) -> DayView {
+fn orders_on(orders: Map<Date, List<Order>>, day: Date) -> [Order] { orders.get(day) else [] }
+
+fn show_day(day_plan: DayPlan, farm: Farm, demand: Demand, orders: [Order]) -> DayView {
   proved require plan.is_sound(day_plan, farm, demand)
   claim is_sound(result, farm, demand)
   claim if has_distinct_ids(farm.cages) {
@@ -89,6 +96,7 @@ fn show_day(day_plan: DayPlan, farm: Farm, demand: Demand) -> DayView {
     if balance.surplus > 0 { shown.surplus[band] = balance.surplus }
   }
 
+  shown.orders_at_risk = at_risk.list(orders, shown.shortages)
   shown
 }
 

@@ -2,11 +2,12 @@
 import json { Json }
 import time { Date }
 import server/db
-import server/http { SignedIn }
+import server/http
 import server/verbs { Verbs }
-import ./access { User }
+import ./access { PlanReader, User }
 import ./calendar
 import ./plan_view { DayView }
+import ./planning/at_risk { Order }
 import ./planning/farm { Farm, UnsoldLimit }
 import ./policy
 import ./records
@@ -25,19 +26,22 @@ data Options is http.Query { unsold_per_sold: UnsoldLimit? = none }
 
 data Outlook is Json { through: Date, days: List<DayView> }
 
-fn show_coming_days(_: SignedIn<User>, request: http.Request, options: Options) -> Outlook {
+fn show_coming_days(reader: PlanReader, request: http.Request, options: Options) -> Outlook {
   days = coming_days()
-  var state = read_farm(days, options)
+  var (state, orders) = read_farm(reader, days, options, shown_days: days)
   state.days.retain(demand => not demand.is_idle())
-  Outlook { through: days[days.size - 1], days: request.compute(() => plan_view.show(state)) }
+  Outlook {
+    through: days[days.size - 1],
+    days: request.compute(() => plan_view.show(state, orders)),
+  }
 }
 
 // The other days are planned too, so that this shows what the whole plan does.
-fn show_day(_: SignedIn<User>, request: http.Request, day: Date, options: Options) -> DayView {
+fn show_day(reader: PlanReader, request: http.Request, day: Date, options: Options) -> DayView {
   var days = coming_days()
   calendar.refuse_past(day)
   days.push_unique(day)
-  var state = read_farm(days, options)
+  var (state, orders) = read_farm(reader, days, options, shown_days: [day])
 
   // An idle day is planned by itself, to show its limits and its excluded cages.
   if state.days.any(demand => demand.day == day and demand.is_idle()) {
@@ -46,7 +50,7 @@ fn show_day(_: SignedIn<User>, request: http.Request, day: Date, options: Option
     state.days.retain(demand => not demand.is_idle())
   }
 
-  shown = request.compute(() => plan_view.show(state))
+  shown = request.compute(() => plan_view.show(state, orders))
   shown.first_where(planned => planned.day == day) else panic("each of the farm's days has a plan")
 }
 
@@ -56,15 +60,23 @@ fn coming_days() -> List<Date> {
   today.through(calendar.days_after(today, policy.sample_life()))
 }
 
-// `days` is in order, and begins with today.
-fn read_farm(days: [Date], options: Options) -> Farm {
+// Returns the farm, and the orders of `shown_days`. They come from one snapshot, so that the orders
+// add up to the farm's totals. `days` is in order, and begins with today.
+fn read_farm(
+  reader: PlanReader,
+  days: [Date],
+  options: Options,
+  shown_days: [Date],
+) -> (Farm, Map<Date, List<Order>>) {
   db.snapshot(tx => {
     cages = records.all_cages(edit tx, days[0])
-    Farm {
+    state = Farm {
       days: records.demand(edit tx, days, cages),
       cages,
       sample_life: policy.sample_life(),
       unsold_per_sold: options.unsold_per_sold else default_unsold_limit,
     }
+
+    (state, records.orders_by_day(edit tx, reader, shown_days))
   })
 }

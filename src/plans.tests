@@ -1,6 +1,9 @@
+import json
 import keys
 import random
-import server/scenarios
+import tasks
+import server/scenarios { TestClient }
+import ./access { Role }
 import ./scenes { hire, manager, new_cage, order, proposals, stocked_cage, with_server }
 
 with scenarios
@@ -258,5 +261,113 @@ test "the ordinary plan lands about 10 unsold fish for a sale at most, however r
 
     // A haul's last fish may cost twice the limit, and one more.
     expect unsold <= 10 * sold + 21 * hauls.size
+  })
+}
+
+// ## Orders at risk
+
+const today: Str = "2027-03-01"
+const tomorrow: Str = "2027-03-02"
+
+// Enters an order, and returns its path and the entry that would list it.
+fn enter(sales: TestClient, buyer: Str, day: Str, band: Str, fish: Int) -> (Text, Text) {
+  id = order(sales, day, band, fish, buyer).int_at("id")
+  entry = json.object().put("id", id).put("buyer", buyer).put("band", band).put("fish", fish)
+  ("/orders/{id}", entry.finish())
+}
+
+fn expect_at_risk(reader: TestClient, day: Str, entries: [Text]) {
+  expect reader.get("/plan/{day}").json_at("orders_at_risk") == "[{entries.join(",")}]"
+}
+
+test "the sales office sees whose orders are behind each shortage, as the farm changes" {
+  with_server(() => {
+    (sales, vet, cage) = (hire(:sales), hire(:vet), stocked_cage("A", 1000, [380, 420, 455, 510]))
+
+    // With no shortage, no order is at risk.
+    (_, agora) = enter(sales, "Agora", today, "400-600", 600)
+    expect proposals(today) == [("A", 800)]
+    expect sales.get("/plan/{today}").json_at("shortages") == `{}`
+    for day in [today, tomorrow] { expect_at_risk(sales, day, []) }
+
+    // Only the short band's order is.
+    (_, taverna) = enter(sales, "Taverna", today, "800-1000", 40)
+    expect taverna == `{"id":2,"buyer":"Taverna","band":"800-1000","fish":40}`
+    for reader in [sales, manager()] {
+      expect_at_risk(reader, today, [taverna])
+      expect reader.get("/plan").json_at("days.0.orders_at_risk") == "[{taverna}]"
+    }
+
+    // They go by band, then by size, and then by id.
+    (roma_path, roma) = enter(sales, "Roma", today, "400-600", 700)
+    (second_path, second) = enter(sales, "Agora", today, "400-600", 600)
+    expect proposals(today) == [("A", 1000)]
+    expect sales.get("/plan/{today}").json_at("shortages") == `{"400-600":1150,"800-1000":40}`
+    expect_at_risk(sales, today, [roma, agora, second, taverna])
+
+    // One order is cancelled, and one is moved beyond the sample's life.
+    expect sales.delete(roma_path).status() == 204
+    expect sales.patch(second_path, `{"day":"2027-03-21"}`).status() == 200
+    expect_at_risk(sales, today, [taverna])
+    expect sales.get("/plan/2027-03-21").json_at("shortages") == `{"400-600":600}`
+    expect_at_risk(sales, "2027-03-21", [second])
+    expect sales.get("/plan").int_at("days.size") == 1
+
+    // A hold withholds the fish that had filled an order.
+    expect manager().post("{cage}/harvests", `{"fish":800}`).status() == 201
+    expect_at_risk(sales, today, [taverna])
+    hold = vet.post("{cage}/holds", `{"reason":"Treated"}`).int_at("id")
+    expect_at_risk(sales, today, [agora, taverna])
+    expect vet.post("/holds/{hold}/lift", "").status() == 200
+    expect_at_risk(sales, today, [taverna])
+
+    // The list follows the shortages in its own reply.
+    (small_path, small) = enter(sales, "Roma", tomorrow, "300-400", 40)
+    expect sales.get("/plan/{tomorrow}").json_at("shortages") == `{}`
+    expect_at_risk(sales, tomorrow, [])
+    frugal = sales.get("/plan/{tomorrow}?unsold_per_sold=1")
+    expect frugal.json_at("shortages") == `{"300-400":40}`
+    expect frugal.json_at("orders_at_risk") == "[{small}]"
+
+    // An order that's partly filled is listed whole, under its buyer's present name.
+    expect manager().put("/limits/{tomorrow}", `{"most_fish":100}`).status() == 200
+    expect sales.get("/plan/{tomorrow}").json_at("shortages") == `{"300-400":15}`
+    expect_at_risk(sales, tomorrow, [small])
+    expect sales.patch(small_path, `{"buyer":"Ρώμη"}`).status() == 200
+    expect_at_risk(sales, tomorrow, [small.replace("Roma", "Ρώμη")])
+
+    // The list isn't paged.
+    many = List.filled_by(250, _ => enter(sales, "Agora", "2027-03-03", "1500+", 1).1)
+    expect_at_risk(sales, "2027-03-03", many)
+  })
+}
+
+test "everyone sees the orders at risk, but only the sales office and managers see the buyers" {
+  role = each(Role.all)
+  expected = match role {
+    :sales | :manager => `[{"id":1,"buyer":"Taverna","band":"800-1000","fish":40}]`
+    :worker | :vet => `[{"id":1,"band":"800-1000","fish":40}]`
+  }
+
+  with_server(() => {
+    _ = order(manager(), today, "800-1000", 40, "Taverna")
+    reader = hire(role)
+    expect reader.get("/plan/{today}").json_at("orders_at_risk") == expected
+    expect reader.get("/plan").json_at("days.0.orders_at_risk") == expected
+  })
+}
+
+test "a token that has ended isn't shown the buyers, however early its request began" {
+  with_server(() => {
+    _ = order(manager(), today, "800-1000", 40)
+    slow = hire(:sales).with_slow_body(2s)
+    statuses = tasks.map_index(2, at => {
+      if at == 0 { return slow.call("GET", "/plan", "    ").status() }
+
+      scenarios.wait(1s)
+      manager().delete("/accounts/2/token").status()
+    })
+
+    expect statuses == [401, 204]
   })
 }

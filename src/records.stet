@@ -4,7 +4,8 @@ import json
 import sql { Row }
 import time { Date }
 import server/db { Tx }
-import ./access
+import ./access { PlanReader }
+import ./planning/at_risk { Order }
 import ./planning/bands { Band, ByBand, Fish, band_count }
 import ./planning/cage { Cage, Hold, Sample }
 import ./planning/farm { Demand, Landing }
@@ -122,4 +123,18 @@ pub fn demand(edit tx: Tx, days: [Date], cages: [Cage]) -> List<Demand> {
     own = special.first_where(row => row.day == day)?.own else Limits {}
     Demand.of(day, ordered, own.over(standing), landings, cages)
   })
+}
+
+// Has those of `days` that have any orders.
+pub fn orders_by_day(edit tx: Tx, reader: PlanReader, days: [Date]) -> Map<Date, List<Order>> {
+  rows =
+    tx.all<access.OrderRow>("select * from {access.orders_in_plan(reader)} where day = any({days})")
+
+  var orders = Map<Date, List<Order>>()
+  for row in take rows {
+    access.OrderRow { id, buyer, day, band, fish } = take row
+    orders.get_or_insert(day, []).push(Order { id, buyer, band, fish })
+  }
+
+  orders
 }

@@ -47,8 +47,8 @@ pub fn skip_days(days: Int) {
   scenarios.start([])
 }
 
-pub fn order(client: TestClient, day: Str, band: Str, fish: Int) -> Reply {
-  body = json.object().put("buyer", "Thalassa").put("day", day).put("band", band).put("fish", fish)
+pub fn order(client: TestClient, day: Str, band: Str, fish: Int, buyer: Str = "Thalassa") -> Reply {
+  body = json.object().put("buyer", buyer).put("day", day).put("band", band).put("fish", fish)
   client.post("/orders", body.finish())
 }
 
