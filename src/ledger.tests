@@ -10,7 +10,7 @@ pub const grades: List<(Text, Int)> = [("300-400", 399), ("400-600", 400), ("600
 pub data Tally { id: Int, cage: Int, day: Int, fish: Int, estimate: Sizes? = none }
 pub data Weighing { id: Int, cage: Int, day: Int, grams: List<Int> }
 pub data Hold { id: Int, cage: Int, first: Int, last: Int?, lifted: Int? = none }
-pub data Order { id: Int, day: Int, band: Text, fish: Int }
+pub data Order { id: Int, buyer: Text, day: Int, band: Text, fish: Int }
 
 // A limit that's null is left out.
 pub type Caps = Map<Text, Int>
@@ -90,6 +90,13 @@ pub fn Ledger.obstacles(self, cage: Int, day: Int) -> List<Text> {
 
 pub fn Ledger.ordered(self, day: Int, band: Str) -> Int {
   @orders.filter(order => order.day == day and order.band == band).sum(order => order.fish)
+}
+
+// The sort is stable, so a band's orders of one size stay in the order that they were entered.
+pub fn Ledger.at_risk(self, day: Int, shortages: Sizes) -> List<Order> {
+  grades.filter(((band, _)) => shortages.has(band)).flat_map(((band, _)) => {
+    @orders.filter(order => order.day == day and order.band == band).sorted_by(order => -order.fish)
+  })
 }
 
 // All that came out of the water, whether or not it may be sold.

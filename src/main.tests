@@ -24,6 +24,7 @@ table Step       | weight: F64 {
   hold_harvest   | 1.0
   lift_hold      | 1.5
   order          | 5.0
+  repeat_order   | 1.5
   move_order     | 1.5
   cancel_order   | 1.0
   set_limits     | 1.5
@@ -70,7 +71,8 @@ fn History.take_step(edit self) {
     :place_hold => @place_hold(cage, @ledger.today + @rng.between(-3, 3))
     :hold_harvest => @hold_harvest()
     :lift_hold => @lift_hold()
-    :order => @order()
+    :order => @order(@some_day(), grades[@rng.below(grades.size)].0, @rng.between(1, 90))
+    :repeat_order => @repeat_order()
     :move_order => @move_order()
     :cancel_order => @cancel_order()
     :set_limits => @set_limits()
@@ -173,14 +175,20 @@ fn History.lift_hold(edit self) {
 // From yesterday to the first day beyond the plan.
 fn History.some_day(edit self) -> Int { @ledger.today + @rng.between(-1, @ledger.sample_life + 1) }
 
-fn History.order(edit self) {
-  (day, band, fish) = (@some_day(), grades[@rng.below(grades.size)].0, @rng.between(1, 90))
-  reply = scenes.order(manager(), date(day), band, fish)
+fn History.order(edit self, day: Int, band: Str, fish: Int) {
+  buyer = "Buyer {@rng.below(3)}"
+  reply = scenes.order(manager(), date(day), band, fish, buyer)
   if day < @ledger.today {
     expect reply.text_at("code") == "past_day"
   } else {
-    @ledger.orders.push(Order { id: reply.int_at("id"), day, band, fish })
+    @ledger.orders.push(Order { id: reply.int_at("id"), buyer, day, band, fish })
   }
+}
+
+// Adds to the latest order's day and band, with the same number of fish or one more.
+fn History.repeat_order(edit self) {
+  latest = @ledger.orders.last() else return
+  @order(latest.day, latest.band, latest.fish + @rng.below(2))
 }
 
 fn History.move_order(edit self) {
@@ -281,6 +289,7 @@ data ShownDay is Json {
   day: Text,
   proposals: List<ShownProposal>,
   shortages: Sizes,
+  orders_at_risk: List<ShownOrder>,
   surplus: Sizes,
   withheld: Sizes,
   bands: Map<Text, ShownBalance>,
@@ -292,6 +301,7 @@ data ShownDay is Json {
 data ShownLimits { smallest_haul: Int?, most_cages: Int?, most_fish: Int? }
 data ShownWork { cages: Int, fish: Int }
 data ShownProposal { cage_id: Int, cage: Text, fish: Int, estimate: Sizes }
+data ShownOrder { id: Int, buyer: Text, band: Text, fish: Int }
 data ShownExclusion { cage_id: Int, cage: Text, obstacles: List<Text> }
 data ShownBalance { ordered: Int, landed: Int, proposed: Int, shortage: Int, surplus: Int }
 
@@ -374,6 +384,9 @@ fn expected_day(books: Ledger, day: Int, shown: ShownDay) -> ShownDay {
     day: date(day),
     proposals,
     shortages,
+    orders_at_risk: books.at_risk(day, shortages).map(order => {
+      ShownOrder { id: order.id, buyer: order.buyer, band: order.band, fish: order.fish }
+    }),
     surplus,
     withheld,
     bands,

@@ -371,3 +371,23 @@ test "a token that has ended isn't shown the buyers, however early its request b
     expect statuses == [401, 204]
   })
 }
+
+test "a short band's orders add up to what's ordered, even while one is being changed" {
+  (method, path, body, changed_total) = each(
+    ("POST", "/orders", `{"buyer":"Roma","day":"2027-03-01","band":"1500+","fish":5}`, 75),
+    ("PATCH", "/orders/1", `{"fish":45}`, 75),
+    ("DELETE", "/orders/1", "", 30),
+  )
+  with_server(() => {
+    for fish in [40, 30] { _ = order(manager(), today, "1500+", fish) }
+    sales = hire(:sales)
+    replies = simulate(only: [], () => tasks.map_index(2, at => {
+      if at == 0 { manager().get("/plan/{today}") } else { sales.call(method, path, body) }
+    }))
+
+    listed =
+      json.parse(replies[0].body).at("orders_at_risk").items().map(entry => entry.at("fish").int())
+    expect listed.sum() == replies[0].int_at("bands.1500+.ordered")
+    expect replies[1].status() < 300 and [70, changed_total].has(listed.sum())
+  })
+}
