@@ -13,8 +13,10 @@ import ./policy
 import ./records
 
 pub fn add_routes(edit router: http.Router<User>) {
-  // The largest farm's plan takes seconds, and a busy server would otherwise cut it short.
-  router.with(http.Options { slow: :finish }, group => {
+  // The largest farm's plan takes seconds, and a busy server would otherwise cut it short. The
+  // orders at risk aren't paged, and reading and sending a very long list outgrows the usual
+  // limits.
+  router.with(http.Options { slow: :finish, cpu: 10s, memory: 1 << 30 }, group => {
     group.read("GET /plan", show_coming_days)
     group.read("GET /plan/:day", show_day)
   })

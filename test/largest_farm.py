@@ -71,12 +71,13 @@ def add_cage(number, today):
 
 
 def add_orders(today):
-    orders = Counter()
+    orders = {}
     # These begin tomorrow, so that the test can run across midnight.
     for day in (today + timedelta(ahead) for ahead in range(1, SAMPLE_LIFE + 1)):
         for band in BANDS:
-            orders[day, band] = rng.randint(1, FISH)
-            call("/orders", {"buyer": "Agora", "day": day, "band": band, "fish": orders[day, band]})
+            terms = {"buyer": "Agora", "band": band, "fish": rng.randint(1, FISH)}
+            order_id = call("/orders", terms | {"day": day})["id"]
+            orders.setdefault(day, []).append(terms | {"id": order_id})
     return orders
 
 
@@ -99,7 +100,7 @@ def harvested(cages, day, withheld):
 
 
 def check_plan(plan, cages, orders):
-    assert {str(day) for day, _ in orders} <= {shown["day"] for shown in plan["days"]}
+    assert {str(day) for day in orders} <= {shown["day"] for shown in plan["days"]}
     taken = Counter()
     for shown in plan["days"]:
         day, supplied = date.fromisoformat(shown["day"]), Counter()
@@ -113,9 +114,12 @@ def check_plan(plan, cages, orders):
         assert shown["withheld"] == harvested(cages, day, withheld=True), day
 
         supplied.update(landed)
-        ordered = Counter({band: orders[day, band] for band in BANDS})
+        due = orders.get(day, [])
+        ordered = Counter({order["band"]: order["fish"] for order in due})
         assert shown["shortages"] == ordered - supplied, day
         assert shown["surplus"] == supplied - ordered, day
+        at_risk = [order for order in due if order["band"] in shown["shortages"]]
+        assert shown["orders_at_risk"] == at_risk, day
 
     assert all(fish <= cages[cage_id]["fish"] for cage_id, fish in taken.items())
     return sum(taken.values())
