@@ -31,6 +31,9 @@ pub data Work { cages: Int, fish: Int }
 pub fn show(farm: Farm, orders: Map<Date, List<Order>>) -> List<DayView> {
   claim result.size == farm.days.size
   claim every at, shown in result { is_sound(shown, farm, farm.days[at]) }
+  claim every shown in result {
+    at_risk.is_sound(shown.orders_at_risk, orders.get(shown.day) else [], shown.shortages)
+  }
 
   // All the days together take no more than a cage holds.
   claim if has_distinct_ids(farm.cages) {
@@ -61,6 +64,7 @@ fn orders_on(orders: Map<Date, List<Order>>, day: Date) -> [Order] { orders.get(
 fn show_day(day_plan: DayPlan, farm: Farm, demand: Demand, orders: [Order]) -> DayView {
   proved require plan.is_sound(day_plan, farm, demand)
   claim is_sound(result, farm, demand)
+  claim at_risk.is_sound(result.orders_at_risk, orders, result.shortages)
   claim if has_distinct_ids(farm.cages) {
     every at, cage in farm.cages { taken(result.proposals, cage.id) == day_plan.cages[at].fish }
   }
@@ -97,6 +101,7 @@ fn show_day(day_plan: DayPlan, farm: Farm, demand: Demand, orders: [Order]) -> D
   }
 
   shown.orders_at_risk = at_risk.list(orders, shown.shortages)
+  prove fits_the_day(shown, demand)
   shown
 }
 
