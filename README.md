@@ -38,6 +38,7 @@ The last reply, apart from its `day`, is:
 {
   "proposals": [{"cage_id": 1, "cage": "A1", "fish": 800, "estimate": {"300-400": 200, "400-600": 600}}],
   "shortages": {"800-1000": 40},
+  "orders_at_risk": [{"id": 2, "buyer": "Taverna", "band": "800-1000", "fish": 40}],
   "surplus": {"300-400": 200},
   "withheld": {},
   "bands": {
@@ -106,6 +107,13 @@ No fish are kept for orders beyond a sample's life. So today's haul may take the
 
 A plan reserves nothing. Record each harvest, and the plan takes it into account.
 
+## Orders at risk
+Each day's `orders_at_risk` has every order for that day in a band that has a shortage in the same reply, so `unsold_per_sold` can change it. `fish` is the whole order, since the sales office decides who goes short. The lightest band comes first, then the largest order, and then the lowest id.
+
+**Only the sales office and managers see `buyer`.** Workers and vets get the same entries without it.
+
+The list isn't paged. On our test machine, every 10,000 orders on the days that are shown add 10 to 40 ms. A request may use 1 GiB of memory, which was enough for a million orders with names of 100 Greek letters.
+
 ## The crew's limits
 | Limit | Range | Meaning |
 |-|-|-|
@@ -138,6 +146,7 @@ Every harvest that's shown has `withheld`, true or false. The reply to placing a
 - No proposal is below its day's smallest haul, unless it takes all that the earlier days leave in its cage.
 - Proposals never take a day past its most cages or most fish, counting the cages and fish that are already recorded, withheld or not. They add nothing to a figure that's already past its limit. `limits` and `work` give those same limits and figures.
 - In each band, `shortages` or `surplus` is exactly the difference between the fish ordered and those landed or in the proposals shown. `bands` gives those same figures, for every band with orders or a surplus.
+- `orders_at_risk` has each of the day's orders whose band is in `shortages`, once and unchanged, and no other. They're sorted as described above, and a short band's entries add up to all of that band's orders.
 - `landed` has just the fish from that day's harvests whose cage no hold covers on that day, and `withheld` has all the rest. So each harvested fish has a buyer, is surplus or is withheld, and is only one of these.
 
 **Proved,** of a harvest that's being recorded: it's given an estimate just when its cage had fish and a current sample that day, held or not, and that estimate keeps the same rule as a proposal's.
@@ -153,9 +162,11 @@ Every harvest that's shown has `withheld`, true or false. The reply to placing a
 - That the plan is near the best within the crew's limits. The tests repeat that comparison on about 100 of the small farms. On drawn farms of up to 15 cages, they check that each haul is worth its unsold fish.
 - Saving the limits, and finding those in force from a day's own and the standing ones. The ledger below has them too.
 - Reading the right holds, samples, stock, orders and harvests from the database, for the right day and `SAMPLE_LIFE_DAYS`, and writing the reply. That includes finding that a cage was emptied and restocked. Drawn histories of 80 steps, with late entries, deletions, lifts and days passing, are compared with a plain ledger after each step.
+- That a short band's `orders_at_risk` add up to its `ordered`, even while an order is being entered, changed or cancelled. The orders and their totals are read separately, from one snapshot of the database.
 - A harvest's `withheld` and a hold's `withheld_fish`, which are compared with that ledger too.
 - That a sale is worth 10 unsold fish if no limit is given. The drawn farms are planned at several limits, including 10 and 1,000.
 - That an order can't be changed once its day has passed.
 - Who may call what, that only a manager can delete a withheld harvest, that no manager but the admin can get a token that lifts holds, that a token stops working when it's replaced or revoked, and that nothing a worker or a vet is sent depends on who a buyer is.
 - Retries, workers who write at once, and a hold that's placed as a harvest is recorded or deleted.
 - The largest farm, which test/largest_farm.py runs through the built server with and without limits. That checks the plan against the rules, but not against the best plan.
+- A list of 400,000 orders at risk, which test/long_list.py runs through the built server. It needs `psql`.
