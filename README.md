@@ -139,19 +139,23 @@ Every harvest that's shown has `withheld`, true or false. The reply to placing a
 
 ## What's proved, and what's tested
 **Proved,** of the plan that's sent, for whatever records it's made from:
-- No cage is proposed for a day on which it's held, has no current sample, is uncounted or is empty. The search never picks such a cage, and is offered every other.
+- No cage is proposed for a day on which it's held, has no current sample, is uncounted or is empty.
 - `excluded` has every such cage and no other, each with exactly the obstacles that apply.
 - A proposal's estimate adds up exactly to the fish harvested. Each band is less than one fish from its share of the sample, and moving a fish to another band wouldn't bring it nearer.
 - All of a plan's days together take no more fish from a cage than it holds.
 - No proposal is below its day's smallest haul, unless it takes all that the earlier days leave in its cage.
 - Proposals never take a day past its most cages or most fish, counting the cages and fish that are already recorded, withheld or not. They add nothing to a figure that's already past its limit. `limits` and `work` give those same limits and figures.
 - In each band, `shortages` or `surplus` is exactly the difference between the fish ordered and those landed or in the proposals shown. `bands` gives those same figures, for every band with orders or a surplus.
-- `orders_at_risk` has each of the day's orders whose band is in `shortages`, once and unchanged, and no other. They're sorted as described above, and a short band's entries add up to all of that band's orders.
+- `orders_at_risk` has each of the day's orders whose band is in `shortages`, once and unchanged, and no other. They're sorted as described above. That they add up to the band's `ordered` is only tested.
 - `landed` has just the fish from that day's harvests whose cage no hold covers on that day, and `withheld` has all the rest. So each harvested fish has a buyer, is surplus or is withheld, and is only one of these.
 
 **Proved,** of a harvest that's being recorded: it's given an estimate just when its cage had fish and a current sample that day, held or not, and that estimate keeps the same rule as a proposal's.
 
-**Where the proofs stop.** They begin once the records have been read, and take it that no two cages have the same id. They end before the reply is written as JSON, or the harvest is saved. A plan that proposed nothing would meet them, and they don't show that the solver finishes or never panics. Dividing a day's harvests into landed and withheld, and listing their cages, is one proof, and the plan is another. Passing the first's answer to the second is only tested.
+**Where the proofs stop:**
+- They don't show that a shortage is needed. A plan that overlooked a cage, or proposed nothing at all, would meet them. Nor do they show that planning finishes, or never panics.
+- They begin once the records have been read, and assume that no two cages have the same id. They end before the reply is written as JSON, or the harvest is saved.
+- They cover the days that are planned. It's only tested that every coming day with orders or harvests is among those, in order of date, and that `GET /plan/:day` agrees with `GET /plan`.
+- One proof covers which of a day's harvested fish are withheld, and which cages they came from. Another covers the plan. That the plan is given the first one's answer is only tested.
 
 **Checked by the database,** at each commit:
 - The harvests after a count never come to more than the count.
