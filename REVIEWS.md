@@ -1,5 +1,39 @@
 # Reviews
 
+## 2027-01-08, second review, of fea600c
+One new bug, in the plan with limits. The bug in the first review, below, is still open.
+
+### Bug: with limits, today's order goes short so that the same order tomorrow is filled
+**Input.** Both cages are counted and sampled today. A has 2,700 fish, with a sample of 700 g. B has 2,900, with a sample of 350, 500, 500 and 700 g. The standing limits are `{"smallest_haul": 500}`. Today and each of the next six days has two orders: 1,000 in 400-600 and 500 in 600-800. Read `GET /plan`.
+
+**The right answer** fills today first. NOTES.md says "Of two plans with the same shortage and surplus, the one that serves earlier days wins." Exchanging today's haul with tomorrow's keeps every limit, and gives the same 5,625 short and 725 surplus. The program shows this itself once 2,000 from B are recorded for today.
+
+**What it did.** It proposes 500 from A today, and 2,000 from B tomorrow. Today's order for 1,000 is wholly short and is in `orders_at_risk`, while tomorrow's is filled. So the sales office lets down the buyer whom it has no time to warn.
+
+README.md allows that the search may miss the very best, but it measures that in sales and unsold fish, and the rule on earlier days has no exception. It isn't rare where a farm has the same orders every day. Of 264 drawn farms of 24 cages and 14 such days, 11 did it by 50 fish or more with a smallest haul of 500 and two cages a day. So did 9 with only the two cages a day, and none with no limits.
+
+It needs no smallest haul. A has 2,900 fish, with a sample of 500, 500, 500 and 700 g, and B has 2,200, with 350 and 500 g. The limits are `{"most_cages": 1}`, and each of the same seven days has 200 in 300-400 and 1,000 in 400-600. It proposes 600 from B today, which is 700 short, and 1,333 from A on each of the next two days, which are 200 short.
+
+### Another input for the first review's bug
+One cage has 945 fish, with a sample of 350, 350, 350 and 500 g. The smallest haul is 500, but 1,500 on the day after tomorrow. The orders are 200 in 400-600 tomorrow, and 200 in 300-400 and 1,000 in 400-600 the day after. With `unsold_per_sold=3` it proposes 676 tomorrow, which sells 169, and nothing the day after. The last 269 would sell all but two on that day.
+
+### For the owner to decide
+Each was tried, and could hurt someone.
+- **An `Idempotency-Key` lasts only a day,** which is the server library's rule. README.md says that a repeat is done once, and gives no time. With the stored key aged by 25 hours, a repeated harvest of 100 was saved twice. That could happen to a boat's tablet that resends after a weekend.
+- **A morning's count that's entered after that day's harvest puts the fish back.** Yesterday's harvest of 900 and then yesterday's morning count of 1,000 left a stock of 1,000, and the plan promised them all from a cage that has 100. README.md gives the rule, but warns only of the opposite slip.
+- **A count never goes out of date.** One of 40,000 from 700 days ago, with a fresh sample, had the plan promise all 40,000. Neither the plan nor `GET /cages` shows a count's age.
+- **Revoking a manager's token doesn't shut that manager out.** One had made a token for a sales account, and another for a new manager's account. After the revoking, those still read the buyers and set the limits. The records don't say who made a token, so every token but the vets' has to be replaced when a manager leaves.
+
+### What was tried
+All of it was on the built server, with Postgres.
+- About 11,000 drawn farms with the same orders every day, checked for whether a later day is served before an earlier one.
+- 5,200 farms of one cage, with days' own limits, holds and recorded harvests, against the very best plan in whole fish. Only one missed it by more than 5% and rounding, and it's the further input above. `GET /plan/:day` always agreed with `GET /plan`.
+- 800 farms of 3 to 24 cages, replanned with each limit loosened and with a limit that doesn't bind. None got worse by more than 2% or 300 unsold fish.
+- About 440 farms of 24 to 200 cages over 15 or 61 days, with nearly identical samples of 2,000 and very rare sizes. Each was planned within 12 s, and none left an unused cage that would plainly help.
+- Two copies of the server on one database, with 24 workers at once, a race for the 200th cage, and four changes at once to one order. Nothing was lost or wrongly refused.
+- 2,000 harvests retried by key while the database's connections were being cut. Each was saved once, and no plan was wrong.
+- Misspelled, repeated and null fields, numbers such as `40.000`, odd dates and ids, a key that's reused on another route or account, and full pages of the largest samples and holds.
+
 ## 2027-01-08, of fed8ddc
 One bug, in the plan with a smallest haul. None was found in `orders_at_risk`.
 
