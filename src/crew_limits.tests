@@ -1,3 +1,4 @@
+import json { Json }
 import keys
 import tasks
 import server/scenarios
@@ -185,5 +186,47 @@ test "a day's own limits don't add it to the plan, but are shown if it's asked f
     set_limits("/limits/{tomorrow}", lowest)
     expect manager().get("/plan").json_at("days") == "[]"
     expect shown("limits", tomorrow) == lowest and shown("work", tomorrow) == `{"cages":0,"fish":0}`
+  })
+}
+
+// ## Earlier days come first
+
+// Enters these orders for today and each of the next six days.
+fn order_for_a_week(orders: [(Str, Int)]) {
+  for day in 1..=7 {
+    for (band, fish) in orders { _ = order(manager(), "2027-03-0{day}", band, fish) }
+  }
+}
+
+// The shortage and the surplus, over all the days.
+fn totals(query: Str = "") -> (Int, Int) {
+  days = json.decode<List<Gaps>>(manager().get("/plan{query}").json_at("days"))
+  (days.sum(day => day.shortages.values().sum()), days.sum(day => day.surplus.values().sum()))
+}
+
+data Gaps is Json { shortages: Map<Text, Int>, surplus: Map<Text, Int> }
+
+test "today's order doesn't go short so that the same order tomorrow is filled" {
+  with_server(() => {
+    _ = stocked_cage("A", 2700, [700])
+    _ = stocked_cage("B", 2900, [350, 500, 500, 700])
+    set_limits("/limits", `{"smallest_haul":500}`)
+    order_for_a_week([("400-600", 1000), ("600-800", 500)])
+    expect shown("shortages") == `{}` and shown("orders_at_risk") == "[]"
+    expect totals() == (5625, 725)
+  })
+}
+
+test "with one cage a day, the first days get the cage that fills the most" {
+  with_server(() => {
+    _ = stocked_cage("A", 2900, [500, 500, 500, 700])
+    _ = stocked_cage("B", 2200, [350, 500])
+    set_limits("/limits", `{"most_cages":1}`)
+    order_for_a_week([("300-400", 200), ("400-600", 1000)])
+    for day in [today, tomorrow] {
+      expect proposals(day) == [("A", 1333)] and shown("shortages", day) == `{"300-400":200}`
+    }
+
+    expect totals() == (4300, 766)
   })
 }
