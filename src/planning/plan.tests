@@ -5,6 +5,7 @@ import ./farm { UnsoldLimit, max_unsold_limit }
 import ./ideal
 import ./limits { Limits }
 import ./mix
+import ./rivals
 
 test "it shows the surplus that comes up with an order, and the size that no cage has" {
   [plan] =
@@ -498,4 +499,57 @@ test "these small farms get the best plan" {
 // In each, two hauls are better than one, but neither is by itself.
 test "these farms of one day get the best plan" {
   expect share_missed(small_limited_farm(each(16_816, 18_212))) == 0.0
+}
+
+// ## Against plans that differ by one plain change
+
+// A few cages with small samples, which can't fill a week of the same orders. A cage may be held
+// for a day, and an order may be a little off the usual.
+fn routine_farm(seed: u32) -> Farm {
+  var rng = random.new(seed)
+  cages = List.filled_by(rng.between(1, 5), id => {
+    counts = sizes(rng.below(2) * rng.below(4), rng.between(1, 10), rng.below(2) * rng.below(4))
+    held_on = march(rng.between(1, 25))
+    Cage {
+      ..stocked(id, rng.between(300, 5000), counts),
+      holds: [Hold { starts_on: held_on, ends_on: held_on }],
+    }
+  })
+
+  usual = sizes(100 * rng.below(6), 100 * rng.between(1, 15), 100 * rng.below(6))
+  orders = List.filled_by(rng.between(2, 7), _ => {
+    bands.add(usual, sizes(0, if rng.chance(0.2) { rng.below(300) } else { 0 }, 0))
+  })
+
+  farm_with(cages, orders)
+}
+
+fn expect_no_better_rival(drawn: Farm, seed: u32) {
+  if not drawn.has_limits() { return }
+
+  farm = Farm { ..drawn, unsold_per_sold: [0, 1, 3, 10, 10, 1000][seed % 6] }
+  hauls = make(farm).map(plan => plan.cages.map(planned => Int(planned.fish)))
+  expect rivals.better_exchanges(farm, hauls) == []
+}
+
+fn expect_no_better_routine(seed: u32) {
+  for crew in [
+    Limits { smallest_haul: 500 },
+    Limits { most_cages: 1 },
+    Limits { smallest_haul: 500, most_cages: 2 },
+  ] {
+    expect_no_better_rival(examples.limited(routine_farm(seed), crew), seed)
+  }
+}
+
+// The search seldom leaves such a change, so this tries more farms than a drawn test would.
+test "with standing limits and regular orders, no plain change would better a plan" {
+  set_time_limit(5m)
+  for seed in 0..100 { expect_no_better_routine(u32(seed)) }
+}
+
+test "with any limits, no plain change would better a plan" (seed: u32) {
+  for farm in [routine_farm(seed), scarce_farm(seed), farm_with_landings(seed), odd_farm(seed)] {
+    expect_no_better_rival(with_drawn_limits(farm, seed), seed)
+  }
 }
