@@ -20,6 +20,7 @@
 14. Only a manager may set the limits, or delete a harvest while it's withheld.
 15. An order is in `orders_at_risk` just when its band is short on its day, and only once.
 16. A short band's listed orders add up to its `ordered` in the same reply, even while orders are being changed.
+17. With limits, no exchange of two days' proposals would keep every rule, add nothing to the total shortage or surplus, and lessen the earlier day's shortage.
 
 ## Other rules
 - A fish on the edge between two bands is in the heavier one, so 400 g is in 400-600.

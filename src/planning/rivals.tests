@@ -38,7 +38,10 @@ fn outcome(farm: Farm, hauls: Hauls) -> Outcome {
 // The day's orders less its fish, so a surplus is negative.
 fn gaps(farm: Farm, day: Int, by_cage: [Int]) -> ByBand {
   var missing = bands.subtract(farm.days[day].ordered, farm.days[day].landed)
-  for cage, fish in by_cage { missing = bands.subtract(missing, estimate(farm, cage, fish)) }
+  for cage, fish in by_cage {
+    missing = bands.subtract(missing, estimate(farm, cage, fish))
+  }
+
   missing
 }
 

@@ -34,7 +34,11 @@ pub fn choose(farm: Farm) -> Schedule {
   // Netting another cage for the last few fish is a last resort.
   search.improve(used)
   search.improve(used + unused)
-  if farm.has_limits() { search.cut_costly_hauls(used + unused) }
+  if farm.has_limits() {
+    search.cut_costly_hauls(used + unused)
+    search.make_plain_changes(amounts.map(pair => pair.0))
+  }
+
   search.schedule
 }
 
@@ -139,10 +143,16 @@ fn Search.could_complete_order(self, source: Source) -> Bool {
 fn Search.cost(self, source: Source, wanted: ByBand, fish: Fish) -> (Int, Int, Int, Int) {
   gaps = bands.subtract(wanted, source.mix.estimate(fish))
   needless_shortage = @fillable[source.day].sum(band => max(gaps[band], 0))
-  (shortage, surplus) = (gaps.sum(gap => max(gap, 0)), gaps.sum(gap => max(-gap, 0)))
-  lost_worth = @unsold_per_sold * shortage + (@unsold_per_sold + 1) * needless_shortage + surplus
-  (lost_worth, needless_shortage, shortage, surplus)
+  lost_worth = @lost_worth(gaps) + (@unsold_per_sold + 1) * needless_shortage
+  (lost_worth, needless_shortage, shortage(gaps), surplus(gaps))
 }
+
+fn Search.lost_worth(self, gaps: ByBand) -> Int {
+  @unsold_per_sold * shortage(gaps) + surplus(gaps)
+}
+
+fn shortage(gaps: ByBand) -> Int { gaps.sum(gap => max(gap, 0)) }
+fn surplus(gaps: ByBand) -> Int { gaps.sum(gap => max(-gap, 0)) }
 
 // ## Hauls that aren't worth their unsold fish
 // Rounding, or the favor that's shown to an order's last fish, can tip a whole haul over.
@@ -192,4 +202,83 @@ fn Search.is_worthwhile(self, source: Source, fish: Fish) -> Bool {
   var sold = 0
   for band, in_band in source.mix.estimate(fish) { sold += min(in_band, max(wanted[band], 0)) }
   fish - sold <= @unsold_per_sold * sold
+}
+
+// ## Plain changes that would better the plan
+// The search for cages can miss one, and rounding or a cut can make room for one. So these come
+// last, and go on until none is left.
+
+// `sources` has every source, in order of day.
+fn Search.make_plain_changes(edit self, sources: [Source]) {
+  proved require every source in sources { @schedule.farm.may_harvest(source.cage, source.day) }
+
+  loop {
+    before = @rank()
+    @serve_earlier_days(sources)
+    if @rank() == before { return }
+  }
+}
+
+// Less is better. A change has to lower this, so that no two can undo each other for ever.
+fn Search.rank(self) -> (Int, Int, List<Int>) {
+  shortages = @unfilled.map(gaps => shortage(gaps))
+  (@unfilled.sum(gaps => @lost_worth(gaps)), shortages.sum(), shortages)
+}
+
+// A change can leave another haul no longer worth its unsold fish.
+fn Search.adopt_if_better(edit self, take changed: Search, sources: [Source]) {
+  proved require identical(changed.schedule.farm, @schedule.farm)
+  proved require every source in sources { @schedule.farm.may_harvest(source.cage, source.day) }
+
+  changed.cut_costly_hauls(sources)
+  if changed.rank() < @rank() { self = changed }
+}
+
+fn Search.serve_earlier_days(edit self, sources: [Source]) {
+  proved require every source in sources { @schedule.farm.may_harvest(source.cage, source.day) }
+
+  for early in 0..@unfilled.size {
+    for late in early + 1..@unfilled.size {
+      // The same fish are landed either way, so the surplus rises and falls with the shortage.
+      gained = shortage(@unfilled[early]) - @shortage_with(early, hauls_of: late)
+      lost = @shortage_with(late, hauls_of: early) - shortage(@unfilled[late])
+      if gained > 0 and gained >= lost {
+        @adopt_if_better(@exchanged(early, late, sources), sources)
+      }
+    }
+  }
+}
+
+fn Search.shortage_with(self, day: Int, hauls_of: Int) -> Int {
+  proposed = bands.subtract(@schedule.farm.days[hauls_of].wanted(), @unfilled[hauls_of])
+  shortage(bands.subtract(@schedule.farm.days[day].wanted(), proposed))
+}
+
+// Each of the two days gets the other's hauls. Any haul that would then break a rule is left out.
+// They're all set afresh, since whether one may be small depends on the days before it.
+fn Search.exchanged(self, early: Int, late: Int, sources: [Source]) -> Search {
+  proved require every source in sources { @schedule.farm.may_harvest(source.cage, source.day) }
+
+  var changed = Search {
+    ..self,
+    schedule: Schedule(@schedule.farm),
+    unfilled: @schedule.farm.days.map(demand => demand.wanted()),
+  }
+
+  for source in sources {
+    old_day = if source.day == early {
+      late
+    } else if source.day == late {
+      early
+    } else {
+      source.day
+    }
+
+    fish = @schedule.taken(source.cage, old_day)
+    if fish > 0 and changed.schedule.allows(source.cage, source.day, fish) {
+      changed.set(source, fish)
+    }
+  }
+
+  changed
 }
