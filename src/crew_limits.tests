@@ -198,13 +198,17 @@ fn order_for_a_week(orders: [(Str, Int)]) {
   }
 }
 
-// The shortage and the surplus, over all the days.
-fn totals(query: Str = "") -> (Int, Int) {
-  days = json.decode<List<Gaps>>(manager().get("/plan{query}").json_at("days"))
-  (days.sum(day => day.shortages.values().sum()), days.sum(day => day.surplus.values().sum()))
+data Outline is Json { shortages: Map<Text, Int>, surplus: Map<Text, Int>, work: Map<Text, Int> }
+
+fn outlines(query: Str) -> List<Outline> {
+  json.decode<List<Outline>>(manager().get("/plan{query}").json_at("days"))
 }
 
-data Gaps is Json { shortages: Map<Text, Int>, surplus: Map<Text, Int> }
+// The shortage and the surplus, over all the days.
+fn totals(query: Str = "") -> (Int, Int) {
+  days = outlines(query)
+  (days.sum(day => day.shortages.values().sum()), days.sum(day => day.surplus.values().sum()))
+}
 
 test "today's order doesn't go short so that the same order tomorrow is filled" {
   with_server(() => {
@@ -228,5 +232,56 @@ test "with one cage a day, the first days get the cage that fills the most" {
     }
 
     expect totals() == (4300, 766)
+  })
+}
+
+// ## A cage's last fish
+
+const day_after: Str = "2027-03-03"
+
+fn fish_taken(query: Str = "") -> Int { outlines(query).sum(day => day.work.get("fish") else 0) }
+
+test "tomorrow's order is filled by the last fish that today's haul leaves" {
+  with_server(() => {
+    _ = stocked_cage("A", 4800, List.filled(10, 500) + [700])
+    set_limits("/limits", `{"smallest_haul":500}`)
+    _ = order(manager(), today, "600-800", 500)
+    _ = order(manager(), tomorrow, "400-600", 400)
+    expect fish_taken() == 4800 and shown("shortages") == `{"600-800":104}`
+    expect shown("shortages", tomorrow) == `{}` and shown("orders_at_risk", tomorrow) == "[]"
+    expect totals() == (104, 4004)
+  })
+}
+
+test "tomorrow's order is filled when either of two cages could fill it" {
+  with_server(() => {
+    _ = stocked_cage("A", 3100, List.filled(5, 500) + List.filled(5, 700))
+    _ = stocked_cage("B", 4500, List.filled(8, 500) + List.filled(11, 700) + [900, 900, 1200])
+    set_limits("/limits", `{"smallest_haul":2000}`)
+    _ = order(manager(), today, "800-1000", 1800)
+    _ = order(manager(), tomorrow, "600-800", 500)
+    expect shown("shortages", tomorrow) == `{}`
+  })
+}
+
+test "a cage's last fish are sold when there's one more of them than the orders need" {
+  with_server(() => {
+    _ = stocked_cage("A", 1001, [380, 420])
+    set_limits("/limits", `{"smallest_haul":500}`)
+    _ = order(manager(), today, "400-600", 1000)
+    for band in ["300-400", "400-600"] { _ = order(manager(), tomorrow, band, 150) }
+    expect fish_taken("?unsold_per_sold=1") == 1001 and totals("?unsold_per_sold=1").0 == 650
+  })
+}
+
+test "a cage's last fish are sold on a day whose smallest haul is more than the cage ever held" {
+  with_server(() => {
+    _ = stocked_cage("A", 945, [350, 350, 350, 500])
+    set_limits("/limits", `{"smallest_haul":500}`)
+    set_limits("/limits/{day_after}", `{"smallest_haul":1500}`)
+    _ = order(manager(), tomorrow, "400-600", 200)
+    _ = order(manager(), day_after, "300-400", 200)
+    _ = order(manager(), day_after, "400-600", 1000)
+    expect fish_taken("?unsold_per_sold=3") == 945 and totals("?unsold_per_sold=3").0 == 964
   })
 }
