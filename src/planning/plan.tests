@@ -530,6 +530,7 @@ fn expect_no_better_rival(drawn: Farm, seed: u32) {
   farm = Farm { ..drawn, unsold_per_sold: [0, 1, 3, 10, 10, 1000][seed % 6] }
   hauls = make(farm).map(plan => plan.cages.map(planned => Int(planned.fish)))
   expect rivals.better_exchanges(farm, hauls) == []
+  expect rivals.better_last_hauls(farm, hauls) == []
 }
 
 fn expect_no_better_routine(seed: u32) {

@@ -25,6 +25,25 @@ pub fn better_exchanges(farm: Farm, hauls: Hauls) -> List<(Int, Int)> {
   found
 }
 
+// Each day and cage that should have had a haul of all that the plan leaves in the cage. If the day
+// nets that cage already, its haul grows.
+pub fn better_last_hauls(farm: Farm, hauls: Hauls) -> List<(Int, Int)> {
+  var found = List<(Int, Int)>()
+  before = outcome(farm, hauls)
+  for at, cage in farm.cages {
+    for day in 0..hauls.size {
+      var rival = copy hauls
+      rival[day][at] += (cage.fish else 0) - hauls.sum(by_cage => by_cage[at])
+      after = outcome(farm, rival)
+      sales = before.shortages.sum() - after.shortages.sum()
+      is_better = after.surplus - before.surplus < farm.unsold_per_sold * sales
+      if is_better and keeps_every_rule(farm, rival) { found.push((day, at)) }
+    }
+  }
+
+  found
+}
+
 data Outcome { shortages: List<Int>, surplus: Int }
 
 fn outcome(farm: Farm, hauls: Hauls) -> Outcome {
