@@ -21,6 +21,7 @@
 15. An order is in `orders_at_risk` just when its band is short on its day, and only once.
 16. A short band's listed orders add up to its `ordered` in the same reply, even while orders are being changed.
 17. With limits, no exchange of two days' proposals would keep every rule, add nothing to the total shortage or surplus, and lessen the earlier day's shortage.
+18. With limits, no further haul of all that the plan leaves in a cage would keep every rule and land fewer than `unsold_per_sold` unsold fish for each sale that it adds.
 
 ## Other rules
 - A fish on the edge between two bands is in the heavier one, so 400 g is in 400-600.
@@ -30,6 +31,7 @@
 - The fish that completes an order may land up to twice `unsold_per_sold`, and one more, so that rounding alone seldom leaves an order short.
 - No fish are kept for orders beyond a sample's life, and `GET /plan` doesn't list those orders.
 - Once any planned day has a limit, no haul as a whole adds more than `unsold_per_sold` unsold fish for each sale that it adds, even to complete an order, or to let a later day take the cage's last few.
+- With limits, a cage's last fish are proposed however few they are, even one. On a day that nets the cage already, they're added to that proposal.
 - A day can't be freed of a standing limit, but can be given a looser one of its own.
 - Of two plans with the same shortage and surplus, the one that serves earlier days wins.
 - Shortages are by band, and aren't shared out among the orders at risk. Which buyer goes short is left to the sales office.

@@ -214,6 +214,7 @@ fn Search.make_plain_changes(edit self, sources: [Source]) {
 
   loop {
     before = @rank()
+    @sell_last_fish(sources)
     @serve_earlier_days(sources)
     if @rank() == before { return }
   }
@@ -232,6 +233,48 @@ fn Search.adopt_if_better(edit self, take changed: Search, sources: [Source]) {
 
   changed.cut_costly_hauls(sources)
   if changed.rank() < @rank() { self = changed }
+}
+
+// A cage's last fish go to the day that gains most from them, or the earliest of those.
+fn Search.sell_last_fish(edit self, sources: [Source]) {
+  proved require every source in sources { @schedule.farm.may_harvest(source.cage, source.day) }
+
+  paying = sources.filter(source => @gain_from_emptying(source) > 0)
+  for source in paying.sorted_by(source => -@gain_from_emptying(source)) {
+    if @gain_from_emptying(source) <= 0 { continue }
+    for fish in @filling_quantities(source).sorted_by(fish => -@gain(source, fish)) {
+      if not @schedule.allows(source.cage, source.day, fish) { continue }
+      var changed = copy self
+      changed.set(source, fish)
+      @adopt_if_better(changed, sources)
+    }
+  }
+}
+
+// What the plan would gain if the source took `fish`. It's 0 if that's no better, or isn't allowed.
+fn Search.gain(self, source: Source, fish: Fish) -> Int {
+  gaps = bands.subtract(@unfilled_without(source), source.mix.estimate(fish))
+  gained = @lost_worth(@unfilled[source.day]) - @lost_worth(gaps)
+  if gained > 0 and @schedule.allows(source.cage, source.day, fish) { gained } else { 0 }
+}
+
+fn Search.gain_from_emptying(self, source: Source) -> Int {
+  @gain(source, @schedule.available(source.cage, source.day))
+}
+
+// All that's available, and each smaller haul that would fill a band. A cage isn't emptied if one
+// of those does better.
+fn Search.filling_quantities(self, source: Source) -> List<Fish> {
+  available = @schedule.available(source.cage, source.day)
+  smallest = @schedule.farm.days[source.day].limits.smallest_haul else 0
+  var quantities: List<Fish> = [available]
+  for band, wanted in @unfilled_without(source) {
+    if wanted <= 0 or source.mix.counts[band] == 0 { continue }
+    fish = max((wanted * source.mix.sampled).ceil_div(source.mix.counts[band]), smallest)
+    if fish < available { quantities.push(fish) }
+  }
+
+  quantities
 }
 
 fn Search.serve_earlier_days(edit self, sources: [Source]) {
