@@ -1,4 +1,4 @@
-import json
+import json { Json }
 import keys
 import tasks
 import server/scenarios { TestClient, anonymous }
@@ -108,4 +108,57 @@ fn given_token(asker: TestClient, id: Int) -> TestClient? {
   reply = asker.post("/accounts/{id}/token", "")
   if reply.status() == 403 { return none }
   scenes.with_token("Nikos {id}", reply.text_at("token"))
+}
+
+// ## When a manager leaves
+
+data Shown is Json { token_made_by: Int? }
+
+// For each account, in order of id.
+fn token_makers() -> List<Int?> {
+  json.decode<List<Shown>>(manager().get("/accounts").json_at("items"))
+    .map(account => account.token_made_by)
+}
+
+fn must_give_token(asker: TestClient, id: Int) -> TestClient {
+  given_token(asker, id) else panic("refused")
+}
+
+test "the tokens that a manager made end when that manager's is revoked" {
+  with_server(() => {
+    (first, second) = (hire(:manager), hire(:manager))
+    sales = must_give_token(first, new_account(first, :sales))
+    worker = must_give_token(first, new_account(first, :worker))
+    shared_id = new_account(first, :worker)
+    _ = must_give_token(first, shared_id)
+    other_worker = must_give_token(second, shared_id)
+
+    replacement = must_give_token(manager(), 2)
+    expect first.get("/plan").status() == 401 and sales.get("/orders").status() == 200
+    expect manager().delete("/accounts/2/token").status() == 204
+    for ended in [replacement, sales, worker] { expect ended.get("/plan").status() == 401 }
+    for kept in [second, other_worker] { expect kept.get("/plan").status() == 200 }
+    expect token_makers() == [none, none, 1, none, none, 3]
+
+    expect must_give_token(second, 4).get("/orders").status() == 200
+  })
+}
+
+test "only the admin makes a manager's token, and accounts show who made each" {
+  with_server(() => {
+    (first, second) = (hire(:manager), hire(:manager))
+    added = first.post("/accounts", `{"name":"Nikos","role":"manager"}`)
+    for id in [4, 3, 2] {
+      expect first.post("/accounts/{id}/token", "").status() == 403
+    }
+
+    expect added.status() == 201 and added.json_at("token_made_by") == "null"
+
+    for role in [Role.sales, :worker, :worker] {
+      _ = must_give_token(first, new_account(first, role))
+    }
+
+    _ = must_give_token(second, 7)
+    expect token_makers() == [none, 1, 1, none, 2, 2, 3]
+  })
 }
