@@ -101,6 +101,28 @@ test "no write is saved once its token has ended, however early it began" {
   })
 }
 
+test "nothing is read or saved once a token's maker is revoked, however early it began" {
+  with_server(() => {
+    stock_farm("A1")
+    for (method, path, body, allowed) in rights {
+      role = allowed.first_where(role => role is :worker | :sales) else continue
+      leaver = hire(:manager)
+      id = leaver.post("/accounts", json.object().put("name", "Nikos").put("role", role).finish())
+        .int_at("id")
+      token = leaver.post("/accounts/{id}/token", "").text_at("token")
+      slow = scenes.with_token("Nikos {id}", token).with_slow_body(2s)
+      statuses = tasks.map_index(2, at => {
+        if at == 0 { return slow.call(method, path, body.pad_end(4)).status() }
+
+        scenarios.wait(1s)
+        manager().delete("/accounts/{id - 1}/token").status()
+      })
+
+      expect statuses == [401, 204]
+    }
+  })
+}
+
 fn order_for(buyer: Str) -> Reply {
   body = json.object().put("buyer", buyer).put("day", "2027-03-01").put("band", "400-600")
   manager().post("/orders", body.put("fish", 20).finish())

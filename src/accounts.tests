@@ -1,5 +1,6 @@
 import json { Json }
 import keys
+import random
 import tasks
 import server/scenarios { TestClient, anonymous }
 import ./scenes { hire, manager, with_server }
@@ -160,5 +161,59 @@ test "only the admin makes a manager's token, and accounts show who made each" {
 
     _ = must_give_token(second, 7)
     expect token_makers() == [none, 1, 1, none, 2, 2, 3]
+  })
+}
+
+// A token that was handed out, as a plain model of the rules has it.
+data Grant { client: TestClient, account: Int, maker: Int?, works: Bool = true }
+
+test "after each step of a history, just the tokens that should work do" (seed: u32) {
+  var rng = random.new(seed)
+  roles: List<Role> = [:manager, :manager, :manager, :sales, :worker, :vet]
+  with_server(() => {
+    for role in roles[1..] { _ = new_account(manager(), role) }
+    var grants: List<Grant> = [Grant { client: manager(), account: 1, maker: none }]
+    for _ in 0..30 {
+      askers = grants.filter(grant => grant.works and roles[grant.account - 1] == :manager)
+      (asker, id) = (askers[rng.below(askers.size)], rng.between(2, roles.size))
+      if rng.chance(0.25) {
+        expect asker.client.delete("/accounts/{id}/token").status() == 204
+        for edit grant in grants {
+          grant.works = grant.works and grant.account != id and grant.maker != id
+        }
+      } else {
+        given = given_token(asker.client, id)
+        expect (given is not none) == (asker.account == 1 or roles[id - 1] is :sales | :worker)
+        client = given else continue
+        for edit grant in grants { grant.works = grant.works and grant.account != id }
+        grants.push(Grant { client, account: id, maker: asker.account })
+      }
+
+      for grant in grants {
+        expect grant.client.get("/limits").status() == if grant.works { 200 } else { 401 }
+      }
+
+      expect token_makers() == List.filled_by(roles.size, at => {
+        grants.first_where(grant => grant.works and grant.account == at + 1)?.maker
+      })
+    }
+  })
+}
+
+test "a token that's made as its maker is revoked doesn't outlast them" {
+  with_server(() => {
+    (leaver, id) = (hire(:manager), new_account(manager(), :sales))
+    replies = simulate(only: [], () => tasks.map_index(2, at => {
+      if at == 0 {
+        leaver.post("/accounts/{id}/token", "")
+      } else {
+        manager().delete("/accounts/2/token")
+      }
+    }))
+
+    expect replies[1].status() == 204
+    if replies[0].status() != 401 {
+      expect scenes.with_token("Nikos", replies[0].text_at("token")).get("/orders").status() == 401
+    }
   })
 }
