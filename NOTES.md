@@ -11,9 +11,9 @@
 5. Every ordered fish is either supplied or shown as a shortage, and every landed fish has a buyer, is shown as surplus or is shown as withheld, and is only one of these.
 6. Orders are filled when the cages can fill them within `unsold_per_sold` and the crew's limits, with few fish landed unsold.
 7. Only the sales office and managers can learn who a buyer is.
-8. A token that has been replaced or revoked can save nothing more, even by a request that it had begun to send.
+8. A token that has been replaced or revoked can read or save nothing more, even by a request that it had begun to send.
 9. Fish landed on a day that a hold on their cage covers never fill an order or show as surplus.
-10. No manager but the admin can get a token that lifts holds.
+10. No manager but the admin can get a token that lifts holds, or a manager's token.
 11. No proposal is below its day's smallest haul, unless it takes the last fish that the plan's earlier days leave in its cage.
 12. Proposals never take a day past its most cages or most fish, counting what's already recorded, and never add to a figure that is already past its limit.
 13. The limits never stop a harvest from being recorded.
@@ -22,6 +22,7 @@
 16. A short band's listed orders add up to its `ordered` in the same reply, even while orders are being changed.
 17. With limits, no exchange of two days' proposals would keep every rule, add nothing to the total shortage or surplus, and lessen the earlier day's shortage.
 18. With limits, no further haul of all that the plan leaves in a cage would keep every rule and land fewer than `unsold_per_sold` unsold fish for each sale that it adds.
+19. Once a manager's token is revoked, no token that's recorded as made by that manager reads or saves anything more.
 
 ## Other rules
 - A fish on the edge between two bands is in the heavier one, so 400 g is in 400-600.

@@ -55,9 +55,13 @@ The last reply, apart from its `day`, is:
 `landed` is what has already been harvested that day and may be sold. `excluded` lists the cages that can't be harvested, each with its `obstacles`: `veterinary_hold`, `no_sample`, `outdated_sample`, `not_counted` or `empty`. `limits` has the crew's limits that are in force that day, and `work` its cages and fish, recorded and proposed together.
 
 ## Routes
-Every request needs a bearer token, apart from `GET /healthz`. An account's role is `worker`, `sales`, `vet` or `manager`. A manager may do everything but lift a hold, or make a token for a vet's account.
+Every request needs a bearer token, apart from `GET /healthz`. An account's role is `worker`, `sales`, `vet` or `manager`. A manager may do everything but lift a hold, or make a token for a vet's or a manager's account.
 
-Only the admin makes a vet's token, and any other manager gets 403. The admin is trusted with this, since whoever has that token can lift holds in the vet's name. The records don't say who made a token, so the admin should replace any vet's token that another manager may have made under an earlier version.
+Only the admin makes a vet's or a manager's token. Any other manager gets 403, even for their own account, and the old token goes on working. The admin is trusted with this, since whoever has a vet's token can lift holds in the vet's name, and whoever has a manager's can make more tokens.
+
+**When a manager leaves, revoke their token.** That also ends every token that their account has made, even if it has none itself by then, so those workers and sales staff need new ones. Replacing a manager's token ends only that one. Each account shows `token_made_by`, which is an account's id, or `null` if it has no token or the maker isn't known.
+
+**The admin should replace every token from before makers were recorded,** once no earlier version is still serving. Those go on working, with a `token_made_by` of `null`, and a manager who has left may have kept any of them.
 
 | Route | Who | Sends (`?` is optional) |
 |-|-|-|
@@ -79,7 +83,7 @@ Only the admin makes a vet's token, and any other manager gets 403. The admin is
 | `DELETE /orders/:id` | sales | |
 | `POST /accounts` | manager | `name`, `role` |
 | `GET /accounts`, `DELETE /accounts/:id/token` | manager | |
-| `POST /accounts/:id/token` | manager, or for a vet's account the admin | |
+| `POST /accounts/:id/token` | manager, or for a vet's or a manager's account the admin | |
 
 - The bands, in grams, are `0-200`, `200-300`, `300-400`, `400-600`, `600-800`, `800-1000`, `1000-1500` and `1500+`.
 - Days are Greek days, written as 2027-03-01. A record's day is today if it's left out, and a hold with no `ends_on` lasts until it's lifted.
@@ -170,7 +174,8 @@ Every harvest that's shown has `withheld`, true or false. The reply to placing a
 - A harvest's `withheld` and a hold's `withheld_fish`, which are compared with that ledger too.
 - That a sale is worth 10 unsold fish if no limit is given. The drawn farms are planned at several limits, including 10 and 1,000.
 - That an order can't be changed once its day has passed.
-- Who may call what, that only a manager can delete a withheld harvest, that no manager but the admin can get a token that lifts holds, that a token stops working when it's replaced or revoked, and that nothing a worker or a vet is sent depends on who a buyer is.
+- Who may call what, that only a manager can delete a withheld harvest, that no manager but the admin can get a vet's or a manager's token, and that nothing a worker or a vet is sent depends on who a buyer is.
+- That a token stops working when it's replaced or revoked, or when its maker's is revoked, even for a request that had begun. Drawn histories of tokens are compared with a plain model.
 - Retries, workers who write at once, and a hold that's placed as a harvest is recorded or deleted.
 - The largest farm, which test/largest_farm.py runs through the built server with and without limits. That checks the plan against the rules, but not against the best plan.
 - A list of 400,000 orders at risk, which test/long_list.py runs through the built server. It needs `psql`.

@@ -8,3 +8,6 @@ limits src/main.stet
   // One file says which rows a statement can reach. Plain SQL can reach any.
   only src/access may use server/tables
   nobody may use db.unchecked
+
+  // Each route takes a caller from src/access, which checks that its token hasn't ended.
+  nobody may use http.SignedIn.admit, http.Staff.admit

@@ -25,14 +25,14 @@ pub Role is Row
 pub type User { account_id: Int, token_hash: [u8; 32]? }
 
 // Someone who may manage the accounts, the cages and the crew's limits.
-pub check Manager { is_admin: Bool }
+pub check Manager { pub account_id: Int }
 
 pub Manager is verbs.Caller<User> {
   checks = roles_other_than([:manager])
 
   fn admit(take by: Staff<User>, _given: (), edit tx: Tx) -> Manager {
     refuse_ended_token(by.id, edit tx)
-    Manager { is_admin: by.id.account_id == admin_id }
+    Manager { account_id: by.id.account_id }
   }
 }
 
@@ -82,6 +82,18 @@ pub Seller is verbs.Caller<User> {
 
   fn admit(take by: SignedIn<User>, _given: (), edit tx: Tx) -> Seller {
     Seller { account_id: admit_roles(by, edit tx, seller_roles) }
+  }
+}
+
+// Anyone who's signed in. A plain SignedIn would be let in by a token that has since ended.
+pub check Reader {}
+
+pub Reader is verbs.Caller<User> {
+  checks = []
+
+  fn admit(take by: SignedIn<User>, _given: (), edit tx: Tx) -> Reader {
+    refuse_ended_token(by.id, edit tx)
+    Reader {}
   }
 }
 
@@ -158,12 +170,13 @@ pub Accounts is row_ids.Table {
   fn column() -> row_ids.Column { Accounts.whole().ids_in("id") }
 }
 
-// A vet's token lifts holds. So unless the admin makes it, a write that leaves a vet with a token
-// gets 403.
+// A vet's token lifts holds, and a manager's makes more tokens. So unless the admin makes it, a
+// write that leaves either with a token gets 403.
 pub fn accounts(manager: Manager) -> sql.Writable<Accounts, sql.Everyone> {
+  is_admin = manager.account_id == admin_id
   Accounts.rows().restrict_to(
     "true",
-    after_write: "{manager.is_admin} or role <> {Role.vet} or token_hash is null",
+    after_write: "{is_admin} or role not in ({Role.vet}, {Role.manager}) or token_hash is null",
   )
 }
 

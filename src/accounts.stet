@@ -21,7 +21,8 @@ pub fn add_routes(edit router: http.Router<User>) {
 }
 
 data NewAccount is Json { name: Name, role: Role }
-data Account is Json, Row { id: Id<Accounts>, name: Text, role: Role }
+data Account is Row { id: Id<Accounts>, name: Text, role: Role, token_made_by: Int? }
+Account is Json { writes_null = true }
 
 fn list_accounts(manager: Manager, paging: Paging) -> Page<Account> {
   db.page<Account>(access.accounts(manager), "id", paging.page())
@@ -39,18 +40,24 @@ fn replace_token(manager: Manager, edit tx: Tx, id: Int) -> http.Response {
   refuse_admin(id)
   token = auth.new_token()
   changed = tx.execute_one<Int>("""
-    update {access.accounts(manager)} set token_hash = {token.hash} where id = {id} returning id
+    update {access.accounts(manager)}
+    set token_hash = {token.hash}, token_made_by = {manager.account_id}
+    where id = {id} returning id
     """) catch error.Error { status: 403, .. } {
-    fail error.forbidden("only the admin may make a vet's token")
+    fail error.forbidden("only the admin may make a vet's or a manager's token")
   }
 
   _ = error.found(changed)
   http.json_with_token(201, "token", token)
 }
 
+// The tokens that the account has made end too, since its holder may have kept them.
 fn revoke_token(manager: Manager, edit tx: Tx, id: Int) {
   refuse_admin(id)
-  tx.must_change("update {access.accounts(manager)} set token_hash = null where id = {id}")
+  tx.must_change("""
+    update {access.accounts(manager)} set token_hash = null, token_made_by = null
+    where id = {id} or token_made_by = {id}
+    """)
 }
 
 fn refuse_admin(id: Int) {

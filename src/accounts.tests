@@ -15,7 +15,7 @@ test "only a manager sees accounts and hands out tokens" {
     expect worker.get("/accounts").status() == 403
     expect worker.post("/accounts/2/token", "").status() == 403
     expect manager().get("/accounts").json_at("items.1")
-      == `{"id":2,"name":"Eleni","role":"worker"}`
+      == `{"id":2,"name":"Eleni","role":"worker","token_made_by":1}`
   })
 }
 
@@ -59,7 +59,7 @@ test "a dismissed manager can't get a new token by a request that was already un
   })
 }
 
-test "only the admin makes a vet's token, and other managers do all the rest" {
+test "only the admin makes a vet's token, but any manager adds a vet or revokes one" {
   with_server(() => {
     (vet, boss) = (hire(:vet), hire(:manager))
     expect vet.post("{scenes.new_cage("A1")}/holds", `{"reason":"Treated"}`).status() == 201
@@ -80,23 +80,18 @@ test "only the admin makes a vet's token, and other managers do all the rest" {
   })
 }
 
-// The asker is the admin, a manager, or a manager whose token came from another.
 test "a token that someone is given lifts holds only if the admin made it for a vet" {
-  (go_betweens, role, is_in_use) = (each(0, 1, 2), each(Role.all), each(false, true))
+  (is_admin, role, is_in_use) = (each(true, false), each(Role.all), each(false, true))
   with_server(() => {
     expect manager().post("{scenes.new_cage("A1")}/holds", `{"reason":"Treated"}`).status() == 201
-    var asker = manager()
-    for _ in 0..go_betweens {
-      asker = given_token(asker, new_account(asker, :manager)) else panic("refused")
-    }
-
+    asker = if is_admin { manager() } else { hire(:manager) }
     id = new_account(asker, role)
     if is_in_use { _ = given_token(manager(), id) }
 
     holder = given_token(asker, id)
     has_lifted = holder is some(client) and client.post("/holds/1/lift", "").status() == 200
-    expect has_lifted == (go_betweens == 0 and role == :vet)
-    expect holder is not none or role == :vet
+    expect has_lifted == (is_admin and role == :vet)
+    expect (holder is not none) == (is_admin or role is :worker | :sales)
   })
 }
 

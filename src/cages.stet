@@ -4,11 +4,11 @@ import json { Json }
 import sql { Row }
 import time { Date }
 import server/db { Tx }
-import server/http { Created, SignedIn }
+import server/http { Created }
 import server/row
 import server/row_ids { Id }
 import server/verbs { Verbs }
-import ./access { Cages, Manager, User }
+import ./access { Cages, Manager, Reader, User }
 import ./calendar
 import ./inputs { Name }
 import ./planning/bands { Band }
@@ -62,12 +62,12 @@ CageView is Json { writes_null = true }
 
 data CageList is Json { items: List<CageView> }
 
-fn list_cages(_: SignedIn<User>, edit tx: Tx) -> CageList {
+fn list_cages(_: Reader, edit tx: Tx) -> CageList {
   today = calendar.today()
   CageList { items: records.all_cages(edit tx, today).map(cage => view(cage, today)) }
 }
 
-fn show_cage(_: SignedIn<User>, edit tx: Tx, id: Int) -> CageView {
+fn show_cage(_: Reader, edit tx: Tx, id: Int) -> CageView {
   today = calendar.today()
   view(records.one_cage(edit tx, id, today), today)
 }

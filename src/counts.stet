@@ -3,10 +3,10 @@ import json { Json }
 import sql { Row }
 import time { Date }
 import server/db { Page, Tx }
-import server/http { Created, SignedIn }
+import server/http { Created }
 import server/row
 import server/verbs { Verbs }
-import ./access { Crew, User }
+import ./access { Crew, Reader, User }
 import ./calendar
 import ./inputs { Paging }
 import ./planning/bands { Fish }
@@ -30,7 +30,7 @@ fn add_count(crew: Crew, edit tx: Tx, cage_id: Int, new: NewCount) -> Created<Co
     """)))
 }
 
-fn list_counts(_: SignedIn<User>, edit tx: Tx, cage_id: Int, paging: Paging) -> Page<Count> {
+fn list_counts(_: Reader, edit tx: Tx, cage_id: Int, paging: Paging) -> Page<Count> {
   records.require_cage(edit tx, cage_id)
   counts = access.counts().where("cage_id = {cage_id}")
   tx.page<Count>(counts, "counted_on desc, id desc", paging.page())

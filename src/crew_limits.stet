@@ -1,10 +1,10 @@
 // Managers say what the crew can land: on an ordinary day, and on any day that's different.
 import time { Date }
 import server/db { Tx }
-import server/http { SignedIn }
+import server/http
 import server/row
 import server/verbs { Verbs }
-import ./access { Manager, User }
+import ./access { Manager, Reader, User }
 import ./calendar
 import ./planning/limits { Limits }
 import ./records
@@ -16,7 +16,7 @@ pub fn add_routes(edit router: http.Router<User>) {
   router.change("PUT /limits/:day", set_for_day)
 }
 
-fn show_standing(_: SignedIn<User>, edit tx: Tx) -> Limits { records.standing_limits(edit tx) }
+fn show_standing(_: Reader, edit tx: Tx) -> Limits { records.standing_limits(edit tx) }
 
 fn set_standing(manager: Manager, edit tx: Tx, new: Limits) -> Limits {
   row.required(tx.execute_one<Limits>("""
@@ -27,7 +27,7 @@ fn set_standing(manager: Manager, edit tx: Tx, new: Limits) -> Limits {
     """))
 }
 
-fn show_for_day(_: SignedIn<User>, edit tx: Tx, day: Date) -> Limits {
+fn show_for_day(_: Reader, edit tx: Tx, day: Date) -> Limits {
   calendar.refuse_past(day)
   tx.one<Limits>("select * from {access.day_limits()} where day = {day}") else Limits {}
 }

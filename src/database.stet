@@ -142,5 +142,10 @@ pub Migrations is db.Schema {
           most_fish bigint check (most_fish >= 0))
         """,
     ),
+    // It's null if the account has no token, or one from before this step.
+    db.step(
+      "add_token_made_by",
+      "alter table account add column token_made_by bigint references account",
+    ),
   ]
 }

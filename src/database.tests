@@ -88,3 +88,33 @@ test "a harvest that was saved before its hold is withheld after an upgrade" {
     },
   )
 }
+
+test "a token from before makers were recorded goes on working, whoever is revoked" {
+  test_db.run(
+    server.main,
+    Migrations.steps[..13],
+    inserts: [
+      """
+        insert into account (name, role, token_hash)
+          values ('Eleni', 'manager', sha256('old')), ('Nikos', 'sales', sha256('an older token, of Nikos'))
+        """,
+    ],
+    () => {
+      expect manager().get("/accounts").json_at("items.2.token_made_by") == "null"
+      expect manager().delete("/accounts/2/token").status() == 204
+      expect scenes.with_token("Nikos", "an older token, of Nikos").get("/orders").status() == 200
+    },
+  )
+}
+
+// An earlier version that's still serving revokes only the manager's own.
+test "revoking a manager who has no token still ends those that they made" {
+  with_server(() => {
+    leaver = scenes.hire(:manager)
+    expect leaver.post("/accounts", `{"name":"Nikos","role":"sales"}`).int_at("id") == 3
+    sales = scenes.with_token("Nikos", leaver.post("/accounts/3/token", "").text_at("token"))
+    expect is_saved("update account set token_hash = null where id = 2")
+    expect manager().delete("/accounts/2/token").status() == 204
+    expect sales.get("/orders").status() == 401
+  })
+}

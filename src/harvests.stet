@@ -6,10 +6,10 @@ import json { Json }
 import sql { Row }
 import time { Date }
 import server/db { Page, Tx }
-import server/http { Created, SignedIn }
+import server/http { Created }
 import server/row
 import server/verbs { Verbs }
-import ./access { Crew, User }
+import ./access { Crew, Reader, User }
 import ./calendar
 import ./inputs { Paging, SomeFish }
 import ./planning/bands { Band }
@@ -81,12 +81,7 @@ fn refusal(obstacle: Obstacle) -> error.Error? {
   }
 }
 
-fn list_harvests(
-  _: SignedIn<User>,
-  edit tx: Tx,
-  cage_id: Int,
-  paging: Paging,
-) -> Page<HarvestView> {
+fn list_harvests(_: Reader, edit tx: Tx, cage_id: Int, paging: Paging) -> Page<HarvestView> {
   records.require_cage(edit tx, cage_id)
   holds = records.holds_on(edit tx, cage_id)
   harvests = access.harvests().where("cage_id = {cage_id}")

@@ -5,11 +5,11 @@ import json { Json }
 import sql { Row }
 import time { Date }
 import server/db { Page, Tx }
-import server/http { Created, SignedIn }
+import server/http { Created }
 import server/row
 import server/row_ids { Id }
 import server/verbs { Verbs }
-import ./access { Holds, User, Vet, VetOrManager }
+import ./access { Holds, Reader, User, Vet, VetOrManager }
 import ./calendar
 import ./inputs { Paging }
 import ./records
@@ -60,7 +60,7 @@ fn place_hold(caller: VetOrManager, edit tx: Tx, cage_id: Int, new: NewHold) -> 
   Created(Placement { hold: Flat(placed), withheld_fish })
 }
 
-fn list_holds(_: SignedIn<User>, edit tx: Tx, cage_id: Int, paging: Paging) -> Page<PlacedHold> {
+fn list_holds(_: Reader, edit tx: Tx, cage_id: Int, paging: Paging) -> Page<PlacedHold> {
   records.require_cage(edit tx, cage_id)
   tx.page<PlacedHold>(access.holds().where("cage_id = {cage_id}"), "id desc", paging.page())
 }

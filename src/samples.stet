@@ -3,10 +3,10 @@ import json { Json }
 import sql { Row }
 import time { Date }
 import server/db { Page, Tx }
-import server/http { Created, SignedIn }
+import server/http { Created }
 import server/row
 import server/verbs { Verbs }
-import ./access { Crew, User }
+import ./access { Crew, Reader, User }
 import ./calendar
 import ./inputs { Paging }
 import ./planning/mix { Weights }
@@ -37,7 +37,7 @@ fn add_sample(crew: Crew, edit tx: Tx, cage_id: Int, new: NewWeighing) -> Create
     """)))
 }
 
-fn list_samples(_: SignedIn<User>, edit tx: Tx, cage_id: Int, paging: Paging) -> Page<Weighing> {
+fn list_samples(_: Reader, edit tx: Tx, cage_id: Int, paging: Paging) -> Page<Weighing> {
   records.require_cage(edit tx, cage_id)
   samples = access.samples().where("cage_id = {cage_id}")
   tx.page<Weighing>(samples, "taken_on desc, id desc", paging.page())
