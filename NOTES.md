@@ -23,6 +23,7 @@
 17. With limits, no exchange of two days' proposals would keep every rule, add nothing to the total shortage or surplus, and lessen the earlier day's shortage.
 18. With limits, no further haul of all that the plan leaves in a cage would keep every rule and land fewer than `unsold_per_sold` unsold fish for each sale that it adds.
 19. Once a manager's token is revoked, no token that's recorded as made by that manager reads or saves anything more.
+20. A count, sample, harvest, hold or order that's resent with its key within 30 days is saved once.
 
 ## Other rules
 - A fish on the edge between two bands is in the heavier one, so 400 g is in 400-600.
@@ -46,4 +47,4 @@
 - A harvest can only be recorded for a day on which the cage had fish and a current sample, whether or not it was held. Fish removed at other times go in a new count.
 - A recorded harvest keeps its estimate, whatever samples are later added or deleted.
 - A hold covers its first and last days. A lifted hold stops covering on the day that it's lifted. So lifting releases that day's harvests, unless another hold covers them, and earlier days stay withheld.
-- A write that's repeated with the same `Idempotency-Key` gets its first reply, so `withheld` and `withheld_fish` there are as they were then.
+- A write that's repeated with the same `Idempotency-Key` gets its first reply, so `withheld` and `withheld_fish` there are as they were then. A sample or a harvest that has since been deleted isn't brought back.

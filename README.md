@@ -88,7 +88,8 @@ Only the admin makes a vet's or a manager's token. Any other manager gets 403, e
 - The bands, in grams, are `0-200`, `200-300`, `300-400`, `400-600`, `600-800`, `800-1000`, `1000-1500` and `1500+`.
 - Days are Greek days, written as 2027-03-01. A record's day is today if it's left out, and a hold with no `ends_on` lasts until it's lifted.
 - Lists other than the cages and the plan come 100 at a time. Pass a reply's `next` as `?after=`.
-- A write that's repeated with the same `Idempotency-Key` header is done once. The exception is asking for a token, which makes a new one each time.
+- A write that an account repeats with the same `Idempotency-Key` header is done once, for as long as the key lasts. **That's 30 days for adding a count, a sample, a harvest, a hold or an order,** and a day for any other write, or for a key that was first sent to an earlier version. After that it's done again. Asking for a token ignores the key, and makes a new one each time.
+- A repeat gets the first reply, or 409 `already_done` if that showed an order which has since been cancelled. A different request under a key that still lasts gets 409 `key_reused`.
 - There can be 200 cages, 2,000 fish in a sample, and 10 million in a count, an order or a harvest.
 
 ## Counts and samples
@@ -176,6 +177,7 @@ Every harvest that's shown has `withheld`, true or false. The reply to placing a
 - That an order can't be changed once its day has passed.
 - Who may call what, that only a manager can delete a withheld harvest, that no manager but the admin can get a vet's or a manager's token, and that nothing a worker or a vet is sent depends on who a buyer is.
 - That a token stops working when it's replaced or revoked, or when its maker's is revoked, even for a request that had begun. Drawn histories of tokens are compared with a plain model.
+- That a count, a sample, a harvest, a hold or an order that's resent with its key is saved once, at drawn times in the 30 days.
 - Retries, workers who write at once, and a hold that's placed as a harvest is recorded or deleted.
 - The largest farm, which test/largest_farm.py runs through the built server with and without limits. That checks the plan against the rules, but not against the best plan.
 - A list of 400,000 orders at risk, which test/long_list.py runs through the built server. It needs `psql`.

@@ -109,6 +109,29 @@ pub PlanReader is verbs.Caller<User> {
   }
 }
 
+// A caller who may write, and whose account their idempotency keys belong to.
+pub trait Writer { account(self) -> Int }
+
+pub Manager is Writer {
+  fn account(self) -> Int { @account_id }
+}
+
+pub Crew is Writer {
+  fn account(self) -> Int { @account_id }
+}
+
+pub VetOrManager is Writer {
+  fn account(self) -> Int { @account_id }
+}
+
+pub Vet is Writer {
+  fn account(self) -> Int { @account_id }
+}
+
+pub Seller is Writer {
+  fn account(self) -> Int { @account_id }
+}
+
 fn has_role(caller: SignedIn<User>, roles: [Role]) -> Bool {
   roles.any(role => Int(role) == caller.role)
 }

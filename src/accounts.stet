@@ -10,14 +10,15 @@ import server/row_ids { Id }
 import server/verbs { Verbs }
 import ./access { Accounts, Manager, Role, User }
 import ./inputs { Name, Paging }
+import ./resends
 
 pub fn add_routes(edit router: http.Router<User>) {
   router.read("GET /accounts", list_accounts)
-  router.change("POST /accounts", add_account)
+  resends.change(edit router, "POST /accounts", add_account)
 
   // A token is never stored, so a retry can't be sent the same one. It gets a new one.
   router.change("POST /accounts/:id/token", replace_token, key: :ignored)
-  router.change("DELETE /accounts/:id/token", revoke_token)
+  resends.change(edit router, "DELETE /accounts/:id/token", revoke_token)
 }
 
 data NewAccount is Json { name: Name, role: Role }

@@ -15,10 +15,11 @@ import ./planning/bands { Band }
 import ./planning/cage { Cage, Obstacle }
 import ./policy
 import ./records
+import ./resends
 
 pub fn add_routes(edit router: http.Router<User>) {
-  router.change("POST /cages", add_cage)
-  router.change("PATCH /cages/:id", rename_cage)
+  resends.change(edit router, "POST /cages", add_cage)
+  resends.change(edit router, "PATCH /cages/:id", rename_cage)
   router.query("GET /cages", list_cages)
   router.query("GET /cages/:id", show_cage)
 }

@@ -11,9 +11,10 @@ import ./calendar
 import ./inputs { Paging }
 import ./planning/bands { Fish }
 import ./records
+import ./resends
 
 pub fn add_routes(edit router: http.Router<User>) {
-  router.change("POST /cages/:cage_id/counts", add_count)
+  resends.change(edit router, "POST /cages/:cage_id/counts", add_count, resends.for_records)
   router.query("GET /cages/:cage_id/counts", list_counts)
 }
 

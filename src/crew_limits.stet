@@ -8,12 +8,13 @@ import ./access { Manager, Reader, User }
 import ./calendar
 import ./planning/limits { Limits }
 import ./records
+import ./resends
 
 pub fn add_routes(edit router: http.Router<User>) {
   router.query("GET /limits", show_standing)
-  router.change("PUT /limits", set_standing)
+  resends.change(edit router, "PUT /limits", set_standing)
   router.query("GET /limits/:day", show_for_day)
-  router.change("PUT /limits/:day", set_for_day)
+  resends.change(edit router, "PUT /limits/:day", set_for_day)
 }
 
 fn show_standing(_: Reader, edit tx: Tx) -> Limits { records.standing_limits(edit tx) }

@@ -16,11 +16,12 @@ import ./planning/bands { Band }
 import ./planning/cage { Cage, Hold, Obstacle, SampleLife }
 import ./policy
 import ./records
+import ./resends
 
 pub fn add_routes(edit router: http.Router<User>) {
-  router.change("POST /cages/:cage_id/harvests", add_harvest)
+  resends.change(edit router, "POST /cages/:cage_id/harvests", add_harvest, resends.for_records)
   router.query("GET /cages/:cage_id/harvests", list_harvests)
-  router.change("DELETE /harvests/:id", delete_harvest)
+  resends.change(edit router, "DELETE /harvests/:id", delete_harvest)
 }
 
 data NewHarvest is Json { fish: SomeFish, day: Date? = none }

@@ -13,11 +13,12 @@ import ./access { Holds, Reader, User, Vet, VetOrManager }
 import ./calendar
 import ./inputs { Paging }
 import ./records
+import ./resends
 
 pub fn add_routes(edit router: http.Router<User>) {
-  router.change("POST /cages/:cage_id/holds", place_hold)
+  resends.change(edit router, "POST /cages/:cage_id/holds", place_hold, resends.for_records)
   router.query("GET /cages/:cage_id/holds", list_holds)
-  router.change("POST /holds/:id/lift", lift_hold)
+  resends.change(edit router, "POST /holds/:id/lift", lift_hold)
 }
 
 type Reason = Text

@@ -12,12 +12,13 @@ import ./access { Orders, Seller, User }
 import ./calendar
 import ./inputs { Name, Paging, SomeFish }
 import ./planning/bands { Band }
+import ./resends
 
 pub fn add_routes(edit router: http.Router<User>) {
-  router.change("POST /orders", add_order)
+  resends.change(edit router, "POST /orders", add_order, resends.for_records)
   router.read("GET /orders", list_orders)
-  router.change("PATCH /orders/:id", change_order)
-  router.change("DELETE /orders/:id", cancel_order)
+  resends.change(edit router, "PATCH /orders/:id", change_order)
+  resends.change(edit router, "DELETE /orders/:id", cancel_order)
 }
 
 data Terms is Json, Row { buyer: Name, day: Date, band: Band, fish: SomeFish }

@@ -11,11 +11,12 @@ import ./calendar
 import ./inputs { Paging }
 import ./planning/mix { Weights }
 import ./records
+import ./resends
 
 pub fn add_routes(edit router: http.Router<User>) {
-  router.change("POST /cages/:cage_id/samples", add_sample)
+  resends.change(edit router, "POST /cages/:cage_id/samples", add_sample, resends.for_records)
   router.query("GET /cages/:cage_id/samples", list_samples)
-  router.change("DELETE /samples/:id", delete_sample)
+  resends.change(edit router, "DELETE /samples/:id", delete_sample)
 }
 
 data NewWeighing is Json { grams: Weights, taken_on: Date? = none }
