@@ -99,6 +99,8 @@ If a harvest comes in after the evening's count, it would be taken off twice. Pu
 - Enter the harvest, and then enter the evening's count again.
 - If the harvest is refused because that count is 0 or too low, first enter a count of the evening's fish plus the harvest's. Then enter the harvest.
 
+**Counts don't expire, and deaths come off only by a new count.** The plan believes a count of any age, less the harvests since. So each cage in `GET /cages` and `GET /cages/:id` shows `counted_on`, which is the day of the count that its stock comes from, or `null` if it has none.
+
 **Take a new sample after grading a cage, topping it up, or emptying and refilling it in one day.** The service can't tell that those have happened, and goes on using the old sample.
 
 **A sample of any size is believed,** even one of a single fish, so weigh enough to show the cage's spread.
@@ -170,7 +172,7 @@ Every harvest that's shown has `withheld`, true or false. The reply to placing a
 - That orders are filled, with little left over. Small farms are compared with every possible plan in whole lots. Drawn farms of up to 15 cages and 7 days, some with fish already landed, are compared with the best plan in fractions of fish, which a second solver finds. So are farms with very rare sizes and millions of fish.
 - That the plan is near the best within the crew's limits. The tests repeat that comparison on about 100 of the small farms. On drawn farms of up to 15 cages, they check that each haul is worth its unsold fish.
 - Saving the limits, and finding those in force from a day's own and the standing ones. The ledger below has them too.
-- Reading the right holds, samples, stock, orders and harvests from the database, for the right day and `SAMPLE_LIFE_DAYS`, and writing the reply. That includes finding that a cage was emptied and restocked. Drawn histories of 80 steps, with late entries, deletions, lifts and days passing, are compared with a plain ledger after each step.
+- Reading the right holds, samples, stock, `counted_on`, orders and harvests from the database, for the right day and `SAMPLE_LIFE_DAYS`, and writing the reply. That includes finding that a cage was emptied and restocked. Drawn histories of 80 steps, with late entries, deletions, lifts and days passing, are compared with a plain ledger after each step.
 - That a short band's `orders_at_risk` add up to its `ordered`, even while an order is being entered, changed or cancelled. The orders and their totals are read separately, from one snapshot of the database.
 - A harvest's `withheld` and a hold's `withheld_fish`, which are compared with that ledger too.
 - That a sale is worth 10 unsold fish if no limit is given. The drawn farms are planned at several limits, including 10 and 1,000.

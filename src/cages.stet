@@ -54,6 +54,7 @@ data CageView {
   id: Int,
   name: Text,
   fish: Int?,
+  counted_on: Date?,
   sample: SampleView? = none,
   estimate: Map<Band, Int>? = none,
   obstacles: List<Obstacle>,
@@ -79,6 +80,7 @@ fn view(cage: Cage, today: Date) -> CageView {
     id: cage.id,
     name: cage.name,
     fish: cage.fish,
+    counted_on: cage.counted_on,
     obstacles: cage.obstacles(today, life),
   }
 

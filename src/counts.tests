@@ -28,3 +28,31 @@ test "a count that can't be true is refused" {
     expect manager().get(counts).int_at("items.size") == 0
   })
 }
+
+test "a cage shows the day of the count that its stock comes from, however old that is" {
+  with_server(() => {
+    cage = new_cage("A1")
+    expect_counted_on(cage, "null")
+
+    // These are 700 and 800 days ago.
+    expect manager().post("{cage}/counts", `{"fish":40000,"counted_on":"2025-03-31"}`).status()
+      == 201
+    expect_counted_on(cage, `"2025-03-31"`)
+    expect manager().post("{cage}/samples", `{"grams":[500]}`).status() == 201
+    expect manager().post("{cage}/harvests", `{"fish":100}`).status() == 201
+    expect manager().post("{cage}/counts", `{"fish":50000,"counted_on":"2024-12-21"}`).status()
+      == 201
+    expect_counted_on(cage, `"2025-03-31"`)
+
+    _ = scenes.order(manager(), "2027-03-01", "400-600", 50_000)
+    expect scenes.proposals("2027-03-01") == [("A1", 39_900)]
+
+    expect manager().post("{cage}/counts", `{"fish":30000}`).status() == 201
+    expect_counted_on(cage, `"2027-03-01"`)
+  })
+}
+
+fn expect_counted_on(cage: Str, shown: Str) {
+  expect manager().get(cage).json_at("counted_on") == shown
+  expect manager().get("/cages").json_at("items.0.counted_on") == shown
+}

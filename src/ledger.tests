@@ -44,6 +44,13 @@ fn Ledger.stock_levels(self, cage: Int, day: Int) -> List<Int> {
 
 pub fn Ledger.stock(self, cage: Int, day: Int) -> Int? { @stock_levels(cage, day).last() }
 
+pub fn Ledger.last_counted(self, cage: Int) -> Int? {
+  @tallies
+    .filter(tally => tally.cage == cage and tally.estimate is none)
+    .map(tally => tally.day)
+    .max()
+}
+
 // Whether the cage would ever have held fewer than no fish, if this were added.
 pub fn Ledger.is_overdrawn_by(self, tally: Tally) -> Bool {
   after = Ledger { ..self, tallies: @tallies + [tally] }

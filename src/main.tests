@@ -244,6 +244,7 @@ data ShownSample { taken_on: Text, good_through: Text, bands: Sizes }
 data ShownCage is Json {
   id: Int,
   fish: Int?,
+  counted_on: Text?,
   sample: ShownSample?,
   estimate: Sizes?,
   obstacles: List<Text>,
@@ -255,6 +256,7 @@ fn expect_cages(books: Ledger) {
     ShownCage {
       id,
       fish,
+      counted_on: books.last_counted(id).map(day => date(day)),
       sample: sample.map(taken => ShownSample {
         taken_on: date(taken.day),
         good_through: date(books.good_through(taken, books.today)),

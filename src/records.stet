@@ -30,6 +30,7 @@ data CageRow is Row {
   id: Int,
   name: Text,
   fish: Fish?,
+  counted_on: Date?,
   taken_on: Date?,
   grams: Weights?,
   emptied_on: Date?,
@@ -48,7 +49,8 @@ fn read_cages(edit tx: Tx, cages: sql.Rows<access.Cages>, day: Date) -> List<Cag
     select cage.id, cage.name, sampled.taken_on, sampled.grams, emptied_on, counted.fish - (
       select coalesce(sum(harvest.fish), 0)::bigint from {access.harvests()}
       where harvest.cage_id = cage.id and harvest.day <= {day}
-        and (harvest.day, harvest.id) > (counted.counted_on, counted.id)) as fish
+        and (harvest.day, harvest.id) > (counted.counted_on, counted.id)) as fish,
+      counted.counted_on
     from {cages}
     left join lateral (
       select * from {access.counts()} where cage_id = cage.id and counted_on <= {day}
@@ -83,7 +85,14 @@ fn read_cages(edit tx: Tx, cages: sql.Rows<access.Cages>, day: Date) -> List<Cag
 
   rows.map(row => {
     own_holds = holds.filter(held => held.cage_id == row.id).map(held => held.hold)
-    Cage { id: row.id, name: row.name, fish: row.fish, sample: row.sample(), holds: own_holds }
+    Cage {
+      id: row.id,
+      name: row.name,
+      fish: row.fish,
+      counted_on: row.counted_on,
+      sample: row.sample(),
+      holds: own_holds,
+    }
   })
 }
 
