@@ -10,6 +10,7 @@ pub type Schedule {
 }
   claim @by_cage.size == @stocks.size
   // No fish is taken twice.
+  claim @stocks == @farm.cages.map(cage => cage.fish else 0)
   claim every cage in 0..@stocks.size { @by_cage[cage].sum() <= @stocks[cage] }
   // No fish is taken from a cage on a day when it may not be harvested.
   claim every cage, days in @by_cage {

@@ -211,6 +211,7 @@ fn Search.is_worthwhile(self, source: Source, fish: Fish) -> Bool {
 // `sources` has every source, in order of day.
 fn Search.make_plain_changes(edit self, sources: [Source]) {
   proved require every source in sources { @schedule.farm.may_harvest(source.cage, source.day) }
+  claim identical(@schedule.farm, old @schedule.farm)
 
   loop {
     before = @rank()
@@ -230,6 +231,7 @@ fn Search.rank(self) -> (Int, Int, List<Int>) {
 fn Search.adopt_if_better(edit self, take changed: Search, sources: [Source]) {
   proved require identical(changed.schedule.farm, @schedule.farm)
   proved require every source in sources { @schedule.farm.may_harvest(source.cage, source.day) }
+  claim identical(@schedule.farm, old @schedule.farm)
 
   changed.cut_costly_hauls(sources)
   if changed.rank() < @rank() { self = changed }
@@ -238,6 +240,7 @@ fn Search.adopt_if_better(edit self, take changed: Search, sources: [Source]) {
 // A cage's last fish go to the day that gains most from them, or the earliest of those.
 fn Search.sell_last_fish(edit self, sources: [Source]) {
   proved require every source in sources { @schedule.farm.may_harvest(source.cage, source.day) }
+  claim identical(@schedule.farm, old @schedule.farm)
 
   paying = sources.filter(source => @gain_from_emptying(source) > 0)
   for source in paying.sorted_by(source => -@gain_from_emptying(source)) {
@@ -279,6 +282,7 @@ fn Search.filling_quantities(self, source: Source) -> List<Fish> {
 
 fn Search.serve_earlier_days(edit self, sources: [Source]) {
   proved require every source in sources { @schedule.farm.may_harvest(source.cage, source.day) }
+  claim identical(@schedule.farm, old @schedule.farm)
 
   for early in 0..@unfilled.size {
     for late in early + 1..@unfilled.size {
@@ -301,6 +305,7 @@ fn Search.shortage_with(self, day: Int, hauls_of: Int) -> Int {
 // They're all set afresh, since whether one may be small depends on the days before it.
 fn Search.exchanged(self, early: Int, late: Int, sources: [Source]) -> Search {
   proved require every source in sources { @schedule.farm.may_harvest(source.cage, source.day) }
+  claim identical(result.schedule.farm, @schedule.farm)
 
   var changed = Search {
     ..self,
