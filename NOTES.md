@@ -1,7 +1,7 @@
 # Notes
 
 ## Open questions
-- **Should workers and vets see the buyers in `orders_at_risk`?** They don't, because of rule 7. They get the same entries without `buyer`. The alternative is to give up that rule for the plan.
+None.
 
 ## Rules that must always hold
 1. A cage is never proposed for a day on which it is under a veterinary hold.
@@ -35,7 +35,7 @@
 - Once any planned day has a limit, no haul as a whole adds more than `unsold_per_sold` unsold fish for each sale that it adds, even to complete an order, or to let a later day take the cage's last few.
 - With limits, a cage's last fish are proposed however few they are, even one. On a day that nets the cage already, they're added to that proposal.
 - A day can't be freed of a standing limit, but can be given a looser one of its own.
-- Of two plans with the same shortage and surplus, the one that serves earlier days wins.
+- Of two plans with the same shortage and surplus, the one that serves earlier days wins. With limits, the search may miss that plan, unless it's an exchange of two days.
 - Shortages are by band, and aren't shared out among the orders at risk. Which buyer goes short is left to the sales office.
 - An order can't be entered for or moved to a day that has passed, and such a day has no plan. Once an order's own day has passed, it can't be changed, moved or cancelled. What a buyer is still owed goes in a new order.
 - A count, a sample or a harvest can be dated in the past, but not in the future.
@@ -47,4 +47,5 @@
 - A harvest can only be recorded for a day on which the cage had fish and a current sample, whether or not it was held. Fish removed at other times go in a new count.
 - A recorded harvest keeps its estimate, whatever samples are later added or deleted.
 - A hold covers its first and last days. A lifted hold stops covering on the day that it's lifted. So lifting releases that day's harvests, unless another hold covers them, and earlier days stay withheld.
+- Asking for account 1's token gets 409, whichever manager asks, since not even the admin can make one.
 - A write that's repeated with the same `Idempotency-Key` gets its first reply, so `withheld` and `withheld_fish` there are as they were then. A sample or a harvest that has since been deleted isn't brought back.

@@ -135,7 +135,11 @@ The list isn't paged. On our test machine, every 10,000 orders on the days that 
 
 Recorded harvests use up their day's cages and fish, even withheld ones, and the limits never stop one from being recorded. A cage that's been harvested that day takes no second place, but more from it still has to be a smallest haul. Fish that are taken only to reach the smallest haul are surplus, and the plan shows a shortage in place of any haul that adds more than `unsold_per_sold` unsold fish for each sale.
 
-**How near the best it comes.** With limits, the plan is found by a search, which may miss the very best. It was compared with every choice of cages on 20,000 drawn farms of 2 to 5 cages and 1 to 3 days, with a sale worth 10 unsold fish. On 99.8% of them it was the best, to within a sale for each haul. On 6 it missed over 1% of the best plan's worth, and it never missed 9%. Larger farms have too many choices to try, and the search covers fewer of them, so expect it to miss more often there.
+**With limits, neither of these changes would better a plan** and keep every rule:
+- Exchanging two days' proposals, so that the earlier day is less short and the total shortage and surplus are no greater.
+- One more haul, of all that the plan leaves in a cage, that lands fewer than `unsold_per_sold` unsold fish for each sale that it adds. So a cage's last fish may be proposed however few they are.
+
+**How near the best it comes.** Otherwise the plan is found by a search, which may miss the very best. It was compared with every choice of cages on 20,000 drawn farms of 2 to 5 cages and 1 to 3 days, with a sale worth 10 unsold fish. On 99.8% of them it was the best, to within a sale for each haul. On 6 it missed over 1% of the best plan's worth, and it never missed 9%. Larger farms have too many choices to try, and the search covers fewer of them, so expect it to miss more often there.
 
 The same records always give the same plan, but a small change to them may give quite different cages. On our test machine, a fortnight at 24 cages takes about half a second, and the largest farm about five.
 
@@ -171,6 +175,7 @@ Every harvest that's shown has `withheld`, true or false. The reply to placing a
 **Only tested:**
 - That orders are filled, with little left over. Small farms are compared with every possible plan in whole lots. Drawn farms of up to 15 cages and 7 days, some with fish already landed, are compared with the best plan in fractions of fish, which a second solver finds. So are farms with very rare sizes and millions of fish.
 - That the plan is near the best within the crew's limits. The tests repeat that comparison on about 100 of the small farms. On drawn farms of up to 15 cages, they check that each haul is worth its unsold fish.
+- That no exchange of two days, and no haul of a cage's last fish, would better a plan with limits. A slow model tries every one on drawn farms of up to 15 cages and 7 days, many with the same orders each day.
 - Saving the limits, and finding those in force from a day's own and the standing ones. The ledger below has them too.
 - Reading the right holds, samples, stock, `counted_on`, orders and harvests from the database, for the right day and `SAMPLE_LIFE_DAYS`, and writing the reply. That includes finding that a cage was emptied and restocked. Drawn histories of 80 steps, with late entries, deletions, lifts and days passing, are compared with a plain ledger after each step.
 - That a short band's `orders_at_risk` add up to its `ordered`, even while an order is being entered, changed or cancelled. The orders and their totals are read separately, from one snapshot of the database.
