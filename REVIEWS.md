@@ -1,4 +1,5 @@
 # Reviews
+Each review is as it was written. Both of their bugs have since been fixed. So have the points on keys, a count's age and a manager's tokens, and the owner has let the rest stand.
 
 ## 2027-01-08, second review, of fea600c
 One new bug, in the plan with limits. The bug in the first review, below, is still open.
