@@ -83,6 +83,10 @@ test "each route admits just the roles that it's for" {
   })
 }
 
+test "the health check needs no token" {
+  with_server(() => { expect anonymous().get("/healthz").status() == 200 })
+}
+
 test "no write is saved once its token has ended, however early it began" {
   ending = each("DELETE", "POST")
   with_server(() => {

@@ -140,6 +140,20 @@ test "the tokens that a manager made end when that manager's is revoked" {
   })
 }
 
+test "a manager can revoke their own token, but not the admin's or an unknown account's" {
+  with_server(() => {
+    leaver = hire(:manager)
+    worker = must_give_token(leaver, new_account(leaver, :worker))
+    expect leaver.delete("/accounts/99/token").status() == 404
+    refusal = leaver.delete("/accounts/1/token")
+    expect refusal.status() == 409 and refusal.text_at("code") == "admin_token"
+
+    expect leaver.delete("/accounts/2/token").status() == 204
+    for ended in [leaver, worker] { expect ended.get("/cages").status() == 401 }
+    expect manager().delete("/accounts/2/token").status() == 204
+  })
+}
+
 test "only the admin makes a manager's token, and accounts show who made each" {
   with_server(() => {
     (first, second) = (hire(:manager), hire(:manager))

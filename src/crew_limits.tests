@@ -274,6 +274,16 @@ test "a cage's last fish are sold when there's one more of them than the orders 
   })
 }
 
+test "a cage's last fish is proposed even if there's only one" {
+  with_server(() => {
+    _ = stocked_cage("A", 1, [500])
+    _ = stocked_cage("B", 600, [500])
+    set_limits("/limits", `{"smallest_haul":500}`)
+    _ = order(manager(), today, "400-600", 700)
+    expect proposals(today) == [("A", 1), ("B", 600)] and shown("shortages") == `{"400-600":99}`
+  })
+}
+
 test "a cage's last fish are sold on a day whose smallest haul is more than the cage ever held" {
   with_server(() => {
     _ = stocked_cage("A", 945, [350, 350, 350, 500])

@@ -22,6 +22,19 @@ test "the sales office enters, changes and cancels orders" {
   })
 }
 
+test "orders are listed 100 at a time" {
+  with_server(() => {
+    for _ in 0..101 { _ = order(manager(), "2027-03-01", "400-600", 10) }
+    first = manager().get("/orders")
+    expect first.int_at("items.size") == 100
+    for at in 0..100 { expect first.int_at("items.{at}.id") == at + 1 }
+
+    last = manager().get("/orders?after={first.text_at("next")}")
+    expect last.int_at("items.size") == 1 and last.int_at("items.0.id") == 101
+    expect json.parse(last.body).at("next").opt_text() is none
+  })
+}
+
 test "an order needs a known band, some fish and a day that hasn't passed" {
   with_server(() => {
     expect order(manager(), "2027-03-01", "400-500", 10).text_at("field") == "band"

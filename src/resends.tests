@@ -119,6 +119,42 @@ test "a key is one account's, for one request on one route" {
   })
 }
 
+test "a harvest that was refused can be sent again with the same key" {
+  with_server(() => {
+    cage = scenes.new_cage("A1")
+    expect manager().post("{cage}/counts", `{"fish":1000}`).status() == 201
+    refused = with_key("k").post("{cage}/harvests", `{"fish":100}`)
+    expect refused.status() == 409 and refused.text_at("code") == "no_sample"
+
+    expect manager().post("{cage}/samples", `{"grams":[500]}`).status() == 201
+    saved = with_key("k").post("{cage}/harvests", `{"fish":100}`)
+    again = with_key("k").post("{cage}/harvests", `{"fish":100}`)
+    expect saved.status() == 201 and again.status() == 201 and again.body == saved.body
+    expect manager().get(cage).int_at("fish") == 900
+  })
+}
+
+test "a resend doesn't bring back an order that has been cancelled" {
+  with_server(() => {
+    id = scenes.order(with_key("k"), "2027-03-02", "400-600", 100).int_at("id")
+    expect manager().delete("/orders/{id}").status() == 204
+    again = scenes.order(with_key("k"), "2027-03-02", "400-600", 100)
+    expect again.status() == 409 and again.text_at("code") == "already_done"
+    expect manager().get("/orders").json_at("items") == "[]"
+  })
+}
+
+test "asking for a token again with the same key replaces the first" {
+  with_server(() => {
+    _ = hire(:worker)
+    holders = List.filled_by(2, _ => {
+      scenes.with_token("Eleni", with_key("k").post("/accounts/2/token", "").text_at("token"))
+    })
+
+    expect holders.map(holder => holder.get("/cages").status()) == [401, 200]
+  })
+}
+
 test "a harvest that's sent three times at once is saved once" {
   with_server(() => {
     cage = stocked_cage("A1", 1000, [450])
