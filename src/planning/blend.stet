@@ -8,14 +8,17 @@ import ./simplex { Variable }
 // A cage that may be harvested on a day. Both are positions in the Farm's lists.
 pub data Source { cage: Int, day: Int, mix: Mix }
 
-// Returns each source, in order of day, with the amount to take from it. Of the crew's limits, this
-// keeps only to the most fish.
-pub fn best(farm: Farm) -> List<(Source, F64)> {
-  claim every pair in result { farm.may_harvest(pair.0.cage, pair.0.day) }
+// What to take from a source, in fractions of fish.
+pub data Haul { source: Source, fish: F64 }
+
+// Returns a haul for each source, in order of day, even if it takes nothing. Of the crew's limits,
+// this keeps only to the most fish.
+pub fn best(farm: Farm) -> List<Haul> {
+  claim every haul in result { farm.may_harvest(haul.source.cage, haul.source.day) }
   claim every day in 0..farm.days.size {
     every cage in 0..farm.cages.size {
       if farm.may_harvest(cage, day) {
-        any pair in result { pair.0.cage == cage and pair.0.day == day }
+        any haul in result { haul.source.cage == cage and haul.source.day == day }
       }
     }
   }
@@ -24,7 +27,7 @@ pub fn best(farm: Farm) -> List<(Source, F64)> {
   picks = sources.map(source => Pick { source })
   amounts = best_for(farm, picks, cage => F64(farm.cages[cage].fish else 0))
     else panic("these picks allow taking nothing")
-  List.filled_by(sources.size, at => (sources[at], amounts[at]))
+  List.filled_by(sources.size, at => Haul { source: sources[at], fish: amounts[at] })
 }
 
 // A source that has to give at least `least` fish. If it `empties` its cage, then it and the cage's

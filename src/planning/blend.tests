@@ -4,9 +4,13 @@ import ./limits { Limits }
 
 // Each source that's used, as its day's position, its cage's id and the fish to take.
 fn taken(farm: Farm) -> List<(Int, Int, Int)> {
-  best(farm).filter_map(((source, amount)) => {
-    fish = amount.round().to_int() else panic("the amount isn't a number")
-    if fish == 0 { none } else { some((source.day, farm.cages[source.cage].id, fish)) }
+  best(farm).filter_map(haul => {
+    fish = haul.fish.round().to_int() else panic("the amount isn't a number")
+    if fish == 0 {
+      none
+    } else {
+      some((haul.source.day, farm.cages[haul.source.cage].id, fish))
+    }
   })
 }
 

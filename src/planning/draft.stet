@@ -1,9 +1,7 @@
 // A plan in fractions of fish that keeps the crew's limits. Some of its days can be replanned with
 // other cages, while the rest stay as they are.
-import ./blend { Pick, Source, speck }
+import ./blend { Haul, Pick, Source, speck }
 import ./farm { Farm }
-
-pub data Haul { source: Source, fish: F64 }
 
 // `by_cage` has the fish for each cage and day, by their positions in the Farm's lists.
 pub type Draft { pub readonly by_cage: List<List<F64>> }

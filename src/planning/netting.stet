@@ -3,18 +3,18 @@
 // When none does, it forces one and repairs the days around it, and now and then it starts afresh.
 import random { Rng }
 import ./bands { band_count }
-import ./blend { Source, speck }
-import ./draft { Choice, Draft, Haul, Merit, has_place, merit }
+import ./blend { Haul, Source, speck }
+import ./draft { Choice, Draft, Merit, has_place, merit }
 import ./farm { Farm }
 
-// Returns the same sources, with amounts that keep the limits.
-pub fn choose(farm: Farm, blended: [(Source, F64)]) -> List<(Source, F64)> {
-  claim result.size == blended.size and every at, pair in result { pair.0 == blended[at].0 }
+// Returns hauls from the same sources, with amounts that keep the limits.
+pub fn choose(farm: Farm, blended: [Haul]) -> List<Haul> {
+  claim result.size == blended.size
+    and every at, haul in result { haul.source == blended[at].source }
 
-  hauls = blended.map(((source, fish)) => Haul { source, fish })
-  var search = Search(farm, hauls)
-  best = search.best_draft(ceiling: merit(farm, hauls))
-  blended.map(((source, _)) => (source, best.taken(source)))
+  var search = Search(farm, blended)
+  best = search.best_draft(ceiling: merit(farm, blended))
+  blended.map(haul => Haul { ..haul, fish: best.taken(haul.source) })
 }
 
 type Search {

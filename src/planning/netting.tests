@@ -6,8 +6,8 @@ import ./limits { Limits }
 // The fish for each cage and day.
 fn taken(farm: Farm, crew: Limits) -> List<List<F64>> {
   var by_cage = List.filled(farm.cages.size, List.filled(farm.days.size, 0.0))
-  for (source, amount) in choose(limited(farm, crew), blend.best(limited(farm, crew))) {
-    by_cage[source.cage][source.day] = amount.round()
+  for haul in choose(limited(farm, crew), blend.best(limited(farm, crew))) {
+    by_cage[haul.source.cage][haul.source.day] = haul.fish.round()
   }
 
   by_cage
@@ -71,5 +71,5 @@ test "an earlier day nets a cage so that a day with little room can take its las
   var farm = farm_with(cages, [sizes(0, 0, 1200), sizes(0, 1800, 1000)])
   farm = limited(farm, Limits { smallest_haul: 2000, most_fish: 3100 })
   farm.days[1].limits.most_fish = 600
-  expect choose(farm, blend.best(farm)).map(pair => pair.1.round()) == [0.0, 2800.0, 0.0, 600.0]
+  expect choose(farm, blend.best(farm)).map(haul => haul.fish.round()) == [0.0, 2800.0, 0.0, 600.0]
 }

@@ -1,7 +1,7 @@
 // Turns the best blend into whole fish. Rounding can leave a band a fish short, or land one that
 // isn't needed, so each quantity is then adjusted, going by the estimates that the plan will show.
 import ./bands { ByBand, Fish, band_count }
-import ./blend { Source }
+import ./blend { Haul, Source }
 import ./farm { Farm, UnsoldLimit }
 import ./mix { max_sample_size }
 import ./netting
@@ -13,22 +13,20 @@ pub fn choose(farm: Farm) -> Schedule {
   claim identical(result.farm, farm)
 
   blended = blend.best(farm)
-  amounts = if farm.has_limits() { netting.choose(farm, blended) } else { blended }
+  hauls = if farm.has_limits() { netting.choose(farm, blended) } else { blended }
   var search = Search {
     schedule: Schedule(farm),
     unfilled: farm.days.map(demand => demand.wanted()),
-    fillable: filled_bands(farm, amounts),
+    fillable: filled_bands(farm, hauls),
     unsold_per_sold: farm.unsold_per_sold,
   }
 
   // A day's largest haul comes last, since it can best spare a fish.
-  for (source, amount) in amounts.sorted_by(((source, amount)) => (source.day, amount)) {
-    search.set_nearest(source, amount)
-  }
+  for haul in hauls.sorted_by(haul => (haul.source.day, haul.fish)) { search.set_nearest(haul) }
 
   var used = List<Source>(), unused = List<Source>()
-  for (source, amount) in amounts {
-    if amount > 1e-6 { used.push(source) } else { unused.push(source) }
+  for haul in hauls {
+    if haul.fish > 1e-6 { used.push(haul.source) } else { unused.push(haul.source) }
   }
 
   // Netting another cage for the last few fish is a last resort.
@@ -36,17 +34,17 @@ pub fn choose(farm: Farm) -> Schedule {
   search.improve(used + unused)
   if farm.has_limits() {
     search.cut_costly_hauls(used + unused)
-    search.make_plain_changes(amounts.map(pair => pair.0))
+    search.make_plain_changes(hauls.map(haul => haul.source))
   }
 
   search.schedule
 }
 
 // For each day, the bands whose orders the blend fills.
-fn filled_bands(farm: Farm, amounts: [(Source, F64)]) -> List<List<Int>> {
+fn filled_bands(farm: Farm, hauls: [Haul]) -> List<List<Int>> {
   var missing = farm.days.map(demand => demand.wanted().map(fish => F64(fish)))
-  for (source, amount) in amounts {
-    for band in 0..band_count { missing[source.day][band] -= amount * source.mix.share(band) }
+  for Haul { source, fish } in hauls {
+    for band in 0..band_count { missing[source.day][band] -= fish * source.mix.share(band) }
   }
 
   missing.map(
@@ -69,10 +67,11 @@ fn Search.set(edit self, source: Source, fish: Fish) {
   @schedule.set(source.cage, source.day, fish)
 }
 
-fn Search.set_nearest(edit self, source: Source, amount: F64) {
-  proved require @schedule.farm.may_harvest(source.cage, source.day)
+fn Search.set_nearest(edit self, haul: Haul) {
+  proved require @schedule.farm.may_harvest(haul.source.cage, haul.source.day)
 
-  rounded = amount.round().to_int() else panic("the blend has an amount that isn't a number")
+  source = haul.source
+  rounded = haul.fish.round().to_int() else panic("the blend has an amount that isn't a number")
   if rounded <= 0 { return }
 
   // Amounts that empty a cage or fill a day may not add up once they're rounded.

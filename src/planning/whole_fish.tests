@@ -84,7 +84,7 @@ fn from_nothing(farm: Farm) -> List<List<Fish>> {
     unsold_per_sold: farm.unsold_per_sold,
   }
 
-  search.make_plain_changes(blend.best(farm).map(pair => pair.0))
+  search.make_plain_changes(blend.best(farm).map(haul => haul.source))
   copy search.schedule.by_cage
 }
 
