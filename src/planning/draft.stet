@@ -61,17 +61,14 @@ pub fn has_place(farm: Farm, source: Source, others: [Source]) -> Bool {
   ) < spare
 }
 
-pub fn smallest_haul(farm: Farm, day: Int) -> F64 {
-  F64(farm.days[day].limits.smallest_haul else 0)
-}
-
 // Whether the day's most fish leave no room for a smallest haul.
 pub fn is_cramped(farm: Farm, day: Int) -> Bool {
-  farm.days[day].spare_fish() is some(spare) and F64(spare) < smallest_haul(farm, day)
+  demand = farm.days[day]
+  demand.spare_fish() is some(spare) and spare < demand.smallest_haul()
 }
 
 fn is_small(farm: Farm, day: Int, fish: F64) -> Bool {
-  0.0 < fish < smallest_haul(farm, day) - speck
+  0.0 < fish < F64(farm.days[day].smallest_haul()) - speck
 }
 
 // ## Replanning
@@ -89,7 +86,7 @@ pub fn Draft.best_hauls(self, farm: Farm, choice: Choice) -> List<Haul>? {
 }
 
 fn Draft.pick(self, farm: Farm, choice: Choice, source: Source) -> Pick {
-  least = smallest_haul(farm, source.day)
+  least = F64(farm.days[source.day].smallest_haul())
 
   // A small haul on another day has to go on taking the cage's last fish.
   if @day_of_small_haul(farm, source.cage) is some(day) and not choice.days.has(day) {
@@ -100,7 +97,7 @@ fn Draft.pick(self, farm: Farm, choice: Choice, source: Source) -> Pick {
     choice.sources.filter_map(other => if other.cage == source.cage { other.day } else { none })
   if least == 0.0 or days.last() != source.day { return Pick { source, least } }
 
-  needed = days.sum(day => smallest_haul(farm, day))
+  needed = F64(days.sum(day => Int(farm.days[day].smallest_haul())))
   must_finish = choice.finished.has(source.cage)
     or needed > @available(farm, source.cage, choice.days) + speck
     or is_cramped(farm, source.day)

@@ -1,6 +1,6 @@
 // All that a plan is made from.
 import time { Date }
-import ./bands { ByBand, band_count }
+import ./bands { ByBand, Fish, band_count }
 import ./cage { Cage, SampleLife }
 import ./limits { Limits }
 
@@ -69,6 +69,9 @@ pub fn Demand.wanted(self) -> ByBand { bands.subtract(@ordered, @landed) }
 pub fn Demand.is_idle(self) -> Bool { @ordered.sum() == 0 and @netted.is_empty() }
 
 pub fn Demand.harvested(self) -> Int { @landed.sum() + @withheld.sum() }
+
+// This is 0 if there's no limit.
+pub fn Demand.smallest_haul(self) -> Fish { @limits.smallest_haul else 0 }
 
 // What the limits leave for proposals. These are none if there's no limit.
 pub fn Demand.spare_fish(self) -> Int? {

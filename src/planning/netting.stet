@@ -207,8 +207,8 @@ fn Search.partners(edit self, forced: Source) -> List<Source> {
 
 // Up to three other days that net a cage which is short, and which `forced` or its day uses.
 fn Search.rival_days(edit self, forced: Source) -> List<Int> {
-  wanted = @farm.days[forced.day].wanted().sum(fish => max(fish, 0))
-  plenty = F64(wanted) + draft.smallest_haul(@farm, forced.day)
+  demand = @farm.days[forced.day]
+  plenty = F64(demand.wanted().sum(fish => max(fish, 0)) + demand.smallest_haul())
   var cages = @hauls_on([forced.day]).map(haul => haul.source.cage), days = copy @days
   @rng.shuffle(edit cages)
   @rng.shuffle(edit days)

@@ -100,7 +100,7 @@ fn Schedule.keeps_smallest_hauls(self, cage: Int, day: Int, fish: Fish) -> Bool 
     invariant left == @stocks[cage] - days[..at].sum()
 
     left -= haul
-    if 0 < haul < (@farm.days[at].limits.smallest_haul else 0) and left != 0 { return false }
+    if 0 < haul < @farm.days[at].smallest_haul() and left != 0 { return false }
   }
 
   true

@@ -76,7 +76,7 @@ fn Search.set_nearest(edit self, haul: Haul) {
 
   // Amounts that empty a cage or fill a day may not add up once they're rounded.
   room = @schedule.room(source.cage, source.day)
-  is_small = rounded < (@schedule.farm.days[source.day].limits.smallest_haul else 0)
+  is_small = rounded < @schedule.farm.days[source.day].smallest_haul()
   fish = if is_small { room } else { min(rounded, room) }
   if @schedule.allows(source.cage, source.day, fish) { @set(source, fish) }
 }
@@ -268,7 +268,7 @@ fn Search.gain_from_emptying(self, source: Source) -> Int {
 // of those does better.
 fn Search.filling_quantities(self, source: Source) -> List<Fish> {
   available = @schedule.available(source.cage, source.day)
-  smallest = @schedule.farm.days[source.day].limits.smallest_haul else 0
+  smallest = @schedule.farm.days[source.day].smallest_haul()
   var quantities: List<Fish> = [available]
   for band, wanted in @unfilled_without(source) {
     if wanted <= 0 or source.mix.counts[band] == 0 { continue }
