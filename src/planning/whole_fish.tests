@@ -77,15 +77,9 @@ test "a haul that rounding tips over the manager's limit goes, and a small last 
 
 // The plan that the plain changes make of one that takes nothing.
 fn from_nothing(farm: Farm) -> List<List<Fish>> {
-  var search = Search {
-    schedule: Schedule(farm),
-    unfilled: farm.days.map(demand => demand.wanted()),
-    fillable: [],
-    unsold_per_sold: farm.unsold_per_sold,
-  }
-
-  search.make_plain_changes(blend.best(farm).map(haul => haul.source))
-  copy search.schedule.by_cage
+  var sheet = Worksheet(farm, Frozen.of(blend.best(farm).map(haul => haul.source)))
+  make_plain_changes(edit sheet)
+  copy sheet.schedule.by_cage
 }
 
 test "a cage's last fish go to the day that sells most of them, or the first of those" {
