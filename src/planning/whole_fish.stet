@@ -2,9 +2,11 @@
 // isn't needed, so each quantity is then adjusted, going by the estimates that the plan will show.
 import ./bands { ByBand, Fish, band_count }
 import ./blend { Haul, Source }
+import ./costly_hauls
 import ./farm { Farm }
 import ./mix { max_sample_size }
 import ./netting
+import ./plain_changes
 import ./schedule { Schedule }
 import ./worksheet { Worksheet, are_harvestable, shortage, surplus }
 
@@ -17,8 +19,8 @@ pub fn choose(farm: Farm) -> Schedule {
   hauls = if farm.has_limits() { netting.choose(farm, blended) } else { blended }
   var sheet = round(farm, hauls)
   if farm.has_limits() {
-    cut_costly_hauls(edit sheet, used_sources(hauls) + unused_sources(hauls))
-    make_plain_changes(edit sheet)
+    costly_hauls.cut_all(edit sheet, used_sources(hauls) + unused_sources(hauls))
+    plain_changes.make_all(edit sheet)
   }
 
   sheet.schedule
@@ -145,164 +147,4 @@ fn Rounding.cost(self, source: Source, wanted: ByBand, fish: Fish) -> (Int, Int,
   needless_shortage = @fillable[source.day].sum(band => max(gaps[band], 0))
   favor = (@sheet.schedule.farm.unsold_per_sold + 1) * needless_shortage
   (@sheet.lost_worth(gaps) + favor, needless_shortage, shortage(gaps), surplus(gaps))
-}
-
-// ## Hauls that aren't worth their unsold fish
-// Rounding, or the favor that's shown to an order's last fish, can tip a whole haul over.
-
-// `sources` has every source, in the order that their hauls are judged.
-fn cut_costly_hauls(edit sheet: Worksheet, sources: [Source]) {
-  var has_cut = true
-  while has_cut {
-    has_cut = false
-    for source in sources {
-      current = sheet.taken(source)
-      if current == 0 or is_worthwhile(sheet, source, current) { continue }
-      has_cut = true
-      cut(edit sheet, source)
-    }
-  }
-}
-
-// Takes a few fish fewer if that's enough, and otherwise none.
-fn cut(edit sheet: Worksheet, source: Source) {
-  proved require sheet.schedule.farm.may_harvest(source.cage, source.day)
-
-  current = sheet.taken(source)
-  for fish in reverse max(current - source.mix.sampled, 0)..current {
-    if is_worthwhile(sheet, source, fish) and sheet.allows(source, fish) {
-      return sheet.set(source, fish)
-    }
-  }
-
-  // If the cage's last haul is a small one, it can't stay without this one.
-  last = sheet.sources.last_where(other => other.cage == source.cage and sheet.taken(other) > 0)
-    else panic("this source has a haul")
-  dropped = if sheet.allows(source, 0) { source } else { last }
-  if not sheet.allows(dropped, 0) { panic("a last haul can always be dropped") }
-
-  sheet.set(dropped, 0)
-}
-
-fn is_worthwhile(sheet: Worksheet, source: Source, fish: Fish) -> Bool {
-  wanted = sheet.unfilled_without(source)
-  var sold = 0
-  for band, in_band in source.mix.estimate(fish) { sold += min(in_band, max(wanted[band], 0)) }
-  fish - sold <= sheet.schedule.farm.unsold_per_sold * sold
-}
-
-// ## Plain changes that would better the plan
-// The search for cages can miss one, and rounding or a cut can make room for one. So these come
-// last, and go on until none is left.
-
-fn make_plain_changes(edit sheet: Worksheet) {
-  claim identical(sheet.schedule.farm, old sheet.schedule.farm)
-
-  loop {
-    before = rank(sheet)
-    net_cages_worth_emptying(edit sheet)
-    serve_earlier_days(edit sheet)
-    if rank(sheet) == before { return }
-  }
-}
-
-// Less is better. A change has to lower this, so that no two can undo each other for ever.
-fn rank(sheet: Worksheet) -> (Int, Int, List<Int>) {
-  shortages = sheet.unfilled.map(gaps => shortage(gaps))
-  (sheet.unfilled.sum(gaps => sheet.lost_worth(gaps)), shortages.sum(), shortages)
-}
-
-// A change can leave another haul no longer worth its unsold fish. So such hauls are cut, and the
-// change is kept only if it's still the better plan.
-fn try_change(edit sheet: Worksheet, take changed: Worksheet) {
-  proved require identical(changed.schedule.farm, sheet.schedule.farm)
-  claim identical(sheet.schedule.farm, old sheet.schedule.farm)
-
-  cut_costly_hauls(edit changed, sheet.sources)
-  if rank(changed) < rank(sheet) { sheet = changed }
-}
-
-// If taking a cage's last fish would better the plan, it's netted on the day that gains most from
-// them, or the earliest of those. Some fish stay behind if a smaller haul does better.
-fn net_cages_worth_emptying(edit sheet: Worksheet) {
-  claim identical(sheet.schedule.farm, old sheet.schedule.farm)
-
-  paying = sheet.sources.filter(source => gain_from_emptying(sheet, source) > 0)
-  for source in paying.sorted_by(source => -gain_from_emptying(sheet, source)) {
-    prove (old sheet.sources).has(source)
-    prove (old sheet.schedule.farm).may_harvest(source.cage, source.day)
-    if gain_from_emptying(sheet, source) <= 0 { continue }
-    for fish in filling_quantities(sheet, source).sorted_by(fish => -gain(sheet, source, fish)) {
-      if not sheet.allows(source, fish) { continue }
-      var changed = copy sheet
-      changed.set(source, fish)
-      try_change(edit sheet, changed)
-    }
-  }
-}
-
-// What the plan would gain if the source took `fish`. It's 0 if that's no better, or isn't allowed.
-fn gain(sheet: Worksheet, source: Source, fish: Fish) -> Int {
-  gaps = bands.subtract(sheet.unfilled_without(source), source.mix.estimate(fish))
-  gained = sheet.lost_worth(sheet.unfilled[source.day]) - sheet.lost_worth(gaps)
-  if gained > 0 and sheet.allows(source, fish) { gained } else { 0 }
-}
-
-fn gain_from_emptying(sheet: Worksheet, source: Source) -> Int {
-  gain(sheet, source, sheet.schedule.available(source.cage, source.day))
-}
-
-// All that's available, and each smaller haul that would fill a band.
-fn filling_quantities(sheet: Worksheet, source: Source) -> List<Fish> {
-  available = sheet.schedule.available(source.cage, source.day)
-  smallest = sheet.schedule.farm.days[source.day].smallest_haul()
-  var quantities: List<Fish> = [available]
-  for band, wanted in sheet.unfilled_without(source) {
-    if wanted <= 0 or source.mix.counts[band] == 0 { continue }
-    fish = max((wanted * source.mix.sampled).ceil_div(source.mix.counts[band]), smallest)
-    if fish < available { quantities.push(fish) }
-  }
-
-  quantities
-}
-
-fn serve_earlier_days(edit sheet: Worksheet) {
-  claim identical(sheet.schedule.farm, old sheet.schedule.farm)
-
-  for early in 0..sheet.unfilled.size {
-    for late in early + 1..sheet.unfilled.size {
-      // The same fish are landed either way, so the surplus rises and falls with the shortage.
-      gained = shortage(sheet.unfilled[early]) - shortage_with(sheet, early, hauls_of: late)
-      lost = shortage_with(sheet, late, hauls_of: early) - shortage(sheet.unfilled[late])
-      if gained > 0 and gained >= lost { try_change(edit sheet, exchanged(sheet, early, late)) }
-    }
-  }
-}
-
-fn shortage_with(sheet: Worksheet, day: Int, hauls_of: Int) -> Int {
-  days = sheet.schedule.farm.days
-  proposed = bands.subtract(days[hauls_of].wanted(), sheet.unfilled[hauls_of])
-  shortage(bands.subtract(days[day].wanted(), proposed))
-}
-
-// Each of the two days gets the other's hauls. Any haul that would then break a rule is left out.
-// They're all set afresh, since whether one may be small depends on the days before it.
-fn exchanged(sheet: Worksheet, early: Int, late: Int) -> Worksheet {
-  claim identical(result.schedule.farm, sheet.schedule.farm)
-
-  var changed = Worksheet(sheet.schedule.farm, sheet.sources)
-  for source in sheet.sources {
-    old_day = if source.day == early {
-      late
-    } else if source.day == late {
-      early
-    } else {
-      source.day
-    }
-
-    fish = sheet.schedule.taken(source.cage, old_day)
-    if fish > 0 and changed.allows(source, fish) { changed.set(source, fish) }
-  }
-
-  changed
 }
