@@ -3,8 +3,8 @@ import time { Date }
 import ./bands { ByBand, Fish, band_count }
 import ./cage { Cage, Obstacle, SampleLife }
 import ./farm { Demand, Farm }
+import ./planner
 import ./schedule { Schedule }
-import ./whole_fish
 
 // `cages` has an entry for each of the Farm's, in the same order, and `balances` for each band.
 pub data DayPlan { day: Date, cages: List<CagePlan>, balances: List<Balance> }
@@ -32,7 +32,7 @@ pub fn make(farm: Farm) -> List<DayPlan> {
     }
   }
 
-  schedule = whole_fish.choose(farm)
+  schedule = planner.choose(farm)
   List.filled_by(farm.days.size, day => plan_day(farm, schedule, day))
 }
 

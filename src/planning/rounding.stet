@@ -1,35 +1,13 @@
-// Turns the best blend into whole fish. Rounding can leave a band a fish short, or land one that
-// isn't needed, so each quantity is then adjusted, going by the estimates that the plan will show.
+// Turns hauls in fractions of fish into whole fish. That can leave a band a fish short, or land one
+// that isn't needed, so each quantity is then adjusted.
 import ./bands { ByBand, Fish, band_count }
 import ./blend { Haul, Source }
-import ./costly_hauls
 import ./farm { Farm }
 import ./mix { max_sample_size }
-import ./netting
-import ./plain_changes
-import ./schedule { Schedule }
 import ./worksheet { Worksheet, are_harvestable, shortage, surplus }
 
-pub fn choose(farm: Farm) -> Schedule {
-  claim result.stocks == farm.cages.map(cage => cage.fish else 0)
-  claim every days in result.by_cage { days.size == farm.days.size }
-  claim identical(result.farm, farm)
-
-  blended = blend.best(farm)
-  hauls = if farm.has_limits() { netting.choose(farm, blended) } else { blended }
-  var sheet = round(farm, hauls)
-  if farm.has_limits() {
-    costly_hauls.cut_all(edit sheet, used_sources(hauls) + unused_sources(hauls))
-    plain_changes.make_all(edit sheet)
-  }
-
-  sheet.schedule
-}
-
-// ## Rounding
-
 // `hauls` has one for every source, in order of day.
-fn round(farm: Farm, hauls: [Haul]) -> Worksheet {
+pub fn to_whole_fish(farm: Farm, hauls: [Haul]) -> Worksheet {
   proved require every haul in hauls { farm.may_harvest(haul.source.cage, haul.source.day) }
   claim identical(result.schedule.farm, farm)
 
@@ -43,19 +21,20 @@ fn round(farm: Farm, hauls: [Haul]) -> Worksheet {
 
   // Netting another cage for the last few fish is a last resort.
   rounding.adjust(used_sources(hauls))
-  rounding.adjust(used_sources(hauls) + unused_sources(hauls))
+  rounding.adjust(sources_by_use(hauls))
   rounding.sheet
 }
 
-fn is_used(haul: Haul) -> Bool { haul.fish > 1e-6 }
+// Every source, beginning with those that `hauls` takes fish from.
+pub fn sources_by_use(hauls: [Haul]) -> List<Source> {
+  used_sources(hauls) + hauls.filter(haul => not is_used(haul)).map(haul => haul.source)
+}
 
 fn used_sources(hauls: [Haul]) -> List<Source> {
   hauls.filter(haul => is_used(haul)).map(haul => haul.source)
 }
 
-fn unused_sources(hauls: [Haul]) -> List<Source> {
-  hauls.filter(haul => not is_used(haul)).map(haul => haul.source)
-}
+fn is_used(haul: Haul) -> Bool { haul.fish > 1e-6 }
 
 // For each day, the bands whose orders the blend fills.
 fn filled_bands(farm: Farm, hauls: [Haul]) -> List<List<Int>> {
