@@ -24,6 +24,18 @@ pub Role is Row
 // Who signed in, and with which stored token. The admin has none.
 pub type User { account_id: Int, token_hash: [u8; 32]? }
 
+// Anyone who's signed in. A plain SignedIn would be let in by a token that has since ended.
+pub check Reader { sees_buyers: Bool }
+
+pub Reader is verbs.Caller<User> {
+  checks = []
+
+  fn admit(take by: SignedIn<User>, _given: (), edit tx: Tx) -> Reader {
+    refuse_ended_token(by.id, edit tx)
+    Reader { sees_buyers: has_role(by, Selling.roles) }
+  }
+}
+
 // Someone who may manage the accounts, the cages and the crew's limits.
 pub check Manager { pub account_id: Int }
 
@@ -36,78 +48,45 @@ pub Manager is verbs.Caller<User> {
   }
 }
 
-// Someone who may record what is in the cages.
-pub check Crew { pub account_id: Int, is_manager: Bool }
+// A job that only some roles may do.
+pub trait Duty { const roles: List<Role> }
 
-pub Crew is verbs.Caller<User> {
-  checks = roles_other_than([:worker, :manager])
+// Someone whose role has the duty D. Each duty makes a different type, so a caller who was admitted
+// for one can't be passed off as having another.
+pub check OnDuty<D: Duty> { pub account_id: Int, is_manager: Bool }
 
-  fn admit(take by: SignedIn<User>, _given: (), edit tx: Tx) -> Crew {
-    account_id = admit_roles(by, edit tx, [:worker, :manager])
-    Crew { account_id, is_manager: by.role == Int(Role.manager) }
+pub OnDuty<D: Duty> is verbs.Caller<User> {
+  checks = roles_other_than(D.roles)
+
+  fn admit(take by: SignedIn<User>, _given: (), edit tx: Tx) -> OnDuty<D> {
+    if not has_role(by, D.roles) { fail error.forbidden("your role may not do that") }
+
+    refuse_ended_token(by.id, edit tx)
+    OnDuty { account_id: by.id.account_id, is_manager: has_role(by, [:manager]) }
   }
 }
 
-pub fn Crew.may_delete_withheld(self) -> Bool { @is_manager }
+// Someone who may record what is in the cages.
+pub type Crew = OnDuty<Recording>
+pub type Recording {}
+pub Recording is Duty { roles = [:worker, :manager] }
+
+pub fn may_delete_withheld(crew: Crew) -> Bool { crew.is_manager }
 
 // Someone who may place a hold.
-pub check VetOrManager { pub account_id: Int }
-
-pub VetOrManager is verbs.Caller<User> {
-  checks = roles_other_than([:vet, :manager])
-
-  fn admit(take by: SignedIn<User>, _given: (), edit tx: Tx) -> VetOrManager {
-    VetOrManager { account_id: admit_roles(by, edit tx, [:vet, :manager]) }
-  }
-}
+pub type VetOrManager = OnDuty<PlacingHolds>
+pub type PlacingHolds {}
+pub PlacingHolds is Duty { roles = [:vet, :manager] }
 
 // Someone who may lift a hold. A manager may not, however short the orders are.
-pub check Vet { pub account_id: Int }
-
-pub Vet is verbs.Caller<User> {
-  checks = roles_other_than([:vet])
-
-  fn admit(take by: SignedIn<User>, _given: (), edit tx: Tx) -> Vet {
-    Vet { account_id: admit_roles(by, edit tx, [:vet]) }
-  }
-}
-
-const seller_roles: List<Role> = [:sales, :manager]
+pub type Vet = OnDuty<LiftingHolds>
+pub type LiftingHolds {}
+pub LiftingHolds is Duty { roles = [:vet] }
 
 // Someone who may see who the buyers are, and enter their orders.
-pub check Seller { pub account_id: Int }
-
-pub Seller is verbs.Caller<User> {
-  checks = roles_other_than(seller_roles)
-
-  fn admit(take by: SignedIn<User>, _given: (), edit tx: Tx) -> Seller {
-    Seller { account_id: admit_roles(by, edit tx, seller_roles) }
-  }
-}
-
-// Anyone who's signed in. A plain SignedIn would be let in by a token that has since ended.
-pub check Reader {}
-
-pub Reader is verbs.Caller<User> {
-  checks = []
-
-  fn admit(take by: SignedIn<User>, _given: (), edit tx: Tx) -> Reader {
-    refuse_ended_token(by.id, edit tx)
-    Reader {}
-  }
-}
-
-// Anyone who's signed in may read the plan, but only a Seller's roles see the buyers in it.
-pub check PlanReader { sees_buyers: Bool }
-
-pub PlanReader is verbs.Caller<User> {
-  checks = []
-
-  fn admit(take by: SignedIn<User>, _given: (), edit tx: Tx) -> PlanReader {
-    refuse_ended_token(by.id, edit tx)
-    PlanReader { sees_buyers: has_role(by, seller_roles) }
-  }
-}
+pub type Seller = OnDuty<Selling>
+pub type Selling {}
+pub Selling is Duty { roles = [:sales, :manager] }
 
 // A caller who may write, and whose account their idempotency keys belong to.
 pub trait Writer { account(self) -> Int }
@@ -116,31 +95,12 @@ pub Manager is Writer {
   fn account(self) -> Int { @account_id }
 }
 
-pub Crew is Writer {
-  fn account(self) -> Int { @account_id }
-}
-
-pub VetOrManager is Writer {
-  fn account(self) -> Int { @account_id }
-}
-
-pub Vet is Writer {
-  fn account(self) -> Int { @account_id }
-}
-
-pub Seller is Writer {
+pub OnDuty<D: Duty> is Writer {
   fn account(self) -> Int { @account_id }
 }
 
 fn has_role(caller: SignedIn<User>, roles: [Role]) -> Bool {
   roles.any(role => Int(role) == caller.role)
-}
-
-fn admit_roles(caller: SignedIn<User>, edit tx: Tx, allowed: [Role]) -> Int {
-  if not has_role(caller, allowed) { fail error.forbidden("your role may not do that") }
-
-  refuse_ended_token(caller.id, edit tx)
-  caller.id.account_id
 }
 
 // A token can be replaced or revoked after sign_in, while the request's body is still on its way.
@@ -265,7 +225,7 @@ pub fn order_totals() -> sql.Rows<OrderTotal> {
 pub data OrderRow is Row { id: Int, buyer: Text?, day: Date, band: Band, fish: Int }
 
 // A buyer's name doesn't leave the database unless the reader may see it.
-pub fn orders_in_plan(reader: PlanReader) -> sql.Rows<OrderRow> {
+pub fn orders_in_plan(reader: Reader) -> sql.Rows<OrderRow> {
   """
     select id, case when {reader.sees_buyers} then buyer end as buyer, day, band, fish
     from {Orders.rows()}

@@ -94,7 +94,7 @@ fn list_harvests(_: Reader, edit tx: Tx, cage_id: Int, paging: Paging) -> Page<H
 fn delete_harvest(crew: Crew, edit tx: Tx, id: Int) {
   saved = error.found(tx.one<Harvest>("select * from {access.harvests()} where id = {id}"))
   holds = records.holds_on(edit tx, saved.cage_id)
-  if saved.is_withheld(holds) and not crew.may_delete_withheld() {
+  if saved.is_withheld(holds) and not access.may_delete_withheld(crew) {
     fail error.forbidden("only a manager may delete a withheld harvest")
   }
 

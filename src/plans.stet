@@ -4,7 +4,7 @@ import time { Date }
 import server/db
 import server/http
 import server/verbs { Verbs }
-import ./access { PlanReader, User }
+import ./access { Reader, User }
 import ./calendar
 import ./plan_view { DayView }
 import ./planning/at_risk { Order }
@@ -28,7 +28,7 @@ data Options is http.Query { unsold_per_sold: UnsoldLimit? = none }
 
 data Outlook is Json { through: Date, days: List<DayView> }
 
-fn show_coming_days(reader: PlanReader, request: http.Request, options: Options) -> Outlook {
+fn show_coming_days(reader: Reader, request: http.Request, options: Options) -> Outlook {
   days = coming_days()
   var (state, orders) = read_farm(reader, days, options, shown_days: days)
   state.days.retain(demand => not demand.is_idle())
@@ -39,7 +39,7 @@ fn show_coming_days(reader: PlanReader, request: http.Request, options: Options)
 }
 
 // The other days are planned too, so that this shows what the whole plan does.
-fn show_day(reader: PlanReader, request: http.Request, day: Date, options: Options) -> DayView {
+fn show_day(reader: Reader, request: http.Request, day: Date, options: Options) -> DayView {
   var days = coming_days()
   calendar.refuse_past(day)
   days.push_unique(day)
@@ -65,7 +65,7 @@ fn coming_days() -> List<Date> {
 // Returns the farm, and the orders of `shown_days`. They come from one snapshot, so that the orders
 // add up to the farm's totals. `days` is in order, and begins with today.
 fn read_farm(
-  reader: PlanReader,
+  reader: Reader,
   days: [Date],
   options: Options,
   shown_days: [Date],

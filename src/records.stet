@@ -4,7 +4,7 @@ import json
 import sql { Row }
 import time { Date }
 import server/db { Tx }
-import ./access { PlanReader }
+import ./access { Reader }
 import ./planning/at_risk { Order }
 import ./planning/bands { Band, ByBand, Fish, band_count }
 import ./planning/cage { Cage, Hold, Sample }
@@ -135,7 +135,7 @@ pub fn demand(edit tx: Tx, days: [Date], cages: [Cage]) -> List<Demand> {
 }
 
 // Has those of `days` that have any orders.
-pub fn orders_by_day(edit tx: Tx, reader: PlanReader, days: [Date]) -> Map<Date, List<Order>> {
+pub fn orders_by_day(edit tx: Tx, reader: Reader, days: [Date]) -> Map<Date, List<Order>> {
   rows =
     tx.all<access.OrderRow>("select * from {access.orders_in_plan(reader)} where day = any({days})")
 
