@@ -139,8 +139,12 @@ fn find_user(hash: [u8; 32]) -> auth.LookupResult<User> {
   :found(User { account_id: owner.id, token_hash: hash }, Int(owner.role))
 }
 
-// The library keeps idempotency keys under this, so they outlast a change of token.
-fn account_name(user: User) -> Text { "{user.account_id}" }
+// Whose an idempotency key is. It's the account's, so that it outlasts a change of token. The
+// library has this name from sign_in, and resends.stet saves its keys under the same one. If it
+// changed, the keys that are already saved wouldn't be found.
+pub fn key_owner(account_id: Int) -> Text { "{account_id}" }
+
+fn account_name(user: User) -> Text { key_owner(user.account_id) }
 
 // ## Tables
 // There is one farm, so rows have no owners, and only the caller's role matters.

@@ -15,13 +15,16 @@ import ./access { User, Writer }
 // For a write that adds a record. A boat's tablet can be out of reach for days.
 pub const for_records = 24h * 30
 
+// For any other write.
+const for_other_writes = 24h
+
 // Adds a route whose handler is one transaction, as `Verbs.change` does. A caller who isn't
 // admitted is refused before a body that's too large is.
 pub fn change<W: Caller<User> + Writer, A: record of Input, O: Searchable + Outcome of Recorded>(
   edit router: http.Router<User>,
   route: Route<W, A>,
   handler: pure fn(W, edit Tx, ..A) -> O fails error.Error | json.Error allowing marks.InTx,
-  key_lasts: Duration = 24h,
+  key_lasts: Duration = for_other_writes,
 ) {
   from handler
 
@@ -37,20 +40,26 @@ fn admit<W: Caller<User>>(call: http.Call<W.By>) -> W {
   W.Tx.by_itself(tx => W.admit(call.verified(), call.inputs<W.Given>(), edit tx))
 }
 
-// A key belongs to an account, so it outlasts a change of token.
+// This is none if the request has no key, and fails if its key is malformed.
 fn key_of<W: Caller<User> + Writer>(call: http.Call<W.By>, lifetime: Duration) -> repeats.Key? {
-  usual = try repeats.key_sent(call)
+  library_key = try repeats.key_sent(call)
+  if is_held_by_earlier_version(library_key) { library_key } else { own_key<W>(call, lifetime) }
+}
 
-  // An earlier version saved the library's usual keys, and one of those may still be in force.
-  match db.transaction(tx => tx.claim_key(usual)) {
-    :same(_) | :different(_) => return usual
-    :running => fail repeats.still_running()
-    :first | :lapsed | :unsettled => {}
-  }
-
-  (request, whose) = (call.request, "{admit<W>(call).account()}")
+fn own_key<W: Caller<User> + Writer>(call: http.Call<W.By>, lifetime: Duration) -> repeats.Key? {
+  (request, whose) = (call.request, access.key_owner(admit<W>(call).account()))
   compared = (request.whole_target(), copy call.sent().body())
   repeats.key(request, whose, try request.header("idempotency-key"), compared, lifetime)
+}
+
+// Before keys lasted 30 days, the server saved the library's keys. One of those stays in force for
+// a day, so a request that has it has to go on using it.
+fn is_held_by_earlier_version(library_key: repeats.Key) -> Bool {
+  match db.transaction(tx => tx.claim_key(library_key)) {
+    :same(_) | :different(_) => true
+    :first | :lapsed | :unsettled => false
+    :running => fail repeats.still_running()
+  }
 }
 
 // A method and a path, as in "POST /orders". It doesn't compile unless each `:name` is read.
