@@ -48,27 +48,27 @@ fn Harvest.view(self, holds: [Hold]) -> HarvestView {
 // The database refuses a harvest of more fish than the cage had.
 fn add_harvest(crew: Crew, edit tx: Tx, cage_id: Int, new: NewHarvest) -> Created<HarvestView> {
   day = calendar.day_of_record(new.day)
-  netted = records.one_cage(edit tx, cage_id, day)
-  estimate = json.AsText(estimate_landing(netted, day, policy.sample_life(), new.fish))
+  cage = records.one_cage(edit tx, cage_id, day)
+  estimate = json.AsText(estimate_landing(cage, day, policy.sample_life(), new.fish))
   saved = row.required(tx.execute_one<Harvest>("""
     insert into {access.harvests_to_change(crew)} (cage_id, day, fish, estimate, recorded_by)
     values ({cage_id}, {day}, {new.fish}, {estimate}, {crew.account_id}) returning *
     """))
-  Created(saved.view(netted.holds))
+  Created(saved.view(cage.holds))
 }
 
 // Refuses a day on which the cage had no fish, or no current sample.
-fn estimate_landing(netted: Cage, day: Date, life: SampleLife, fish: SomeFish) -> Map<Band, Int> {
-  claim succeeds == (netted.has_current_sample(day, life) and (netted.fish else 0) > 0)
+fn estimate_landing(cage: Cage, day: Date, life: SampleLife, fish: SomeFish) -> Map<Band, Int> {
+  claim succeeds == (cage.has_current_sample(day, life) and (cage.fish else 0) > 0)
   claim if succeeds {
-    netted.sample is some(sample) and sample.mix.is_nearest_split(fish, bands.unlabeled(result))
+    cage.sample is some(sample) and sample.mix.is_nearest_split(fish, bands.unlabeled(result))
   }
 
-  for obstacle in netted.obstacles(day, life) {
+  for obstacle in cage.obstacles(day, life) {
     if refusal(obstacle) is some(refused) { fail refused }
   }
 
-  sample = netted.sample else panic("a cage with no sample is refused")
+  sample = cage.sample else panic("a cage with no sample is refused")
   bands.labeled(sample.mix.estimate(fish))
 }
 

@@ -26,74 +26,88 @@ pub fn require_cage(edit tx: Tx, id: Int) {
   _ = error.found(tx.one<Int>("select id from {access.cages()} where id = {id}"))
 }
 
-data CageRow is Row {
-  id: Int,
-  name: Text,
-  fish: Fish?,
-  counted_on: Date?,
-  taken_on: Date?,
-  grams: Weights?,
-  emptied_on: Date?,
-}
-
 data HoldRow is Row { cage_id: Int, hold: Hold }
 
-fn CageRow.sample(self) -> Sample? {
-  Sample { taken_on: try @taken_on, mix: Mix.of(try @grams), emptied_on: @emptied_on }
+fn read_cages(edit tx: Tx, cages: sql.Rows<access.Cages>, day: Date) -> List<Cage> {
+  found = with_restocking(with_sample(with_stock(cages, day), day), day)
+  rows = tx.all<CageRow>("select * from {found} order by id")
+  holds = tx.all<HoldRow>("""
+    select * from {access.holds()}
+    where cage_id = any({rows.map(row => row.sampled.stocked.id)})
+      and (ends_on is null or ends_on >= {day}) and (lifted_on is null or lifted_on > {day})
+    """)
+
+  rows.map(row => {
+    Stocked { id, name, fish, counted_on } = row.sampled.stocked
+    own_holds = holds.filter(held => held.cage_id == id).map(held => held.hold)
+    Cage { id, name, fish, counted_on, sample: row.sample(), holds: own_holds }
+  })
 }
 
-// `emptied_on` comes from the counts after the sample, up to the last that found fish. For each, we
-// ask whether the records before its day left the cage empty.
-fn read_cages(edit tx: Tx, cages: sql.Rows<access.Cages>, day: Date) -> List<Cage> {
-  rows = tx.all<CageRow>("""
-    select cage.id, cage.name, sampled.taken_on, sampled.grams, emptied_on, counted.fish - (
+// Each of the next three functions adds some columns to a cage's row, and together they make one
+// query.
+
+data Stocked is Row { id: Int, name: Text, fish: Fish?, counted_on: Date? }
+
+// A cage's stock is its latest count, less the harvests since.
+fn with_stock(cages: sql.Rows<access.Cages>, day: Date) -> sql.Rows<Stocked> {
+  """
+    select cage.id, cage.name, counted.counted_on, counted.fish - (
       select coalesce(sum(harvest.fish), 0)::bigint from {access.harvests()}
       where harvest.cage_id = cage.id and harvest.day <= {day}
-        and (harvest.day, harvest.id) > (counted.counted_on, counted.id)) as fish,
-      counted.counted_on
+        and (harvest.day, harvest.id) > (counted.counted_on, counted.id)) as fish
     from {cages}
     left join lateral (
       select * from {access.counts()} where cage_id = cage.id and counted_on <= {day}
       order by counted_on desc, id desc limit 1) counted on true
+    """
+}
+
+data Sampled is Row { stocked: Stocked, taken_on: Date?, grams: Weights? }
+
+fn with_sample(cages: sql.Rows<Stocked>, day: Date) -> sql.Rows<Sampled> {
+  """
+    select stocked.*, latest.taken_on, latest.grams
+    from {cages}
     left join lateral (
-      select * from {access.samples()} where cage_id = cage.id and taken_on <= {day}
-      order by taken_on desc, id desc limit 1) sampled on true
+      select * from {access.samples()} where cage_id = stocked.id and taken_on <= {day}
+      order by taken_on desc, id desc limit 1) latest on true
+    """
+}
+
+data CageRow is Row { sampled: Sampled, emptied_on: Date? }
+
+// Finds the first day that the sampled fish had all gone, if the cage has been restocked since.
+// - `recount` is each day with a count after the sample, up to the last count that found fish.
+// - `earlier` is the last count before that day.
+// - `harvested` is what was taken between the two. If that's all of `earlier`, the cage was empty.
+fn with_restocking(cages: sql.Rows<Sampled>, day: Date) -> sql.Rows<CageRow> {
+  """
+    select sampled.*, emptied.emptied_on
+    from {cages}
     cross join lateral (
-      select min(netted.last_day) as emptied_on
+      select min(harvested.last_day) as emptied_on
       from (
         select distinct counted_on as day from {access.counts()}
-        where cage_id = cage.id and counted_on > sampled.taken_on and counted_on <= (
+        where cage_id = sampled.id and counted_on > sampled.taken_on and counted_on <= (
           select max(counted_on) from {access.counts()}
-          where cage_id = cage.id and fish > 0 and counted_on <= {day})) recount
+          where cage_id = sampled.id and fish > 0 and counted_on <= {day})) recount
       cross join lateral (
-        select * from {access.counts()} where cage_id = cage.id and counted_on < recount.day
+        select * from {access.counts()} where cage_id = sampled.id and counted_on < recount.day
         order by counted_on desc, id desc limit 1) earlier
       cross join lateral (
         select coalesce(sum(harvest.fish), 0) as fish,
           coalesce(max(harvest.day), earlier.counted_on) as last_day
         from {access.harvests()}
-        where harvest.cage_id = cage.id and harvest.day < recount.day
-          and (harvest.day, harvest.id) > (earlier.counted_on, earlier.id)) netted
-      where netted.fish = earlier.fish and netted.last_day >= sampled.taken_on) emptied
-    order by cage.id
-    """)
-  holds = tx.all<HoldRow>("""
-    select * from {access.holds()}
-    where cage_id = any({rows.map(row => row.id)})
-      and (ends_on is null or ends_on >= {day}) and (lifted_on is null or lifted_on > {day})
-    """)
+        where harvest.cage_id = sampled.id and harvest.day < recount.day
+          and (harvest.day, harvest.id) > (earlier.counted_on, earlier.id)) harvested
+      where harvested.fish = earlier.fish and harvested.last_day >= sampled.taken_on) emptied
+    """
+}
 
-  rows.map(row => {
-    own_holds = holds.filter(held => held.cage_id == row.id).map(held => held.hold)
-    Cage {
-      id: row.id,
-      name: row.name,
-      fish: row.fish,
-      counted_on: row.counted_on,
-      sample: row.sample(),
-      holds: own_holds,
-    }
-  })
+fn CageRow.sample(self) -> Sample? {
+  mix = Mix.of(try @sampled.grams)
+  Sample { taken_on: try @sampled.taken_on, mix, emptied_on: @emptied_on }
 }
 
 // All of a cage's holds, including those that have ended.
