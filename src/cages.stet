@@ -12,9 +12,9 @@ import ./access { Cages, Manager, Reader, User }
 import ./calendar
 import ./inputs { Name }
 import ./planning/bands { Band }
-import ./planning/cage { Cage, Obstacle }
+import ./planning/cage { Obstacle }
 import ./policy
-import ./records
+import ./records { CageRecord }
 import ./resends
 
 pub fn add_routes(edit router: http.Router<User>) {
@@ -66,7 +66,7 @@ data CageList is Json { items: List<CageView> }
 
 fn list_cages(_: Reader, edit tx: Tx) -> CageList {
   today = calendar.today()
-  CageList { items: records.all_cages(edit tx, today).map(cage => view(cage, today)) }
+  CageList { items: records.all_cages(edit tx, today).map(record => view(record, today)) }
 }
 
 fn show_cage(_: Reader, edit tx: Tx, id: Int) -> CageView {
@@ -74,13 +74,14 @@ fn show_cage(_: Reader, edit tx: Tx, id: Int) -> CageView {
   view(records.one_cage(edit tx, id, today), today)
 }
 
-fn view(cage: Cage, today: Date) -> CageView {
+fn view(record: CageRecord, today: Date) -> CageView {
+  cage = record.cage
   life = policy.sample_life()
   var shown = CageView {
     id: cage.id,
     name: cage.name,
     fish: cage.fish,
-    counted_on: cage.counted_on,
+    counted_on: record.counted_on,
     obstacles: cage.obstacles(today, life),
   }
 

@@ -48,7 +48,7 @@ fn Harvest.view(self, holds: [Hold]) -> HarvestView {
 // The database refuses a harvest of more fish than the cage had.
 fn add_harvest(crew: Crew, edit tx: Tx, cage_id: Int, new: NewHarvest) -> Created<HarvestView> {
   day = calendar.day_of_record(new.day)
-  cage = records.one_cage(edit tx, cage_id, day)
+  cage = records.one_cage(edit tx, cage_id, day).cage
   estimate = json.AsText(estimate_landing(cage, day, policy.sample_life(), new.fish))
   saved = row.required(tx.execute_one<Harvest>("""
     insert into {access.harvests_to_change(crew)} (cage_id, day, fish, estimate, recorded_by)

@@ -71,7 +71,7 @@ fn read_farm(
   shown_days: [Date],
 ) -> (Farm, Map<Date, List<Order>>) {
   db.snapshot(tx => {
-    cages = records.all_cages(edit tx, days[0])
+    cages = records.all_cages(edit tx, days[0]).map(record => record.cage)
     state = Farm {
       days: records.demand(edit tx, days, cages),
       cages,

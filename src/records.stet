@@ -12,12 +12,17 @@ import ./planning/farm { Demand, Landing }
 import ./planning/limits { Limits }
 import ./planning/mix { Mix, Weights }
 
+// What planning needs of a cage, and the day of the count that its stock comes from.
+pub data CageRecord { cage: Cage, counted_on: Date? }
+
 // Every cage, as it was at the end of `day`, or is now if that's today. Each has the holds
 // that cover that day or a later one.
-pub fn all_cages(edit tx: Tx, day: Date) -> List<Cage> { read_cages(edit tx, access.cages(), day) }
+pub fn all_cages(edit tx: Tx, day: Date) -> List<CageRecord> {
+  read_cages(edit tx, access.cages(), day)
+}
 
 // Fails with 404 if there's no such cage.
-pub fn one_cage(edit tx: Tx, id: Int, day: Date) -> Cage {
+pub fn one_cage(edit tx: Tx, id: Int, day: Date) -> CageRecord {
   var found = read_cages(edit tx, access.cages().where("id = {id}"), day)
   error.found(found.pop())
 }
@@ -28,7 +33,7 @@ pub fn require_cage(edit tx: Tx, id: Int) {
 
 data HoldRow is Row { cage_id: Int, hold: Hold }
 
-fn read_cages(edit tx: Tx, cages: sql.Rows<access.Cages>, day: Date) -> List<Cage> {
+fn read_cages(edit tx: Tx, cages: sql.Rows<access.Cages>, day: Date) -> List<CageRecord> {
   found = with_restocking(with_sample(with_stock(cages, day), day), day)
   rows = tx.all<CageRow>("select * from {found} order by id")
   holds = tx.all<HoldRow>("""
@@ -40,7 +45,7 @@ fn read_cages(edit tx: Tx, cages: sql.Rows<access.Cages>, day: Date) -> List<Cag
   rows.map(row => {
     Stocked { id, name, fish, counted_on } = row.sampled.stocked
     own_holds = holds.filter(held => held.cage_id == id).map(held => held.hold)
-    Cage { id, name, fish, counted_on, sample: row.sample(), holds: own_holds }
+    CageRecord { cage: Cage { id, name, fish, sample: row.sample(), holds: own_holds }, counted_on }
   })
 }
 

@@ -14,15 +14,8 @@ pub data Sample { taken_on: Date, mix: Mix, emptied_on: Date? = none }
 pub type SampleLife = Int where 1 <= it <= max_sample_life
 pub const max_sample_life = 60
 
-// `fish` is what's left of the count that was made on `counted_on`.
-pub data Cage {
-  id: Int,
-  name: Text,
-  fish: Fish?,
-  counted_on: Date? = none,
-  sample: Sample?,
-  holds: List<Hold> = [],
-}
+// `fish` is what's left of the latest count.
+pub data Cage { id: Int, name: Text, fish: Fish?, sample: Sample?, holds: List<Hold> = [] }
 
 pub type Obstacle = veterinary_hold | no_sample | outdated_sample | not_counted | empty
 pub Obstacle is Json
