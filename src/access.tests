@@ -1,11 +1,9 @@
-import json
 import keys
-import tasks
 import server/access_test { Customer }
 import server/request_search
-import server/scenarios { Reply, TestClient, anonymous }
+import server/scenarios { anonymous }
 import server/two_worlds
-import ./scenes { hire, manager, order, stocked_cage, with_server }
+import ./scenes { end_token_during, hire, manager, order, stocked_cage, with_server }
 
 with scenarios
 with Keys, keys.KeyChecks = scenes.test_keys()
@@ -17,18 +15,6 @@ fn stock_farm(name: Str) {
   expect manager().post("{cage}/harvests", `{"fish":2}`).status() == 201
   expect manager().post("{cage}/holds", `{"reason":"Bath","starts_on":"2027-03-02"}`).status()
     == 201
-}
-
-fn status_of(client: TestClient, method: Str, path: Str, body: Str) -> Int {
-  reply = match method {
-    "GET" => client.get(path)
-    "POST" => client.post(path, body)
-    "PUT" => client.put(path, body)
-    "PATCH" => client.patch(path, body)
-    else => client.delete(path)
-  }
-
-  reply.status()
 }
 
 const everyone: List<Role> = [:worker, :sales, :vet, :manager]
@@ -76,8 +62,8 @@ test "each route admits just the roles that it's for" {
     stock_farm("A1")
     client = hire(role)
     for (method, path, body, allowed) in rights {
-      expect status_of(anonymous(), method, path, body) == 401
-      status = status_of(client, method, path, body)
+      expect anonymous().call(method, path, body).status() == 401
+      status = client.call(method, path, body).status()
       if allowed.has(role) { expect 200 <= status <= 204 } else { expect status == 403 }
     }
   })
@@ -92,14 +78,9 @@ test "no write is saved once its token has ended, however early it began" {
   with_server(() => {
     stock_farm("A1")
     for earlier, (method, path, body, allowed) in rights.filter(right => right.0 != "GET") {
-      slow = hire(allowed[0]).with_slow_body(2s)
-      statuses = tasks.map_index(2, at => {
-        if at == 0 { return slow.call(method, path, body.pad_end(4)).status() }
-
-        scenarios.wait(1s)
-        manager().call(ending, "/accounts/{earlier + 2}/token", "").status()
-      })
-
+      client = hire(allowed[0])
+      statuses =
+        end_token_during(client, method, path, body, account_id: earlier + 2, ending: ending)
       expect statuses[0] == 401 and statuses[1] < 300
     }
   })
@@ -110,26 +91,11 @@ test "nothing is read or saved once a token's maker is revoked, however early it
     stock_farm("A1")
     for (method, path, body, allowed) in rights {
       role = allowed.first_where(role => role is :worker | :sales) else continue
-      leaver = hire(:manager)
-      id = leaver.post("/accounts", json.object().put("name", "Nikos").put("role", role).finish())
-        .int_at("id")
-      token = leaver.post("/accounts/{id}/token", "").text_at("token")
-      slow = scenes.with_token("Nikos {id}", token).with_slow_body(2s)
-      statuses = tasks.map_index(2, at => {
-        if at == 0 { return slow.call(method, path, body.pad_end(4)).status() }
-
-        scenarios.wait(1s)
-        manager().delete("/accounts/{id - 1}/token").status()
-      })
-
-      expect statuses == [401, 204]
+      maker = scenes.new_account(manager(), :manager)
+      client = scenes.hire_by(scenes.new_token(manager(), maker), role)
+      expect end_token_during(client, method, path, body, account_id: maker) == [401, 204]
     }
   })
-}
-
-fn order_for(buyer: Str) -> Reply {
-  body = json.object().put("buyer", buyer).put("day", "2027-03-01").put("band", "400-600")
-  manager().post("/orders", body.put("fish", 20).finish())
 }
 
 // The plan shows everyone this order, since its band is short, but not whom it's for.
@@ -139,8 +105,8 @@ test "nothing that a worker or a vet is sent depends on who a buyer is" {
     _ = worlds.secretly_either(
       owner: manager(),
       outsiders: [hire(:worker), hire(:vet), anonymous()],
-      () => order_for("Agora"),
-      () => order_for("Thalassa"),
+      () => order(manager(), "2027-03-01", "400-600", 20, "Agora"),
+      () => order(manager(), "2027-03-01", "400-600", 20, "Thalassa"),
     )
     worlds.also_get(["/plan/2027-03-01", "/orders?day=2027-03-01"])
   })

@@ -3,7 +3,7 @@ import keys
 import random
 import tasks
 import server/scenarios { TestClient, anonymous }
-import ./scenes { hire, manager, with_server }
+import ./scenes { ask_for_token, hire, hire_by, manager, new_account, new_token, with_server }
 
 with scenarios
 with Keys, keys.KeyChecks = scenes.test_keys()
@@ -47,14 +47,8 @@ test "a token stops working just when a manager is told that it has, whoever's i
 
 test "a dismissed manager can't get a new token by a request that was already under way" {
   with_server(() => {
-    dismissed = hire(:manager).with_slow_body(2s)
-    statuses = tasks.map_index(2, at => {
-      if at == 0 { return dismissed.post("/accounts/2/token", `{ }`).status() }
-
-      scenarios.wait(1s)
-      manager().delete("/accounts/2/token").status()
-    })
-
+    dismissed = hire(:manager)
+    statuses = scenes.end_token_during(dismissed, "POST", "/accounts/2/token", `{ }`, account_id: 2)
     expect statuses == [401, 204]
   })
 }
@@ -67,8 +61,7 @@ test "only the admin makes a vet's token, but any manager adds a vet or revokes 
     expect refusal.status() == 403 and refusal.contains("only the admin")
     expect vet.post("/holds/1/lift", "").status() == 200
 
-    new_vet = boss.post("/accounts", `{"name":"Nikos","role":"vet"}`).int_at("id")
-    worker = boss.post("/accounts", `{"name":"Maria","role":"worker"}`).int_at("id")
+    (new_vet, worker) = (new_account(boss, :vet), new_account(boss, :worker))
     expect boss.post("/accounts/{new_vet}/token", "").status() == 403
     expect boss.post("/accounts/{worker}/token", "").status() == 201
     expect boss.post("/accounts/99/token", "").status() == 404
@@ -86,24 +79,13 @@ test "a token that someone is given lifts holds only if the admin made it for a 
     expect manager().post("{scenes.new_cage("A1")}/holds", `{"reason":"Treated"}`).status() == 201
     asker = if is_admin { manager() } else { hire(:manager) }
     id = new_account(asker, role)
-    if is_in_use { _ = given_token(manager(), id) }
+    if is_in_use { _ = ask_for_token(manager(), id) }
 
-    holder = given_token(asker, id)
+    holder = ask_for_token(asker, id)
     has_lifted = holder is some(client) and client.post("/holds/1/lift", "").status() == 200
     expect has_lifted == (is_admin and role == :vet)
     expect (holder is not none) == (is_admin or role is :worker | :sales)
   })
-}
-
-fn new_account(asker: TestClient, role: Role) -> Int {
-  asker.post("/accounts", json.object().put("name", "Nikos").put("role", role).finish())
-    .int_at("id")
-}
-
-fn given_token(asker: TestClient, id: Int) -> TestClient? {
-  reply = asker.post("/accounts/{id}/token", "")
-  if reply.status() == 403 { return none }
-  scenes.with_token("Nikos {id}", reply.text_at("token"))
 }
 
 // ## When a manager leaves
@@ -116,34 +98,30 @@ fn token_makers() -> List<Int?> {
     .map(account => account.token_made_by)
 }
 
-fn must_give_token(asker: TestClient, id: Int) -> TestClient {
-  given_token(asker, id) else panic("refused")
-}
-
 test "the tokens that a manager made end when that manager's is revoked" {
   with_server(() => {
     (first, second) = (hire(:manager), hire(:manager))
-    sales = must_give_token(first, new_account(first, :sales))
-    worker = must_give_token(first, new_account(first, :worker))
+    sales = hire_by(first, :sales)
+    worker = hire_by(first, :worker)
     shared_id = new_account(first, :worker)
-    _ = must_give_token(first, shared_id)
-    other_worker = must_give_token(second, shared_id)
+    _ = new_token(first, shared_id)
+    other_worker = new_token(second, shared_id)
 
-    replacement = must_give_token(manager(), 2)
+    replacement = new_token(manager(), 2)
     expect first.get("/plan").status() == 401 and sales.get("/orders").status() == 200
     expect manager().delete("/accounts/2/token").status() == 204
     for ended in [replacement, sales, worker] { expect ended.get("/plan").status() == 401 }
     for kept in [second, other_worker] { expect kept.get("/plan").status() == 200 }
     expect token_makers() == [none, none, 1, none, none, 3]
 
-    expect must_give_token(second, 4).get("/orders").status() == 200
+    expect new_token(second, 4).get("/orders").status() == 200
   })
 }
 
 test "a manager can revoke their own token, but not the admin's or an unknown account's" {
   with_server(() => {
     leaver = hire(:manager)
-    worker = must_give_token(leaver, new_account(leaver, :worker))
+    worker = hire_by(leaver, :worker)
     expect leaver.delete("/accounts/99/token").status() == 404
     refusal = leaver.delete("/accounts/1/token")
     expect refusal.status() == 409 and refusal.text_at("code") == "admin_token"
@@ -164,11 +142,9 @@ test "only the admin makes a manager's token, and accounts show who made each" {
 
     expect added.status() == 201 and added.json_at("token_made_by") == "null"
 
-    for role in [Role.sales, :worker, :worker] {
-      _ = must_give_token(first, new_account(first, role))
-    }
+    for role in [Role.sales, :worker, :worker] { _ = hire_by(first, role) }
 
-    _ = must_give_token(second, 7)
+    _ = new_token(second, 7)
     expect token_makers() == [none, 1, 1, none, 2, 2, 3]
   })
 }
@@ -191,7 +167,7 @@ test "after each step of a history, just the tokens that should work do" (seed: 
           grant.works = grant.works and grant.account != id and grant.maker != id
         }
       } else {
-        given = given_token(asker.client, id)
+        given = ask_for_token(asker.client, id)
         expect (given is not none) == (asker.account == 1 or roles[id - 1] is :sales | :worker)
         client = given else continue
         for edit grant in grants { grant.works = grant.works and grant.account != id }

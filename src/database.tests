@@ -111,8 +111,7 @@ test "a token from before makers were recorded goes on working, whoever is revok
 test "revoking a manager who has no token still ends those that they made" {
   with_server(() => {
     leaver = scenes.hire(:manager)
-    expect leaver.post("/accounts", `{"name":"Nikos","role":"sales"}`).int_at("id") == 3
-    sales = scenes.with_token("Nikos", leaver.post("/accounts/3/token", "").text_at("token"))
+    sales = scenes.hire_by(leaver, :sales)
     expect is_saved("update account set token_hash = null where id = 2")
     expect manager().delete("/accounts/2/token").status() == 204
     expect sales.get("/orders").status() == 401

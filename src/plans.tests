@@ -360,15 +360,7 @@ test "everyone sees the orders at risk, but only the sales office and managers s
 test "a token that has ended isn't shown the buyers, however early its request began" {
   with_server(() => {
     _ = order(manager(), today, "800-1000", 40)
-    slow = hire(:sales).with_slow_body(2s)
-    statuses = tasks.map_index(2, at => {
-      if at == 0 { return slow.call("GET", "/plan", "    ").status() }
-
-      scenarios.wait(1s)
-      manager().delete("/accounts/2/token").status()
-    })
-
-    expect statuses == [401, 204]
+    expect scenes.end_token_during(hire(:sales), "GET", "/plan", "", account_id: 2) == [401, 204]
   })
 }
 

@@ -5,16 +5,10 @@ import server/scenarios { TestClient }
 import server/test_db
 import ./database
 import ./main as server
-import ./scenes { hire, manager, stocked_cage, with_server }
+import ./scenes { hire, manager, new_token, skip_time, stocked_cage, with_server }
 
 with scenarios
 with Keys, keys.KeyChecks = scenes.test_keys()
-
-fn skip_hours(hours: Int) {
-  scenarios.kill()
-  scenarios.wait(1h * hours)
-  scenarios.start([])
-}
 
 test "a harvest that's resent a day or a month later is saved once" {
   with_server(() => {
@@ -22,7 +16,7 @@ test "a harvest that's resent a day or a month later is saved once" {
     worker = hire(:worker).with_header("idempotency-key", "k")
     first = worker.post("{cage}/harvests", `{"fish":100}`)
     for hours in [25, 29 * 24 - 25] {
-      skip_hours(hours)
+      skip_time(1h * hours)
       again = worker.post("{cage}/harvests", `{"fish":100}`)
       expect again.status() == 201 and again.body == first.body
     }
@@ -73,14 +67,12 @@ test "for 30 days, a resend saves nothing and is answered as a prompt one is" (s
       if rng.chance(0.5) { expect manager().delete(path).status() == 204 }
     }
 
-    if rng.chance(0.5) {
-      sender = scenes.with_token("Eleni", manager().post("/accounts/2/token", "").text_at("token"))
-    }
+    if rng.chance(0.5) { sender = new_token(manager(), 2) }
 
     (records, prompt) = (saved_records(), add_each(sender))
     hours = rng.between(25, 30 * 24 - 2)
     for wait in [hours, 30 * 24 - 1 - hours] {
-      skip_hours(wait)
+      skip_time(1h * wait)
       expect add_each(sender) == prompt and saved_records() == records
     }
   })
@@ -91,7 +83,7 @@ test "a record's key is free again after 30 days, and any other write's after on
     counts = "{stocked_cage("A1", 1000, [450])}/counts"
     (counter, hirer) = (with_key("c"), with_key("h"))
     for (hours, count_id, account_id) in [(0, 2, 2), (23, 2, 2), (2, 2, 3), (30 * 24 - 24, 3, 4)] {
-      skip_hours(hours)
+      skip_time(1h * hours)
       expect counter.post(counts, `{"fish":5}`).int_at("id") == count_id
       expect hirer.post("/accounts", `{"name":"Nikos","role":"vet"}`).int_at("id") == account_id
     }
@@ -146,11 +138,8 @@ test "a resend doesn't bring back an order that has been cancelled" {
 
 test "asking for a token again with the same key replaces the first" {
   with_server(() => {
-    _ = hire(:worker)
-    holders = List.filled_by(2, _ => {
-      scenes.with_token("Eleni", with_key("k").post("/accounts/2/token", "").text_at("token"))
-    })
-
+    id = scenes.new_account(manager(), :worker)
+    holders = List.filled_by(2, _ => new_token(with_key("k"), id))
     expect holders.map(holder => holder.get("/cages").status()) == [401, 200]
   })
 }

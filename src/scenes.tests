@@ -2,6 +2,7 @@
 // clock. The clock starts on 2027-03-01, just after 11:00 in Greece.
 import json
 import keys { FakeKeys }
+import tasks
 import server/db { Schema }
 import server/scenarios { Reply, TestClient, as_user }
 import server/test_db
@@ -28,10 +29,45 @@ pub fn with_token(name: Str, token: Str) -> TestClient {
 
 pub fn manager() -> TestClient { with_token("admin", admin_token) }
 
-pub fn hire(role: Role, name: Str = "Eleni") -> TestClient {
-  body = json.object().put("name", name).put("role", role).finish()
-  id = manager().post("/accounts", body).int_at("id")
-  with_token("{name} {id}", manager().post("/accounts/{id}/token", "").text_at("token"))
+// Adds an account, and returns its id.
+pub fn new_account(asker: TestClient, role: Role, name: Str = "Eleni") -> Int {
+  asker.post("/accounts", json.object().put("name", name).put("role", role).finish()).int_at("id")
+}
+
+// A client who has the account's new token, or none if the asker may not make it.
+pub fn ask_for_token(asker: TestClient, id: Int) -> TestClient? {
+  reply = asker.post("/accounts/{id}/token", "")
+  if reply.status() == 403 { return none }
+  with_token("account {id}", reply.text_at("token"))
+}
+
+pub fn new_token(asker: TestClient, id: Int) -> TestClient {
+  ask_for_token(asker, id) else panic("the token was refused")
+}
+
+pub fn hire_by(asker: TestClient, role: Role, name: Str = "Eleni") -> TestClient {
+  new_token(asker, new_account(asker, role, name))
+}
+
+pub fn hire(role: Role, name: Str = "Eleni") -> TestClient { hire_by(manager(), role, name) }
+
+// The client sends a request slowly, and halfway through it the admin revokes the account's token,
+// or with an `ending` of "POST" replaces it. Returns the client's status, and then the admin's.
+pub fn end_token_during(
+  client: TestClient,
+  method: Str,
+  path: Str,
+  body: Str,
+  account_id: Int,
+  ending: Str = "DELETE",
+) -> List<Int> {
+  slow = client.with_slow_body(2s)
+  tasks.map_index(2, at => {
+    if at == 0 { return slow.call(method, path, body.pad_end(4)).status() }
+
+    scenarios.wait(1s)
+    manager().call(ending, "/accounts/{account_id}/token", "").status()
+  })
 }
 
 // Adds a cage, and returns its path.
@@ -41,11 +77,13 @@ pub fn new_cage(name: Str) -> Text {
 }
 
 // Time passes quickest while the server is off.
-pub fn skip_days(days: Int) {
+pub fn skip_time(time: Duration) {
   scenarios.kill()
-  scenarios.wait(24h * days)
+  scenarios.wait(time)
   scenarios.start([])
 }
+
+pub fn skip_days(days: Int) { skip_time(24h * days) }
 
 pub fn order(client: TestClient, day: Str, band: Str, fish: Int, buyer: Str = "Thalassa") -> Reply {
   body = json.object().put("buyer", buyer).put("day", day).put("band", band).put("fish", fish)
