@@ -4,7 +4,6 @@ import sql
 import server/db { Db }
 import server/scenarios
 import server/test_db
-import ./main as server
 import ./scenes { manager, stocked_cage, with_server }
 
 with scenarios
@@ -54,9 +53,8 @@ test "a saved harvest can't be changed" {
 }
 
 test "an upgrade ends any token that was stored for the admin, and no other" {
-  test_db.run(
-    server.main,
-    Migrations.steps[..11],
+  scenes.with_upgrade(
+    :with_stored_admin_token,
     inserts: [
       "insert into account (name, role) values ('Eleni', 'vet')",
       "update account set token_hash = sha256(name::bytea)",
@@ -68,9 +66,8 @@ test "an upgrade ends any token that was stored for the admin, and no other" {
 }
 
 test "a harvest that was saved before its hold is withheld after an upgrade" {
-  test_db.run(
-    server.main,
-    Migrations.steps[..12],
+  scenes.with_upgrade(
+    :before_withheld_fish,
     inserts: [
       """
         insert into cage (name) values ('A1');
@@ -90,9 +87,8 @@ test "a harvest that was saved before its hold is withheld after an upgrade" {
 }
 
 test "a token from before makers were recorded goes on working, whoever is revoked" {
-  test_db.run(
-    server.main,
-    Migrations.steps[..13],
+  scenes.with_upgrade(
+    :before_token_makers,
     inserts: [
       """
         insert into account (name, role, token_hash)

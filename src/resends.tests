@@ -3,8 +3,6 @@ import random
 import tasks
 import server/scenarios { TestClient }
 import server/test_db
-import ./database
-import ./main as server
 import ./scenes { hire, manager, new_token, skip_time, stocked_cage, with_server }
 
 with scenarios
@@ -166,9 +164,8 @@ test "a write that's too large is refused for the caller's role first" {
 
 // These are the rows that it wrote for this order, under the key "k".
 test "an order that an earlier version saved isn't saved again" {
-  test_db.run(
-    server.main,
-    database.Migrations.steps[..13],
+  scenes.with_upgrade(
+    :before_30_day_keys,
     inserts: [
       """
         insert into buyer_order (buyer, day, band, fish)

@@ -2,6 +2,7 @@
 // clock. The clock starts on 2027-03-01, just after 11:00 in Greece.
 import json
 import keys { FakeKeys }
+import sql { Sql }
 import tasks
 import server/db { Schema }
 import server/scenarios { Reply, TestClient, as_user }
@@ -21,6 +22,19 @@ pub fn with_server(scene: fn()) { with_settings([], scene) }
 
 pub fn with_settings(settings: [Str], scene: fn()) {
   test_db.run(server.main, database.Migrations.steps, settings: settings, scene)
+}
+
+// Earlier versions of the server, and how many of the migrations each had.
+pub table Version         | steps: Int {
+  with_stored_admin_token | 11
+  before_withheld_fish    | 12
+  before_token_makers     | 13
+  before_30_day_keys      | 13
+}
+
+// The server starts on that version's tables, which hold what `inserts` adds.
+pub fn with_upgrade(version: Version, inserts: [Sql], scene: fn()) {
+  test_db.run(server.main, database.Migrations.steps[..version.steps], inserts: inserts, scene)
 }
 
 pub fn with_token(name: Str, token: Str) -> TestClient {
