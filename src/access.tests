@@ -3,7 +3,9 @@ import server/access_test { Customer }
 import server/request_search
 import server/scenarios { anonymous }
 import server/two_worlds
-import ./scenes { end_token_during, hire, manager, order, stocked_cage, with_server }
+import ./scenes {
+  end_token_during, hire, manager, order, stocked_cage, today, tomorrow, with_server,
+}
 
 with scenarios
 with Keys, keys.KeyChecks = scenes.test_keys()
@@ -11,17 +13,17 @@ with Keys, keys.KeyChecks = scenes.test_keys()
 // Makes one record of each kind.
 fn stock_farm(name: Str) {
   cage = stocked_cage(name, 10, [350, 450])
-  expect order(manager(), "2027-03-01", "400-600", 3).status() == 201
+  expect order(manager(), today, "400-600", 3).status() == 201
   expect manager().post("{cage}/harvests", `{"fish":2}`).status() == 201
-  expect manager().post("{cage}/holds", `{"reason":"Bath","starts_on":"2027-03-02"}`).status()
-    == 201
+  hold = json.object().put("reason", "Bath").put("starts_on", tomorrow).finish()
+  expect manager().post("{cage}/holds", hold).status() == 201
 }
 
 const everyone: List<Role> = [:worker, :sales, :vet, :manager]
 
-const rights: List<(Str, Str, Str, List<Role>)> = [
+const rights: List<(Str, Text, Text, List<Role>)> = [
   ("GET", "/plan", "", everyone),
-  ("GET", "/plan/2027-03-01", "", everyone),
+  ("GET", "/plan/{today}", "", everyone),
   ("GET", "/cages", "", everyone),
   ("GET", "/cages/1", "", everyone),
   ("GET", "/cages/1/counts", "", everyone),
@@ -29,9 +31,9 @@ const rights: List<(Str, Str, Str, List<Role>)> = [
   ("GET", "/cages/1/harvests", "", everyone),
   ("GET", "/cages/1/holds", "", everyone),
   ("GET", "/limits", "", everyone),
-  ("GET", "/limits/2027-03-01", "", everyone),
+  ("GET", "/limits/{today}", "", everyone),
   ("PUT", "/limits", `{"most_cages":1}`, [:manager]),
-  ("PUT", "/limits/2027-03-01", `{"most_fish":0}`, [:manager]),
+  ("PUT", "/limits/{today}", `{"most_fish":0}`, [:manager]),
   ("POST", "/cages", `{"name":"A2"}`, [:manager]),
   ("PATCH", "/cages/1", `{"name":"A3"}`, [:manager]),
   ("POST", "/cages/1/counts", `{"fish":9}`, [:worker, :manager]),
@@ -42,12 +44,7 @@ const rights: List<(Str, Str, Str, List<Role>)> = [
   ("POST", "/cages/1/holds", `{"reason":"Treated"}`, [:vet, :manager]),
   ("POST", "/holds/1/lift", "", [:vet]),
   ("GET", "/orders", "", [:sales, :manager]),
-  (
-    "POST",
-    "/orders",
-    `{"buyer":"B","day":"2027-03-01","band":"1500+","fish":1}`,
-    [:sales, :manager],
-  ),
+  ("POST", "/orders", scenes.order_body(today, "1500+", 1), [:sales, :manager]),
   ("PATCH", "/orders/1", `{"fish":2}`, [:sales, :manager]),
   ("DELETE", "/orders/1", "", [:sales, :manager]),
   ("GET", "/accounts", "", [:manager]),
@@ -105,16 +102,16 @@ test "nothing that a worker or a vet is sent depends on who a buyer is" {
     _ = worlds.secretly_either(
       owner: manager(),
       outsiders: [hire(:worker), hire(:vet), anonymous()],
-      () => order(manager(), "2027-03-01", "400-600", 20, "Agora"),
-      () => order(manager(), "2027-03-01", "400-600", 20, "Thalassa"),
+      () => order(manager(), today, "400-600", 20, "Agora"),
+      () => order(manager(), today, "400-600", 20, "Thalassa"),
     )
-    worlds.also_get(["/plan/2027-03-01", "/orders?day=2027-03-01"])
+    worlds.also_get(["/plan/{today}", "/orders?day={today}"])
   })
 }
 
 fn set_up_staff(name: Str) -> Customer {
   stock_farm(name)
-  expect manager().get("/plan/2027-03-01").status() == 200
+  expect manager().get("/plan/{today}").status() == 200
 
   vet = hire(:vet, name)
   hold = vet.post("/cages/1/holds", `{"reason":"Treated"}`).int_at("id")

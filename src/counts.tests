@@ -1,6 +1,6 @@
 import keys
 import server/scenarios
-import ./scenes { hire, manager, new_cage, with_server }
+import ./scenes { hire, manager, new_cage, today, tomorrow, with_server }
 
 with scenarios
 with Keys, keys.KeyChecks = scenes.test_keys()
@@ -20,7 +20,8 @@ test "a cage holds what its latest count says, even if an older one is entered l
 test "a count that can't be true is refused" {
   with_server(() => {
     counts = "{new_cage("A1")}/counts"
-    for body in [`{"fish":-1}`, `{"fish":10000001}`, `{"fish":5,"counted_on":"2027-03-02"}`] {
+    too_soon = json.object().put("fish", 5).put("counted_on", tomorrow).finish()
+    for body in [`{"fish":-1}`, `{"fish":10000001}`, too_soon] {
       expect manager().post(counts, body).status() == 400
     }
 
@@ -44,11 +45,11 @@ test "a cage shows the day of the count that its stock comes from, however old t
       == 201
     expect_counted_on(cage, `"2025-03-31"`)
 
-    _ = scenes.order(manager(), "2027-03-01", "400-600", 50_000)
-    expect scenes.proposals("2027-03-01") == [("A1", 39_900)]
+    _ = scenes.order(manager(), today, "400-600", 50_000)
+    expect scenes.proposals(today) == [("A1", 39_900)]
 
     expect manager().post("{cage}/counts", `{"fish":30000}`).status() == 201
-    expect_counted_on(cage, `"2027-03-01"`)
+    expect_counted_on(cage, json.quote(today))
   })
 }
 

@@ -2,12 +2,14 @@ import json { Json }
 import keys
 import tasks
 import server/scenarios
-import ./scenes { hire, manager, order, proposals, stocked_cage, with_server }
+import ./scenes {
+  day_after, hire, manager, order, proposals, stocked_cage, today, tomorrow, with_server,
+}
 
 with scenarios
 with Keys, keys.KeyChecks = scenes.test_keys()
 
-const paths: List<Str> = ["/limits", "/limits/2027-03-01", "/limits/9999-12-31"]
+const paths: List<Text> = ["/limits", "/limits/{today}", "/limits/9999-12-31"]
 const no_limits: Str = `{"smallest_haul":null,"most_cages":null,"most_fish":null}`
 const lowest: Str = `{"smallest_haul":1,"most_cages":1,"most_fish":0}`
 const highest: Str = `{"smallest_haul":10000000,"most_cages":200,"most_fish":10000000}`
@@ -67,7 +69,7 @@ test "a day that has passed has no limits to set or read" {
 }
 
 test "of two managers who set limits at once, one has all of theirs saved" {
-  path = each("/limits", "/limits/2027-03-01")
+  path = each("/limits", "/limits/{today}")
   with_server(() => {
     (managers, bodies) = ([manager(), hire(:manager)], [lowest, highest])
     replies = simulate(only: [], () => tasks.map_index(2, at => managers[at].put(path, bodies[at])))
@@ -77,9 +79,6 @@ test "of two managers who set limits at once, one has all of theirs saved" {
 }
 
 // ## The plan
-
-const today: Str = "2027-03-01"
-const tomorrow: Str = "2027-03-02"
 
 fn set_limits(path: Str, body: Str) { expect manager().put(path, body).status() == 200 }
 fn shown(field: Str, day: Str = today) -> Text { manager().get("/plan/{day}").json_at(field) }
@@ -236,8 +235,6 @@ test "with one cage a day, the first days get the cage that fills the most" {
 }
 
 // ## A cage's last fish
-
-const day_after: Str = "2027-03-03"
 
 fn fish_taken(query: Str = "") -> Int { outlines(query).sum(day => day.work.get("fish") else 0) }
 

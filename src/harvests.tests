@@ -2,7 +2,7 @@ import json
 import keys
 import tasks
 import server/scenarios
-import ./scenes { hire, manager, order, proposals, stocked_cage, with_server }
+import ./scenes { hire, manager, order, proposals, stocked_cage, today, tomorrow, with_server }
 
 with scenarios
 with Keys, keys.KeyChecks = scenes.test_keys()
@@ -12,21 +12,21 @@ fn stock(cage: Str) -> Int { manager().get(cage).int_at("fish") }
 test "fish that have been landed aren't proposed again, and any extra need a buyer" {
   with_server(() => {
     (worker, cage) = (hire(:worker), stocked_cage("A1", 1000, [350, 450]))
-    for day in ["2027-03-01", "2027-03-02"] { _ = order(manager(), day, "400-600", 200) }
+    for day in [today, tomorrow] { _ = order(manager(), day, "400-600", 200) }
 
     first = worker.post("{cage}/harvests", `{"fish":300}`)
     expect first.json_at("estimate") == `{"300-400":150,"400-600":150}`
-    expect stock(cage) == 700 and proposals("2027-03-01") == [("A1", 100)]
+    expect stock(cage) == 700 and proposals(today) == [("A1", 100)]
 
     second = worker.post("{cage}/harvests", `{"fish":400}`).int_at("id")
-    expect proposals("2027-03-01") == [] and proposals("2027-03-02") == [("A1", 300)]
+    expect proposals(today) == [] and proposals(tomorrow) == [("A1", 300)]
 
     // A later sample doesn't change what was landed.
     expect worker.post("{cage}/samples", `{"grams":[450]}`).status() == 201
-    expect worker.get("/plan/2027-03-01").json_at("surplus") == `{"300-400":350,"400-600":150}`
+    expect worker.get("/plan/{today}").json_at("surplus") == `{"300-400":350,"400-600":150}`
 
     expect worker.delete("/harvests/{second}").status() == 204
-    expect stock(cage) == 700 and proposals("2027-03-01") == [("A1", 50)]
+    expect stock(cage) == 700 and proposals(today) == [("A1", 50)]
     expect worker.get("{cage}/harvests").json_at("items") == "[{first.body}]"
   })
 }
@@ -82,12 +82,12 @@ test "no harvest is recorded for a day with no current sample, or one that hasn'
 test "a harvest from a held cage is saved and withheld" {
   with_server(() => {
     cage = stocked_cage("A1", 1000, [450])
-    _ = order(manager(), "2027-03-01", "400-600", 200)
+    _ = order(manager(), today, "400-600", 200)
     expect hire(:vet).post("{cage}/holds", `{"reason":"Treated"}`).status() == 201
 
     saved = hire(:worker).post("{cage}/harvests", `{"fish":300}`)
     expect saved.status() == 201 and saved.json_at("withheld") == "true" and stock(cage) == 700
-    plan = manager().get("/plan/2027-03-01")
+    plan = manager().get("/plan/{today}")
     expect plan.json_at("withheld") == `{"400-600":300}` and plan.json_at("surplus") == `{}`
     expect plan.json_at("shortages") == `{"400-600":200}`
   })

@@ -1,6 +1,6 @@
 import keys
 import server/scenarios
-import ./scenes { hire, manager, order, with_server }
+import ./scenes { hire, manager, order, today, tomorrow, with_server }
 
 with scenarios
 with Keys, keys.KeyChecks = scenes.test_keys()
@@ -9,7 +9,7 @@ test "the sales office enters, changes and cancels orders" {
   with_server(() => {
     sales = hire(:sales)
     later = order(sales, "2027-03-05", "1500+", 40).int_at("id")
-    sooner = order(sales, "2027-03-01", "400-600", 800).int_at("id")
+    sooner = order(sales, today, "400-600", 800).int_at("id")
     expect sales.get("/orders").int_at("items.0.id") == sooner
 
     expect sales.patch("/orders/{later}", `{"fish":55}`).status() == 200
@@ -24,7 +24,7 @@ test "the sales office enters, changes and cancels orders" {
 
 test "orders are listed 100 at a time" {
   with_server(() => {
-    for _ in 0..101 { _ = order(manager(), "2027-03-01", "400-600", 10) }
+    for _ in 0..101 { _ = order(manager(), today, "400-600", 10) }
     first = manager().get("/orders")
     expect first.int_at("items.size") == 100
     for at in 0..100 { expect first.int_at("items.{at}.id") == at + 1 }
@@ -37,11 +37,11 @@ test "orders are listed 100 at a time" {
 
 test "an order needs a known band, some fish and a day that hasn't passed" {
   with_server(() => {
-    expect order(manager(), "2027-03-01", "400-500", 10).text_at("field") == "band"
-    expect order(manager(), "2027-03-01", "400-600", 0).text_at("field") == "fish"
+    expect order(manager(), today, "400-500", 10).text_at("field") == "band"
+    expect order(manager(), today, "400-600", 0).text_at("field") == "fish"
     expect order(manager(), "2027-02-28", "400-600", 10).text_at("code") == "past_day"
 
-    id = order(manager(), "2027-03-01", "400-600", 10).int_at("id")
+    id = order(manager(), today, "400-600", 10).int_at("id")
     expect manager().patch("/orders/{id}", `{"day":"2027-02-28"}`).text_at("code") == "past_day"
   })
 }
@@ -69,8 +69,8 @@ test "an order can be changed or cancelled until its day is over, and then it st
 test "a retry doesn't order twice, even if a reply is lost" {
   with_server(() => {
     sales = hire(:sales).with_header("idempotency-key", "k")
-    _ = simulate(only: [:lost_reply], () => order(sales, "2027-03-02", "400-600", 800))
-    expect order(sales, "2027-03-02", "400-600", 800).status() == 201
+    _ = simulate(only: [:lost_reply], () => order(sales, tomorrow, "400-600", 800))
+    expect order(sales, tomorrow, "400-600", 800).status() == 201
     expect sales.get("/orders").int_at("items.size") == 1
   })
 }

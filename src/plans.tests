@@ -4,7 +4,9 @@ import random
 import tasks
 import server/scenarios { TestClient }
 import ./access { Role }
-import ./scenes { hire, manager, new_cage, order, proposals, stocked_cage, with_server }
+import ./scenes {
+  day_after, hire, manager, new_cage, order, proposals, stocked_cage, today, tomorrow, with_server,
+}
 
 with scenarios
 with Keys, keys.KeyChecks = scenes.test_keys()
@@ -15,10 +17,10 @@ test "the manager sees what to harvest, what will be short and what still needs 
     _ = stocked_cage("A2", 9000, [350, 450, 500, 550])
     _ = new_cage("A3")
     for (band, fish) in [("400-600", 500), ("400-600", 100), ("300-400", 50), ("1500+", 20)] {
-      _ = order(manager(), "2027-03-02", band, fish)
+      _ = order(manager(), tomorrow, band, fish)
     }
 
-    shown = manager().get("/plan/2027-03-02")
+    shown = manager().get("/plan/{tomorrow}")
     expect shown.json_at("proposals")
       == `[{"cage_id":2,"cage":"A2","fish":800,"estimate":{"300-400":200,"400-600":600}}]`
     expect shown.json_at("shortages") == `{"1500+":20}`
@@ -92,15 +94,15 @@ test "the farm's setting says how long a sample serves the plan, and how far ahe
 test "two days aren't promised the same fish, even if each is asked for alone" {
   with_server(() => {
     _ = stocked_cage("A1", 1000, [450])
-    for day in ["2027-03-02", "2027-03-03"] { _ = order(manager(), day, "400-600", 700) }
-    expect proposals("2027-03-03") == [("A1", 300)] and proposals("2027-03-02") == [("A1", 700)]
+    for day in [tomorrow, day_after] { _ = order(manager(), day, "400-600", 700) }
+    expect proposals(day_after) == [("A1", 300)] and proposals(tomorrow) == [("A1", 700)]
   })
 }
 
 test "a day with no orders has an empty plan, and a day that has passed has none" {
   with_server(() => {
     _ = order(manager(), "9999-12-31", "400-600", 5)
-    expect manager().get("/plan").json_at("days") == "[]" and proposals("2027-03-01") == []
+    expect manager().get("/plan").json_at("days") == "[]" and proposals(today) == []
     expect manager().get("/plan/9999-12-31").json_at("shortages") == `{"400-600":5}`
     expect manager().get("/plan/2027-02-28").text_at("code") == "past_day"
   })
@@ -110,7 +112,7 @@ test "a held cage is listed as excluded, even on a day with no orders" {
   with_server(() => {
     cage = stocked_cage("A1", 1000, [450])
     expect manager().post("{cage}/holds", `{"reason":"Treated"}`).status() == 201
-    expect manager().get("/plan/2027-03-02").json_at("excluded")
+    expect manager().get("/plan/{tomorrow}").json_at("excluded")
       == `[{"cage_id":1,"cage":"A1","obstacles":["veterinary_hold"]}]`
   })
 }
@@ -119,7 +121,7 @@ test "the manager can let an order go short sooner than land too many fish unsol
   with_server(() => {
     _ = stocked_cage("Large", 60, [650])
     _ = stocked_cage("Small", 9000, [350, 350, 350, 350, 650])
-    _ = order(manager(), "2027-03-01", "600-800", 100)
+    _ = order(manager(), today, "600-800", 100)
 
     for (limit, shortage) in [("", 0), ("4", 0), ("3", 40), ("0", 40)] {
       shown = manager().get("/plan?unsold_per_sold={limit}")
@@ -127,7 +129,7 @@ test "the manager can let an order go short sooner than land too many fish unsol
       expect shown.json_at("days.0.surplus") == if shortage == 0 { `{"300-400":158}` } else { `{}` }
     }
 
-    expect manager().get("/plan/2027-03-01?unsold_per_sold=-1").status() == 400
+    expect manager().get("/plan/{today}?unsold_per_sold=-1").status() == 400
   })
 }
 
@@ -135,7 +137,7 @@ test "unless the manager says otherwise, a sale is worth up to 10 unsold fish" {
   (small, shortage) = each((10, 0), (11, 5))
   with_server(() => {
     _ = stocked_cage("A1", 9000, List.filled(small, 350) + [650])
-    _ = order(manager(), "2027-03-01", "600-800", 5)
+    _ = order(manager(), today, "600-800", 5)
     for path in ["/plan", "/plan?unsold_per_sold="] {
       expect manager().get(path).int_at("days.0.bands.600-800.shortage") == shortage
     }
@@ -146,7 +148,7 @@ test "the manager can let a sale be worth up to 1,000 unsold fish" {
   (small, shortage) = each((1000, 0), (1001, 5))
   with_server(() => {
     _ = stocked_cage("A1", 9000, List.filled(small, 350) + [650])
-    _ = order(manager(), "2027-03-01", "600-800", 5)
+    _ = order(manager(), today, "600-800", 5)
     shown = manager().get("/plan?unsold_per_sold=1000")
     expect shown.int_at("days.0.bands.600-800.shortage") == shortage
     expect manager().get("/plan?unsold_per_sold=1001").status() == 400
@@ -175,7 +177,7 @@ test "records at the ends of the calendar are read back as they were entered" {
 
     expect manager().get(cage).text_at("sample.taken_on") == first
     expect manager().get(cage).int_at("fish") == 90
-    for day in ["2027-03-01", "9999-12-31"] {
+    for day in [today, "9999-12-31"] {
       expect manager().get("/plan/{day}").json_at("excluded.0.obstacles")
         == `["veterinary_hold","outdated_sample"]`
     }
@@ -204,7 +206,7 @@ test "a cage that was emptied and restocked isn't proposed until the new fish ar
 test "while the database is away nobody gets a plan, and afterward a hold still stands" {
   with_server(() => {
     (vet, cage) = (hire(:vet), stocked_cage("A1", 1000, [450]))
-    _ = order(manager(), "2027-03-01", "400-600", 500)
+    _ = order(manager(), today, "400-600", 500)
     expect vet.post("{cage}/holds", `{"reason":"Treated"}`).status() == 201
 
     scenarios.set_peer("sql", :down)
@@ -212,20 +214,20 @@ test "while the database is away nobody gets a plan, and afterward a hold still 
 
     scenarios.set_peer("sql", :ok)
     scenarios.wait(1m)
-    expect proposals("2027-03-01") == []
+    expect proposals(today) == []
   })
 }
 
 test "the ordinary plan doesn't strip a cage for a rare size, but sells what comes up anyway" {
   with_server(() => {
     _ = stocked_cage("A1", 40_000, List.filled(99, 500) + [850])
-    _ = order(manager(), "2027-03-01", "800-1000", 300)
-    expect proposals("2027-03-01") == []
-    expect manager().get("/plan/2027-03-01").json_at("shortages") == `{"800-1000":300}`
+    _ = order(manager(), today, "800-1000", 300)
+    expect proposals(today) == []
+    expect manager().get("/plan/{today}").json_at("shortages") == `{"800-1000":300}`
     expect manager().get("/plan?unsold_per_sold=1000").int_at("days.0.proposals.0.fish") == 29_951
 
-    _ = order(manager(), "2027-03-01", "400-600", 990)
-    shown = manager().get("/plan/2027-03-01")
+    _ = order(manager(), today, "400-600", 990)
+    shown = manager().get("/plan/{today}")
     expect shown.json_at("proposals")
       == `[{"cage_id":1,"cage":"A1","fish":1000,"estimate":{"400-600":990,"800-1000":10}}]`
     expect shown.json_at("shortages") == `{"800-1000":290}` and shown.json_at("surplus") == `{}`
@@ -235,9 +237,9 @@ test "the ordinary plan doesn't strip a cage for a rare size, but sells what com
 test "the ordinary plan fills an order for a size that's one fish in ten" {
   with_server(() => {
     _ = stocked_cage("A1", 40_000, List.filled(9, 500) + [850])
-    _ = order(manager(), "2027-03-01", "800-1000", 300)
-    shown = manager().get("/plan/2027-03-01")
-    expect proposals("2027-03-01") == [("A1", 2996)]
+    _ = order(manager(), today, "800-1000", 300)
+    shown = manager().get("/plan/{today}")
+    expect proposals(today) == [("A1", 2996)]
     expect shown.json_at("shortages") == `{}` and shown.json_at("surplus") == `{"400-600":2696}`
   })
 }
@@ -250,13 +252,13 @@ test "the ordinary plan lands about 10 unsold fish for a sale at most, however r
       _ = stocked_cage("A{at}", rng.between(1, 50_000), grams)
     }
 
-    _ = order(manager(), "2027-03-01", "400-600", rng.between(1, 1000))
-    _ = order(manager(), "2027-03-01", "800-1000", rng.between(1, 1000))
+    _ = order(manager(), today, "400-600", rng.between(1, 1000))
+    _ = order(manager(), today, "800-1000", rng.between(1, 1000))
 
-    shown = manager().get("/plan/2027-03-01")
+    shown = manager().get("/plan/{today}")
     expect manager().get("/plan").json_at("days") == "[{shown.body}]"
     unsold = ["400-600", "800-1000"].sum(band => shown.int_at("bands.{band}.surplus"))
-    hauls = proposals("2027-03-01")
+    hauls = proposals(today)
     sold = hauls.sum(((_, fish)) => fish) - unsold
 
     // A haul's last fish may cost twice the limit, and one more.
@@ -265,9 +267,6 @@ test "the ordinary plan lands about 10 unsold fish for a sale at most, however r
 }
 
 // ## Orders at risk
-
-const today: Str = "2027-03-01"
-const tomorrow: Str = "2027-03-02"
 
 // Enters an order, and returns its path and the entry that would list it.
 fn enter(sales: TestClient, buyer: Str, day: Str, band: Str, fish: Int) -> (Text, Text) {
@@ -337,8 +336,8 @@ test "the sales office sees whose orders are behind each shortage, as the farm c
     expect_at_risk(sales, tomorrow, [small.replace("Roma", "Ρώμη")])
 
     // The list isn't paged.
-    many = List.filled_by(250, _ => enter(sales, "Agora", "2027-03-03", "1500+", 1).1)
-    expect_at_risk(sales, "2027-03-03", many)
+    many = List.filled_by(250, _ => enter(sales, "Agora", day_after, "1500+", 1).1)
+    expect_at_risk(sales, day_after, many)
   })
 }
 
@@ -366,7 +365,7 @@ test "a token that has ended isn't shown the buyers, however early its request b
 
 test "a short band's orders add up to what's ordered, even while one is being changed" {
   (method, path, body, changed_total) = each(
-    ("POST", "/orders", `{"buyer":"Roma","day":"2027-03-01","band":"1500+","fish":5}`, 75),
+    ("POST", "/orders", scenes.order_body(today, "1500+", 5, "Roma"), 75),
     ("PATCH", "/orders/1", `{"fish":45}`, 75),
     ("DELETE", "/orders/1", "", 30),
   )

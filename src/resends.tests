@@ -3,7 +3,7 @@ import random
 import tasks
 import server/scenarios { TestClient }
 import server/test_db
-import ./scenes { hire, manager, new_token, skip_time, stocked_cage, with_server }
+import ./scenes { hire, manager, new_token, skip_time, stocked_cage, tomorrow, with_server }
 
 with scenarios
 with Keys, keys.KeyChecks = scenes.test_keys()
@@ -126,9 +126,9 @@ test "a harvest that was refused can be sent again with the same key" {
 
 test "a resend doesn't bring back an order that has been cancelled" {
   with_server(() => {
-    id = scenes.order(with_key("k"), "2027-03-02", "400-600", 100).int_at("id")
+    id = scenes.order(with_key("k"), tomorrow, "400-600", 100).int_at("id")
     expect manager().delete("/orders/{id}").status() == 204
-    again = scenes.order(with_key("k"), "2027-03-02", "400-600", 100)
+    again = scenes.order(with_key("k"), tomorrow, "400-600", 100)
     expect again.status() == 409 and again.text_at("code") == "already_done"
     expect manager().get("/orders").json_at("items") == "[]"
   })

@@ -11,6 +11,11 @@ import ./access { Role }
 import ./database
 import ./main as server
 
+// These count from the day that a scene starts. A test that lets days pass writes its dates out.
+pub const today: Str = "2027-03-01"
+pub const tomorrow: Str = "2027-03-02"
+pub const day_after: Str = "2027-03-03"
+
 const admin_token: Str = "the admin's token for tests"
 
 // The test database accepts any client, so its password is empty.
@@ -99,9 +104,12 @@ pub fn skip_time(time: Duration) {
 
 pub fn skip_days(days: Int) { skip_time(24h * days) }
 
+pub fn order_body(day: Str, band: Str, fish: Int, buyer: Str = "Thalassa") -> Text {
+  json.object().put("buyer", buyer).put("day", day).put("band", band).put("fish", fish).finish()
+}
+
 pub fn order(client: TestClient, day: Str, band: Str, fish: Int, buyer: Str = "Thalassa") -> Reply {
-  body = json.object().put("buyer", buyer).put("day", day).put("band", band).put("fish", fish)
-  client.post("/orders", body.finish())
+  client.post("/orders", order_body(day, band, fish, buyer))
 }
 
 // Adds a cage that was counted and sampled today, and returns its path.
