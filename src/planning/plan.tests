@@ -1,7 +1,10 @@
-import random
-import ./cage { Hold, Sample }
-import ./examples { farm_with, march, mix_of, sizes, stocked }
+import ./cage { Hold }
+import ./examples { farm_with, march, sizes, stocked }
 import ./farm { UnsoldLimit, max_unsold_limit }
+import ./farms {
+  contested_farm, farm_with_landings, likely_farm, lot, odd_farm, routine_farm, scarce_farm,
+  small_farm, small_limited_farm, with_drawn_limits,
+}
 import ./ideal
 import ./limits { Limits }
 import ./mix
@@ -30,28 +33,6 @@ fn totals(plans: [DayPlan]) -> (Int, Int) {
 }
 
 // ## Against trying every plan
-// Three cages and two days, with fish taken in lots. A sample has four fish, so a lot splits
-// exactly.
-
-const lot = 4000
-
-fn small_farm(seed: u32) -> Farm {
-  var rng = random.new(seed)
-  cages = List.filled_by(3, id => {
-    small = rng.below(5)
-    medium = rng.below(5 - small)
-    held_on = march(1 + rng.below(6))
-    Cage {
-      ..stocked(id, rng.below(5) * lot, sizes(small, medium, 4 - small - medium)),
-      holds: [Hold { starts_on: held_on, ends_on: held_on }],
-    }
-  })
-
-  farm_with(
-    cages,
-    List.filled_by(2, _ => sizes(rng.below(6) * 1000, rng.below(6) * 1000, rng.below(3) * 1000)),
-  )
-}
 
 // The totals of taking `lots[cage * 2 + day]`, or none if that isn't allowed.
 fn totals_of_lots(farm: Farm, lots: [Int]) -> (Int, Int)? {
@@ -103,41 +84,6 @@ test "with a limit, no plan in whole lots trades shortage for surplus better" (s
 }
 
 // ## Farms like real ones
-
-fn likely_farm(seed: u32) -> Farm {
-  var rng = random.new(seed)
-  cages = List.filled_by(rng.between(1, 15), id => {
-    mean = rng.between(250, 1200)
-    weights = List.filled_by(
-      rng.between(20, 150),
-      _ => bands.Grams(mean * (60 + rng.below(41) + rng.below(41)) / 100),
-    )
-    sample = Sample { taken_on: march(1 + rng.below(10)), mix: mix.Mix.of(weights) }
-    holds: List<Hold> = [
-      Hold { starts_on: march(1 + rng.below(31)), ends_on: march(1 + rng.below(31)) },
-    ]
-    Cage { id, name: "C{id}", fish: rng.below(60_000), sample, holds }
-  })
-
-  days = List.filled_by(rng.between(1, 7), at => {
-    var ordered: ByBand = [0; band_count]
-    for edit fish in ordered { fish = rng.below(2) * rng.below(5000) }
-    Demand { day: march(14 + at), ordered }
-  })
-
-  Farm { cages, days, sample_life: 14, unsold_per_sold: max_unsold_limit }
-}
-
-// On about half of the days, some fish have been landed. They may be more than was ordered.
-fn farm_with_landings(seed: u32) -> Farm {
-  var farm = likely_farm(seed), rng = random.stream(seed, 1)
-  for edit demand in farm.days {
-    if rng.chance(0.5) { continue }
-    for edit fish in demand.landed { fish = rng.below(2) * rng.below(4000) }
-  }
-
-  farm
-}
 
 fn expect_no_needless_shortage(farm: Farm) {
   plans = make(farm)
@@ -236,32 +182,6 @@ test "thousands of fish aren't landed for a sale that's lost in rounding" {
 
 // ## Farms that strain the solver's arithmetic
 
-// Shares run from one in 2,000 to all, and amounts from one fish to ten million. Some cages have
-// the same mix, so that they tie.
-fn odd_farm(seed: u32) -> Farm {
-  var rng = random.new(seed)
-  mixes = List.filled_by(rng.between(1, 12), _ => {
-    var counts: ByBand = [0; band_count]
-    for edit count in counts { count = [0, 0, 0, 1, 2, 30][rng.below(6)] }
-    counts[rng.below(band_count)] = [1, 100, 1790][rng.below(3)]
-    mix_of(counts)
-  })
-
-  cages = List.filled_by(rng.between(1, 15), id => {
-    sample = Sample { taken_on: march(1 + rng.below(3)), mix: mixes[rng.below(mixes.size)] }
-    Cage { id, name: "C{id}", fish: rng.below(10.pow(rng.below(8)) + 1), sample }
-  })
-
-  days = List.filled_by(rng.between(1, 7), at => {
-    var demand = Demand { day: march(12 + at), ordered: [0; band_count] }
-    for edit fish in demand.ordered { fish = rng.below(10.pow(rng.below(8)) + 1) * rng.below(2) }
-    demand.landed[rng.below(band_count)] = rng.below(10.pow(rng.below(6)))
-    demand
-  })
-
-  Farm { cages, days, sample_life: 14, unsold_per_sold: max_unsold_limit }
-}
-
 // Here one fish of a rare size can take 2,000 others to catch, so that's what rounding may cost.
 fn expect_sound_arithmetic(farm: Farm) {
   allowance = F64(mix.max_sample_size)
@@ -308,20 +228,6 @@ fn expect_hauls_are_worth_it(farm: Farm, limit: UnsoldLimit) {
   }
 }
 
-// A few small cages have just enough large fish for the order, so rounding may leave it short. The
-// only others are rare in their cage.
-fn scarce_farm(seed: u32) -> Farm {
-  var rng = random.new(seed), cages = List<Cage>(), large = 0.0
-  for id in 0..rng.between(2, 8) {
-    (fish, counts) = (rng.below(200), sizes(rng.below(3), rng.below(3), rng.between(1, 3)))
-    cages.push(stocked(id, fish, counts))
-    large += F64(fish) * mix_of(counts).share(Int(bands.Band.from_600))
-  }
-
-  cages.push(stocked(cages.size, 9000, sizes(rng.between(50, 1999), 0, 1)))
-  farm_with(cages, [sizes(0, 0, large.round().to_int() else panic("not a number"))])
-}
-
 test "no haul's last fish cost much more than the manager's limit" (seed: u32) {
   limit = each(0, 1, 3, 10, 30)
   for farm in [scarce_farm(seed), farm_with_landings(seed), odd_farm(seed)] {
@@ -335,17 +241,6 @@ test "a cage isn't stripped of 50,000 fish so that one more can be sold" {
   cages = [stocked(1, 1000, sizes(0, 99, 1)), stocked(2, 200_000, sizes(999, 1, 0))]
   (shortage, surplus) = totals(make(farm_with(cages, [sizes(0, 990, 0), sizes(0, 0, 1)])))
   expect (shortage, surplus) == (1, 10)
-}
-
-// Two days compete for one cage, and what either gives up has to come from a much poorer one.
-fn contested_farm(seed: u32) -> Farm {
-  var rng = random.new(seed)
-  stock = rng.between(100, 5000)
-  cages = [
-    stocked(1, stock, sizes(0, rng.between(5, 200), 1)),
-    stocked(2, 1_000_000, sizes(rng.between(5, 500), 1, 0)),
-  ]
-  farm_with(cages, [sizes(0, stock, 0), sizes(0, 0, rng.between(1, 50))])
 }
 
 fn expect_no_ruinous_sale(farm: Farm) {
@@ -372,31 +267,6 @@ test "both solvers keep their precision on farms where many rows tie" {
 }
 
 // ## The crew's limits
-
-// Each limit is about as often absent as not, and is of a size to matter. Some days have their own,
-// and on some, cages have been netted and their fish withheld.
-fn with_drawn_limits(farm: Farm, seed: u32) -> Farm {
-  var drawn = farm, rng = random.stream(seed, 2)
-  var crew = Limits {}
-  for at, demand in farm.days {
-    if at == 0 or rng.chance(0.3) {
-      scale = demand.ordered.sum().clamp(2, 5_000_000)
-      crew = Limits {}
-      if rng.chance(0.6) { crew.smallest_haul = rng.between(1, scale / 2) }
-      if rng.chance(0.6) { crew.most_cages = rng.between(1, 3) }
-      if rng.chance(0.4) { crew.most_fish = rng.below(2 * scale) }
-    }
-
-    edit day = drawn.days[at]
-    day.limits = crew
-    for _ in 0..max(rng.between(-5, 2), 0) {
-      day.netted.add(farm.cages[rng.below(farm.cages.size)].id)
-      day.withheld[rng.below(band_count)] += rng.between(1, 500)
-    }
-  }
-
-  drawn
-}
 
 fn expect_limits_are_kept(farm: Farm, plans: [DayPlan]) {
   var left = farm.cages.map(cage => Int(cage.fish else 0))
@@ -437,27 +307,6 @@ test "a plan keeps the crew's limits, and each haul is worth its unsold fish" (s
     expect_limits_are_kept(drawn, plans)
     if drawn.has_limits() { expect_whole_hauls_are_worth_it(plans, limit) }
   }
-}
-
-// Two to five cages and one to three days, with few enough fish that the days often compete.
-fn small_limited_farm(seed: u32) -> Farm {
-  var rng = random.new(seed)
-  stock = [4000, 12_000][rng.below(2)]
-  cages = List.filled_by(rng.between(2, 5), id => {
-    counts = sizes(rng.below(2) * rng.below(40), rng.between(1, 40), rng.below(2) * rng.below(40))
-    var shifted: ByBand = [0; band_count]
-    shift = rng.below(3)
-    for band in 1..6 { shifted[band + shift - 1] = counts[band] }
-    stocked(id, rng.between(100, stock), shifted)
-  })
-
-  orders = List.filled_by(rng.between(1, 3), _ => {
-    var ordered: ByBand = [0; band_count]
-    for band in 1..6 { ordered[band] = min(rng.below(3), 1) * rng.below(3000) }
-    ordered
-  })
-
-  with_drawn_limits(Farm { ..farm_with(cages, orders), unsold_per_sold: 10 }, seed)
 }
 
 // By how much the plan misses the best, as a share of what the best gains over netting nothing.
@@ -502,27 +351,6 @@ test "these farms of one day get the best plan" {
 }
 
 // ## Against plans that differ by one plain change
-
-// A few cages with small samples, which can't fill a week of the same orders. A cage may be held
-// for a day, and an order may be a little off the usual.
-fn routine_farm(seed: u32) -> Farm {
-  var rng = random.new(seed)
-  cages = List.filled_by(rng.between(1, 5), id => {
-    counts = sizes(rng.below(2) * rng.below(4), rng.between(1, 10), rng.below(2) * rng.below(4))
-    held_on = march(rng.between(1, 25))
-    Cage {
-      ..stocked(id, rng.between(300, 5000), counts),
-      holds: [Hold { starts_on: held_on, ends_on: held_on }],
-    }
-  })
-
-  usual = sizes(100 * rng.below(6), 100 * rng.between(1, 15), 100 * rng.below(6))
-  orders = List.filled_by(rng.between(2, 7), _ => {
-    bands.add(usual, sizes(0, if rng.chance(0.2) { rng.below(300) } else { 0 }, 0))
-  })
-
-  farm_with(cages, orders)
-}
 
 fn expect_no_better_rival(drawn: Farm, seed: u32) {
   if not drawn.has_limits() { return }
