@@ -1,3 +1,4 @@
+// The plan's tests, by what they check. farms.tests makes the drawn farms.
 import ./cage { Hold }
 import ./examples { farm_with, march, sizes, stocked }
 import ./farm { UnsoldLimit, max_unsold_limit }
@@ -9,6 +10,14 @@ import ./ideal
 import ./limits { Limits }
 import ./mix
 import ./rivals
+
+// The shortage and the surplus, over all the days.
+fn totals(plans: [DayPlan]) -> (Int, Int) {
+  balances = plans.flat_map(plan => plan.balances)
+  (balances.sum(balance => balance.shortage), balances.sum(balance => balance.surplus))
+}
+
+// ## Plans that can be worked out by hand
 
 test "it shows the surplus that comes up with an order, and the size that no cage has" {
   [plan] =
@@ -26,64 +35,7 @@ test "an order goes short sooner than be filled from a held cage or by an outdat
   expect plans[2].cages[1].obstacles == [:outdated_sample] and totals(plans) == (10, 0)
 }
 
-// The shortage and the surplus, over all the days.
-fn totals(plans: [DayPlan]) -> (Int, Int) {
-  balances = plans.flat_map(plan => plan.balances)
-  (balances.sum(balance => balance.shortage), balances.sum(balance => balance.surplus))
-}
-
-// ## Against trying every plan
-
-// The totals of taking `lots[cage * 2 + day]`, or none if that isn't allowed.
-fn totals_of_lots(farm: Farm, lots: [Int]) -> (Int, Int)? {
-  var gaps = [farm.days[0].ordered, farm.days[1].ordered]
-  for at, cage in farm.cages {
-    if (lots[at * 2] + lots[at * 2 + 1]) * lot > (try cage.fish) { return none }
-    for day in 0..2 {
-      fish = lots[at * 2 + day] * lot
-      if fish > 0 and cage.holds[0].starts_on == farm.days[day].day { return none }
-      for band, count in (try cage.sample).mix.counts { gaps[day][band] -= fish * count / 4 }
-    }
-  }
-
-  (gaps.sum(day => day.sum(gap => max(gap, 0))), gaps.sum(day => day.sum(gap => max(-gap, 0))))
-}
-
-fn totals_of_every_plan(farm: Farm) -> List<(Int, Int)> {
-  var found = List<(Int, Int)>()
-  for choice in 0..5.pow(6) {
-    lots = List.filled_by(6, digit => choice / 5.pow(digit) % 5)
-    if totals_of_lots(farm, lots) is some(outcome) { found.push(outcome) }
-  }
-
-  found
-}
-
-// Rounding may cost a fish for each cage and day, out of orders for thousands. Making up for one
-// lands up to three more.
-const rounding_shortage = 6
-const rounding_surplus = 3 * rounding_shortage
-
-test "no plan in whole lots fills more orders, or fills as many with less surplus" (seed: u32) {
-  farm = small_farm(seed)
-  (shortage, surplus) = totals(make(farm))
-  for (other_shortage, other_surplus) in totals_of_every_plan(farm) {
-    expect shortage <= other_shortage + rounding_shortage
-    if other_shortage <= shortage { expect surplus <= other_surplus + rounding_surplus }
-  }
-}
-
-test "with a limit, no plan in whole lots trades shortage for surplus better" (seed: u32) {
-  limit = each(0, 1, 3, 10)
-  farm = Farm { ..small_farm(seed), unsold_per_sold: limit }
-  (shortage, surplus) = totals(make(farm))
-  for (other_shortage, other_surplus) in totals_of_every_plan(farm) {
-    expect limit * shortage + surplus
-      <= limit * (other_shortage + rounding_shortage) + other_surplus + rounding_surplus
-  }
-}
-
-// ## Farms like real ones
+// ## Orders are filled
 
 fn expect_no_needless_shortage(farm: Farm) {
   plans = make(farm)
@@ -143,7 +95,58 @@ test "an order isn't left a fish short for a lucky rounding in another band" {
   expect large.ordered == 1610 and large.shortage == 0
 }
 
-// ## Against the best plan in fractions of fish
+// ## A small farm, against every plan in whole lots
+
+// The totals of taking `lots[cage * 2 + day]`, or none if that isn't allowed.
+fn totals_of_lots(farm: Farm, lots: [Int]) -> (Int, Int)? {
+  var gaps = [farm.days[0].ordered, farm.days[1].ordered]
+  for at, cage in farm.cages {
+    if (lots[at * 2] + lots[at * 2 + 1]) * lot > (try cage.fish) { return none }
+    for day in 0..2 {
+      fish = lots[at * 2 + day] * lot
+      if fish > 0 and cage.holds[0].starts_on == farm.days[day].day { return none }
+      for band, count in (try cage.sample).mix.counts { gaps[day][band] -= fish * count / 4 }
+    }
+  }
+
+  (gaps.sum(day => day.sum(gap => max(gap, 0))), gaps.sum(day => day.sum(gap => max(-gap, 0))))
+}
+
+fn totals_of_every_plan(farm: Farm) -> List<(Int, Int)> {
+  var found = List<(Int, Int)>()
+  for choice in 0..5.pow(6) {
+    lots = List.filled_by(6, digit => choice / 5.pow(digit) % 5)
+    if totals_of_lots(farm, lots) is some(outcome) { found.push(outcome) }
+  }
+
+  found
+}
+
+// Rounding may cost a fish for each cage and day, out of orders for thousands. Making up for one
+// lands up to three more.
+const rounding_shortage = 6
+const rounding_surplus = 3 * rounding_shortage
+
+test "no plan in whole lots fills more orders, or fills as many with less surplus" (seed: u32) {
+  farm = small_farm(seed)
+  (shortage, surplus) = totals(make(farm))
+  for (other_shortage, other_surplus) in totals_of_every_plan(farm) {
+    expect shortage <= other_shortage + rounding_shortage
+    if other_shortage <= shortage { expect surplus <= other_surplus + rounding_surplus }
+  }
+}
+
+test "at a low unsold limit, no plan in whole lots trades shortage for surplus better" (seed: u32) {
+  limit = each(0, 1, 3, 10)
+  farm = Farm { ..small_farm(seed), unsold_per_sold: limit }
+  (shortage, surplus) = totals(make(farm))
+  for (other_shortage, other_surplus) in totals_of_every_plan(farm) {
+    expect limit * shortage + surplus
+      <= limit * (other_shortage + rounding_shortage) + other_surplus + rounding_surplus
+  }
+}
+
+// ## A larger farm, against the best plan in fractions of fish
 // These farms' shortages and surpluses run to tens of thousands. Rounding may cost a fish for each
 // haul, and making up for one may land a whole sample's worth.
 
@@ -166,13 +169,14 @@ test "a plan is within rounding of the best one's shortage, and of its surplus" 
   expect_nearly_ideal(farm_with_landings(seed))
 }
 
-test "with a limit, a plan is within rounding of the best trade between them" (seed: u32) {
+test "at a low unsold limit, a plan trades shortage for surplus about as well as the best" (
+  seed: u32,
+) {
   expect_nearly_ideal(Farm { ..farm_with_landings(seed), unsold_per_sold: each(0, 1, 3, 10) })
 }
 
 fn expect_no_wasted_surplus(farm: Farm) {
-  best = ideal.totals(Farm { ..farm, unsold_per_sold: 1000 })
-  expect F64(totals(make(farm)).1) - best.surplus <= largest_sample
+  expect F64(totals(make(farm)).1) - ideal.totals(farm).surplus <= largest_sample
 }
 
 // In fractions of fish, each of these sells a little more by landing over 10,000 more unsold.
@@ -180,9 +184,12 @@ test "thousands of fish aren't landed for a sale that's lost in rounding" {
   expect_no_wasted_surplus(farm_with_landings(each(15_215, 19_184, 45_838)))
 }
 
-// ## Farms that strain the solver's arithmetic
+test "an unlucky rounding doesn't land half a million fish" {
+  expect_no_wasted_surplus(odd_farm(8147))
+}
 
-// Here one fish of a rare size can take 2,000 others to catch, so that's what rounding may cost.
+// On an odd farm, one fish of a rare size can take 2,000 others to catch, so that's what rounding
+// may cost.
 fn expect_sound_arithmetic(farm: Farm) {
   allowance = F64(mix.max_sample_size)
   expect F64(totals(make(farm)).0) <= ideal.totals(farm).shortage + allowance
@@ -192,7 +199,7 @@ fn expect_sound_arithmetic(farm: Farm) {
   expect F64(shortage + surplus) <= best.shortage + best.surplus + allowance
 }
 
-test "an odd farm's plan is within rounding of the best" (seed: u32) {
+test "rare sizes, ties and millions of fish cost a plan no more than rounding does" (seed: u32) {
   expect_sound_arithmetic(odd_farm(seed))
 }
 
@@ -244,7 +251,7 @@ test "a cage isn't stripped of 50,000 fish so that one more can be sold" {
 }
 
 fn expect_no_ruinous_sale(farm: Farm) {
-  (plans, best) = (make(farm), ideal.totals(Farm { ..farm, unsold_per_sold: 1000 }))
+  (plans, best) = (make(farm), ideal.totals(farm))
   (shortage, surplus) = totals(plans)
   hauls = F64(plans.sum(plan => plan.cages.count(planned => planned.fish > 0)))
 
@@ -258,15 +265,11 @@ test "even at the highest limit, a sale never costs over 1,000 unsold fish" (see
   }
 }
 
-test "an unlucky rounding doesn't land half a million fish" {
-  expect_no_wasted_surplus(odd_farm(8147))
-}
-
 test "both solvers keep their precision on farms where many rows tie" {
   expect_no_ruinous_sale(odd_farm(each(32_779, 57_591)))
 }
 
-// ## The crew's limits
+// ## The crew's limits are kept
 
 fn expect_limits_are_kept(farm: Farm, plans: [DayPlan]) {
   var left = farm.cages.map(cage => Int(cage.fish else 0))
@@ -309,6 +312,8 @@ test "a plan keeps the crew's limits, and each haul is worth its unsold fish" (s
   }
 }
 
+// ## With limits, against every choice of cages
+
 // By how much the plan misses the best, as a share of what the best gains over netting nothing.
 // Rounding may cost a sale for each haul, and that isn't counted.
 fn share_missed(farm: Farm) -> F64 {
@@ -339,18 +344,19 @@ test "with limits, a small farm's plan is the best that any choice of cages give
   expect misses.count(share => share > 0.0) <= 1 and misses.all(share => share < 0.02)
 }
 
-// The first two once had a haul that was only there so that a later one could be small. The third
-// needs one haul swapped for two, on a day that has no most cages.
-test "these small farms get the best plan" {
-  expect share_missed(small_limited_farm(each(1392, 2882, 2411))) == 0.0
+test "a plan has no haul that's only there so that a later one can be small" {
+  expect share_missed(small_limited_farm(each(1392, 2882))) == 0.0
 }
 
-// In each, two hauls are better than one, but neither is by itself.
-test "these farms of one day get the best plan" {
+test "one haul is swapped for two better ones, on a day that has no most cages" {
+  expect share_missed(small_limited_farm(2411)) == 0.0
+}
+
+test "a day gets two hauls that are better than one, though neither is by itself" {
   expect share_missed(small_limited_farm(each(16_816, 18_212))) == 0.0
 }
 
-// ## Against plans that differ by one plain change
+// ## With limits, against plans that differ by one plain change
 
 fn expect_no_better_rival(drawn: Farm, seed: u32) {
   if not drawn.has_limits() { return }
