@@ -33,7 +33,16 @@ pub fn make(farm: Farm) -> List<DayPlan> {
   }
 
   schedule = planner.choose(farm)
-  List.filled_by(farm.days.size, day => plan_day(farm, schedule, day))
+  plans = List.filled_by(farm.days.size, day => plan_day(farm, schedule, day))
+
+  // The earlier days' plans take what the schedule has for those days.
+  prove every at in 0..farm.cages.size {
+    every day in 0..farm.days.size {
+      plans[..day].sum(plan => plan.cages.get(at)?.fish else 0) == schedule.by_cage[at][..day].sum()
+    }
+  }
+
+  plans
 }
 
 fn plan_day(farm: Farm, schedule: Schedule, day: Int) -> DayPlan {
