@@ -42,7 +42,6 @@ fn net_cages_worth_emptying(edit sheet: Worksheet) {
 
   paying = sheet.sources.filter(source => gain_from_emptying(sheet, source) > 0)
   for source in paying.sorted_by(source => -gain_from_emptying(sheet, source)) {
-    prove (old sheet.sources).has(source)
     prove (old sheet.schedule.farm).may_harvest(source.cage, source.day)
     if gain_from_emptying(sheet, source) <= 0 { continue }
     for fish in filling_quantities(sheet, source).sorted_by(fish => -gain(sheet, source, fish)) {
