@@ -34,85 +34,90 @@ pub fn require_cage(edit tx: Tx, id: Int) {
 data HoldRow is Row { cage_id: Int, hold: Hold }
 
 fn read_cages(edit tx: Tx, cages: sql.Rows<access.Cages>, day: Date) -> List<CageRecord> {
-  found = with_restocking(with_sample(with_stock(cages, day), day), day)
-  rows = tx.all<CageRow>("select * from {found} order by id")
+  rows = cage_rows(edit tx, cages, day)
   holds = tx.all<HoldRow>("""
     select * from {access.holds()}
-    where cage_id = any({rows.map(row => row.sampled.stocked.id)})
+    where cage_id = any({rows.map(row => row.id)})
       and (ends_on is null or ends_on >= {day}) and (lifted_on is null or lifted_on > {day})
     """)
 
   rows.map(row => {
-    Stocked { id, name, fish, counted_on } = row.sampled.stocked
-    own_holds = holds.filter(held => held.cage_id == id).map(held => held.hold)
-    CageRecord { cage: Cage { id, name, fish, sample: row.sample(), holds: own_holds }, counted_on }
+    own_holds = holds.filter(held => held.cage_id == row.id).map(held => held.hold)
+    CageRecord {
+      cage: Cage {
+        id: row.id,
+        name: row.name,
+        fish: row.fish,
+        sample: row.sample(),
+        holds: own_holds,
+      },
+      counted_on: row.counted_on,
+    }
   })
 }
 
-// Each of the next three functions adds some columns to a cage's row, and together they make one
-// query.
+data CageRow is Row {
+  id: Int,
+  name: Text,
+  fish: Fish?,
+  counted_on: Date?,
+  taken_on: Date?,
+  grams: Weights?,
+  emptied_on: Date?,
+}
 
-data Stocked is Row { id: Int, name: Text, fish: Fish?, counted_on: Date? }
+fn CageRow.sample(self) -> Sample? {
+  Sample { taken_on: try @taken_on, mix: Mix.of(try @grams), emptied_on: @emptied_on }
+}
 
-// A cage's stock is its latest count, less the harvests since.
-fn with_stock(cages: sql.Rows<access.Cages>, day: Date) -> sql.Rows<Stocked> {
-  """
-    select cage.id, cage.name, counted.counted_on, counted.fish - (
-      select coalesce(sum(harvest.fish), 0)::bigint from {access.harvests()}
-      where harvest.cage_id = cage.id and harvest.day <= {day}
-        and (harvest.day, harvest.id) > (counted.counted_on, counted.id)) as fish
+// The query's parts are explained here and only marked in it, since a longer text takes longer to
+// run.
+// - The stock is the latest count, less the harvests since.
+// - The count and the sample are the latest of each.
+// - The restocking finds the first day that the sampled fish had all gone, if others came after.
+//   `recount` is each day with a count after the sample, up to the last count that found fish.
+//   `earlier` is the last count before that day, and `harvested` is what was taken between the two.
+//   If that's all of `earlier`, the cage was empty.
+fn cage_rows(edit tx: Tx, cages: sql.Rows<access.Cages>, day: Date) -> List<CageRow> {
+  tx.all<CageRow>("""
+    select cage.id, cage.name, sampled.taken_on, sampled.grams, emptied_on,
+      -- stock
+      counted.counted_on, counted.fish - (
+        select coalesce(sum(fish), 0)::bigint from {access.harvests()}
+        where cage_id = cage.id and harvest.day <= {day}
+          and (harvest.day, harvest.id) > (counted.counted_on, counted.id)) as fish
     from {cages}
+
+    -- count
     left join lateral (
       select * from {access.counts()} where cage_id = cage.id and counted_on <= {day}
       order by counted_on desc, id desc limit 1) counted on true
-    """
-}
 
-data Sampled is Row { stocked: Stocked, taken_on: Date?, grams: Weights? }
-
-fn with_sample(cages: sql.Rows<Stocked>, day: Date) -> sql.Rows<Sampled> {
-  """
-    select stocked.*, latest.taken_on, latest.grams
-    from {cages}
+    -- sample
     left join lateral (
-      select * from {access.samples()} where cage_id = stocked.id and taken_on <= {day}
-      order by taken_on desc, id desc limit 1) latest on true
-    """
-}
+      select * from {access.samples()} where cage_id = cage.id and taken_on <= {day}
+      order by taken_on desc, id desc limit 1) sampled on true
 
-data CageRow is Row { sampled: Sampled, emptied_on: Date? }
-
-// Finds the first day that the sampled fish had all gone, if the cage has been restocked since.
-// - `recount` is each day with a count after the sample, up to the last count that found fish.
-// - `earlier` is the last count before that day.
-// - `harvested` is what was taken between the two. If that's all of `earlier`, the cage was empty.
-fn with_restocking(cages: sql.Rows<Sampled>, day: Date) -> sql.Rows<CageRow> {
-  """
-    select sampled.*, emptied.emptied_on
-    from {cages}
+    -- restocking
     cross join lateral (
       select min(harvested.last_day) as emptied_on
       from (
         select distinct counted_on as day from {access.counts()}
-        where cage_id = sampled.id and counted_on > sampled.taken_on and counted_on <= (
+        where cage_id = cage.id and counted_on > sampled.taken_on and counted_on <= (
           select max(counted_on) from {access.counts()}
-          where cage_id = sampled.id and fish > 0 and counted_on <= {day})) recount
+          where cage_id = cage.id and fish > 0 and counted_on <= {day})) recount
       cross join lateral (
-        select * from {access.counts()} where cage_id = sampled.id and counted_on < recount.day
+        select * from {access.counts()} where cage_id = cage.id and counted_on < recount.day
         order by counted_on desc, id desc limit 1) earlier
       cross join lateral (
-        select coalesce(sum(harvest.fish), 0) as fish,
+        select coalesce(sum(fish), 0) as fish,
           coalesce(max(harvest.day), earlier.counted_on) as last_day
         from {access.harvests()}
-        where harvest.cage_id = sampled.id and harvest.day < recount.day
+        where cage_id = cage.id and harvest.day < recount.day
           and (harvest.day, harvest.id) > (earlier.counted_on, earlier.id)) harvested
       where harvested.fish = earlier.fish and harvested.last_day >= sampled.taken_on) emptied
-    """
-}
-
-fn CageRow.sample(self) -> Sample? {
-  mix = Mix.of(try @sampled.grams)
-  Sample { taken_on: try @sampled.taken_on, mix, emptied_on: @emptied_on }
+    order by cage.id
+    """)
 }
 
 // All of a cage's holds, including those that have ended.
